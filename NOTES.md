@@ -1,0 +1,20 @@
+# Notes
+
+## Open questions
+- **May the truck drive on by itself when a lost signal comes back?** The spec doesn't say. Someone
+  may have walked up to it by then, so it stays stopped until the caller resumes it.
+- **Is steel under one end of the truck a lost signal?** Taken as no, or the truck would be stranded
+  on every floor plate. While both ends still hear the wire and one can place it, the truck goes on
+  slowly for a set distance, and doesn't report lock. If either end stops hearing the wire, or
+  neither can place it, the signal is lost.
+- **Which block commands the stop?** With 10 allowed, the tenth lost block in a row does.
+
+## Rules that must always hold
+1. The truck reports lock only when its front and rear coils agree on the wire that I selected.
+2. If the signal is lost for the allowed number of blocks, the truck is told to stop.
+3. The truck never follows another frequency, however strong, unless I select it.
+4. The truck isn't allowed to move before it has locked, or after a stop until I resume it.
+5. The truck is never told to steer or drive beyond the limits that I set, and it only gets more
+   than creep speed while it's locked.
+6. Steel, motor noise and unequal coils don't steer the truck into the racks.
+7. No block of samples can crash or hang the driver.

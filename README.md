@@ -1,0 +1,3 @@
+# wireguide
+
+A guidance driver that locks a simulated forklift onto a signal wire in the floor.
