@@ -1,0 +1,121 @@
+// Synchronous detection: a coil's samples are multiplied by reference waves and summed, which
+// keeps a tone at the reference's frequency and cancels the others.
+import math { tau }
+import ./phasor { Phasor }
+import ./samples { CoilSamples, Frequency, block_size, pilot_frequency, sample_rate }
+
+// What one coil heard in one block. Amplitudes are in ADC counts.
+pub data Reading {
+  wire: Phasor,  // The tone at the selected frequency.
+  // Whatever leaked into `wire` from nearby frequencies, times its distance in Hz. A tone that is
+  // exactly on the selected frequency adds nothing to it.
+  detuning: Phasor,
+  pilot: Phasor,
+  is_clipped: Bool,
+}
+
+// Small enough that 60 products with a sample fit in an i32.
+const reference_peak = 1023
+
+type Level = i16 where -reference_peak <= it <= reference_peak
+type Wave = [Level; block_size]
+type Envelope = [F64; block_size]
+
+// A cosine and a sine for each of a Reading's three phasors.
+const wave_count = 6
+
+type Waves = [Wave; wave_count]
+
+pub type Detector { pub readonly frequency: Frequency, waves: Waves }
+
+pub fn Detector.new(frequency: Frequency) -> Detector {
+  claim result.frequency == frequency
+
+  (wire_cos, wire_sin) = reference_waves(frequency, window)
+  (detuning_cos, detuning_sin) = reference_waves(frequency, window_slope)
+  (pilot_cos, pilot_sin) = reference_waves(pilot_frequency, window)
+  waves = [wire_cos, wire_sin, detuning_cos, detuning_sin, pilot_cos, pilot_sin]
+  Detector { frequency, waves }
+}
+
+pub fn Detector.measure(self, coil: CoilSamples) -> Reading {
+  (sums, is_clipped) = correlate(coil, @waves)
+  Reading {
+    wire: to_counts(sums[0], sums[1]),
+    detuning: to_counts(sums[2], sums[3]) * hertz_per_bin,
+    pilot: to_counts(sums[4], sums[5]),
+    is_clipped,
+  }
+}
+
+// The Blackman-Harris window, whose response is negligible from four bins (400 Hz) away.
+const window_terms: [F64; 4] = [0.35875, -0.48829, 0.14128, -0.01168]
+const hertz_per_bin = F64(sample_rate) / F64(block_size)
+const counts_per_sum = 2.0 / (window_terms[0] * F64(block_size * reference_peak))
+
+const window: Envelope = envelope((harmonic, angle) => (harmonic * angle).cos())
+
+// Detecting with the window's derivative scales each tone by its distance from the reference, in
+// bins. That tells a weak tone on frequency from a strong one beside it.
+const window_slope: Envelope = envelope((harmonic, angle) => -harmonic * (harmonic * angle).sin())
+
+fn envelope(term: fn(F64, F64) -> F64) -> Envelope {
+  var values = [0.0; block_size]
+  for at in 0..block_size {
+    angle = tau * (F64(at) + 0.5) / F64(block_size)
+    for harmonic, weight in window_terms { values[at] += weight * term(F64(harmonic), angle) }
+  }
+
+  values
+}
+
+fn reference_waves(frequency: Int, shape: Envelope) -> (Wave, Wave) {
+  var cosine: Wave = [0; block_size], sine: Wave = [0; block_size]
+  for at in 0..block_size {
+    point = Phasor.polar(shape[at], -tau * F64(frequency) * F64(at) / F64(sample_rate))
+    cosine[at] = quantize(point.re)
+    sine[at] = quantize(point.im)
+  }
+
+  (cosine, sine)
+}
+
+// Converts a number from -1 to 1 to fixed point.
+fn quantize(value: F64) -> Level {
+  i16((value * F64(reference_peak)).round().to_int_clamped(-reference_peak, reference_peak))
+}
+
+fn to_counts(re: Int, im: Int) -> Phasor { Phasor { re: F64(re), im: F64(im) } * counts_per_sum }
+
+// Returns the coil's dot product with each wave, and whether a sample is at the ADC's limit.
+// Each lane adds two neighboring products at a time, which is a single instruction.
+simd fn correlate(coil: CoilSamples, waves: Waves) -> ([Int; wave_count], Bool) {
+  var lanes = [[i32(0); 8]; wave_count]
+  var lowest = [i16(0); 16], highest = [i16(0); 16]
+  for row in 0..block_size / 16 {
+    at = 16 * row
+    for k in 0..16 { lowest[k] = min(lowest[k], coil[at + k]) }
+    for k in 0..16 { highest[k] = max(highest[k], coil[at + k]) }
+    for wave in 0..wave_count {
+      for k in 0..8 {
+        // This never wraps, because of reference_peak. A checked sum would be much slower.
+        lanes[wave][k] +%= i32(coil[at + 2 * k]) * i32(waves[wave][at + 2 * k])
+          + i32(coil[at + 2 * k + 1]) * i32(waves[wave][at + 2 * k + 1])
+      }
+    }
+  }
+
+  var sums = [0; wave_count]
+  for wave in 0..wave_count {
+    var sum = 0
+    for k in 0..8 { sum += lanes[wave][k] }
+    sums[wave] = sum
+  }
+
+  var at_limit: u16 = 0
+  for k in 0..16 {
+    at_limit |= if (lowest[k] == i16.min_value()) | (highest[k] == i16.max_value()) { 1 } else { 0 }
+  }
+
+  (sums, at_limit != 0)
+}

@@ -1,0 +1,12 @@
+// The amplitude and phase of a tone, as a complex number.
+pub data Phasor { re: F64, im: F64 }
+
+pub Phasor is vector
+
+pub fn Phasor.polar(amplitude: F64, phase: F64) -> Phasor {
+  Phasor { re: amplitude * phase.cos(), im: amplitude * phase.sin() }
+}
+
+pub fn Phasor.power(self) -> F64 { @re * @re + @im * @im }
+
+pub fn Phasor.amplitude(self) -> F64 { @power().sqrt() }
