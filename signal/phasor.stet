@@ -10,3 +10,7 @@ pub fn Phasor.polar(amplitude: F64, phase: F64) -> Phasor {
 pub fn Phasor.power(self) -> F64 { @re * @re + @im * @im }
 
 pub fn Phasor.amplitude(self) -> F64 { @power().sqrt() }
+
+pub fn Phasor.times(self, other: Phasor) -> Phasor {
+  Phasor { re: @re * other.re - @im * other.im, im: @re * other.im + @im * other.re }
+}

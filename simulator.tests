@@ -1,0 +1,43 @@
+import ./signal/detector { Detector }
+
+const guide = Wire { frequency: 6250.0 }
+
+fn has_amplitudes(bar: BarSamples, expected: [F64; 3]) -> Bool {
+  detector = Detector(6250)
+  [0, 1, 2].all(at => (detector.measure(bar[at]).wire.amplitude() - expected[at]).abs() < 2.0)
+}
+
+// At 100 mm to the side and 80 mm up, the field is 6400 / 16400 of that above the wire.
+test "the field falls off to either side of the wire" {
+  var world = World([guide])
+  expect has_amplitudes(world.sample().front, [780.5, 2000.0, 780.5])
+  world.truck.y = 100.0
+  expect has_amplitudes(world.sample().rear, [275.9, 780.5, 2000.0])
+}
+
+test "each coil has its own gain" {
+  var world = World([guide], Truck { rear_gains: [2.0, 0.5, 1.0] })
+  block = world.sample()
+  expect has_amplitudes(block.front, [780.5, 2000.0, 780.5])
+  expect has_amplitudes(block.rear, [1561.0, 1000.0, 780.5])
+}
+
+test "steel only distorts the bar above it" {
+  var world = World([guide])
+  world.steel.push(Steel { x: 1200.0, y: 0.0, magnetic_share: -0.5 })
+  block = world.sample()
+  expect has_amplitudes(block.front, [390.2, 1000.0, 390.2])
+  expect has_amplitudes(block.rear, [780.5, 2000.0, 780.5])
+}
+
+test "a tone carries on from one block into the next" {
+  var world = World([guide], Truck { pilot_level: 0.0 })
+  expect world.sample().front[1][0] == 2000
+  expect world.sample().front[1][0] == -2000  // 62.5 cycles later.
+}
+
+test "too strong a field saturates the ADC" {
+  var world = World([Wire { ..guide, strength: 50_000.0 }])
+  coil = world.sample().front[1]
+  expect coil.max() == 32_767 and coil.min() == -32_768
+}
