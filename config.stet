@@ -10,3 +10,6 @@ pub data Geometry {
   coil_spacing: Length = 100,
   coil_height: Length = 80,  // Above the wire, and not above the floor.
 } where rear_bar < front_bar
+
+// A tone's amplitude, in ADC counts.
+pub type Amplitude = i16 where it > 0

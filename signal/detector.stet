@@ -2,7 +2,7 @@
 // keeps a tone at the reference's frequency and cancels the others.
 import math { tau }
 import ./phasor { Phasor }
-import ./samples { CoilSamples, Frequency, block_size, pilot_frequency, sample_rate }
+import ./samples { BarSamples, CoilSamples, Frequency, block_size, pilot_frequency, sample_rate }
 
 // What one coil heard in one block. Amplitudes are in ADC counts.
 pub data Reading {
@@ -36,6 +36,10 @@ pub fn Detector.new(frequency: Frequency) -> Detector {
   (pilot_cos, pilot_sin) = reference_waves(pilot_frequency, window)
   waves = [wire_cos, wire_sin, detuning_cos, detuning_sin, pilot_cos, pilot_sin]
   Detector { frequency, waves }
+}
+
+pub fn Detector.measure_bar(self, bar: BarSamples) -> [Reading; 3] {
+  [@measure(bar[0]), @measure(bar[1]), @measure(bar[2])]
 }
 
 pub fn Detector.measure(self, coil: CoilSamples) -> Reading {

@@ -1,0 +1,59 @@
+// Balances the gains of one bar's coils, and decides whether they hear the selected frequency.
+import ../config { Amplitude }
+import ./detector { Reading }
+import ./phasor { Phasor }
+
+// Why a bar has no signal.
+pub type Fault =
+  | clipped       // A sample was at the ADC's limit.
+  | bad_coil      // A coil's pilot tone was under half or over twice its nominal level.
+  | weak          // There's too little at the selected frequency.
+  | interference  // What's there is noise, or a tone at some other frequency.
+
+// The selected tone at each coil, as if all three had the nominal gain.
+pub type Field = [Phasor; 3]
+
+pub type Reception = heard(Field) | unheard(Fault)
+
+pub type Receiver { pilot_level: Amplitude, min_signal: Amplitude, gains: [F64; 3]? = none }
+
+// Gains drift over minutes as the coils chill, so the pilot tone can be averaged for some blocks.
+const gain_smoothing = 1.0 / 16.0
+
+// In Hz. This leaves room for noise, and for a line driver that's 10 Hz out.
+const max_detuning = 25.0
+
+pub fn Receiver.new(pilot_level: Amplitude, min_signal: Amplitude) -> Receiver {
+  Receiver { pilot_level, min_signal }
+}
+
+pub fn Receiver.receive(edit self, coils: [Reading; 3]) -> Reception {
+  if coils.any(coil => coil.is_clipped) { return :unheard(:clipped) }
+  gains = @update_gains(coils) else return :unheard(:bad_coil)
+
+  var field = [Phasor { re: 0.0, im: 0.0 }; 3], power = 0.0, detuning_power = 0.0
+  for at, coil in coils {
+    correction = 1.0 / gains[at]
+    field[at] = coil.wire * correction
+    power += field[at].power()
+    detuning_power += (coil.detuning * correction).power()
+  }
+
+  if power < F64(@min_signal) * F64(@min_signal) { return :unheard(:weak) }
+  if detuning_power > power * max_detuning * max_detuning { return :unheard(:interference) }
+  :heard(field)
+}
+
+// Returns the averaged gains. If a coil is bad, it returns none and learns nothing from the block.
+fn Receiver.update_gains(edit self, coils: [Reading; 3]) -> [F64; 3]? {
+  var gains = [0.0; 3]
+  for at, coil in coils {
+    measured = coil.pilot.amplitude() / F64(@pilot_level)
+    if not (0.5 <= measured <= 2.0) { return none }
+    previous = if @gains is some(known) { known[at] } else { measured }
+    gains[at] = previous + (measured - previous) * gain_smoothing
+  }
+
+  @gains = gains
+  gains
+}
