@@ -9,7 +9,12 @@ pub data Geometry {
   rear_bar: i32 = -400,
   coil_spacing: Length = 100,
   coil_height: Length = 80,  // Above the wire, and not above the floor.
+  // If the wire seems to be further than this from that height, the field counts as distorted.
+  height_tolerance: Length = 8,
 } where rear_bar < front_bar
+
+// How far to either side of a bar's center the wire can be placed.
+pub fn Geometry.reach(self) -> F64 { 1.5 * F64(@coil_spacing) }
 
 // A tone's amplitude, in ADC counts.
 pub type Amplitude = i16 where it > 0

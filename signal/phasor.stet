@@ -14,3 +14,8 @@ pub fn Phasor.amplitude(self) -> F64 { @power().sqrt() }
 pub fn Phasor.times(self, other: Phasor) -> Phasor {
   Phasor { re: @re * other.re - @im * other.im, im: @re * other.im + @im * other.re }
 }
+
+// Turns the phasor so that `re` is the part that's in phase with `reference`, whose amplitude is 1.
+pub fn Phasor.relative_to(self, reference: Phasor) -> Phasor {
+  self * Phasor { re: reference.re, im: -reference.im }
+}

@@ -1,0 +1,92 @@
+// Finds the wire under each bar, and tells its own field from one that steel has distorted.
+import ../config { Geometry }
+import ./phasor { Phasor }
+import ./receiver { Fault, Field, Reception }
+
+pub data Fix {
+  offset: F64,    // How many millimeters the bar's center is to the left of the wire.
+  strength: F64,  // The wire's current, as ADC counts in a coil at the nominal height above it.
+}
+
+// What one bar made of a block.
+pub type Sighting =
+  | wire(Fix)
+  | distorted     // The wire is heard, but steel keeps the bar from placing it.
+  | out_of_reach  // The selected frequency is heard, but not from under the bar.
+  | out_of_phase  // It isn't the current that the other bar hears. It may be the return wire.
+  | unheard(Fault)
+
+pub data Survey { front: Sighting, rear: Sighting }
+
+// The cosine of the largest phase angle between the bars, which is 45 degrees.
+const min_phase_match = 0.707
+
+pub fn Survey.of(front: Reception, rear: Reception, geometry: Geometry) -> Survey {
+  Survey { front: sight(front, rear, geometry), rear: sight(rear, front, geometry) }
+}
+
+// Eddy currents in steel lag the wire by a quarter of a cycle, so keeping only what's in phase with
+// the wire removes them. The wire's phase is taken from the bar that has less of them.
+fn sight(bar: Reception, other_bar: Reception, geometry: Geometry) -> Sighting {
+  field = match bar {
+    :heard(heard) => heard
+    :unheard(fault) => return :unheard(fault)
+  }
+
+  var wire_phase = phase_of(field)
+  if other_bar is :heard(other) {
+    other_phase = phase_of(other)
+    if wire_phase.relative_to(other_phase).re < min_phase_match { return :out_of_phase }
+    if eddy_share(other, other_phase) < eddy_share(field, wire_phase) { wire_phase = other_phase }
+  }
+
+  left = field[0].relative_to(wire_phase).re
+  center = field[1].relative_to(wire_phase).re
+  right = field[2].relative_to(wire_phase).re
+  locate(left, center, right, geometry)
+}
+
+fn strongest(field: Field) -> Phasor {
+  var best = field[0]
+  for coil in field[1..] {
+    if coil.power() > best.power() { best = coil }
+  }
+
+  best
+}
+
+fn phase_of(field: Field) -> Phasor {
+  coil = strongest(field)
+  coil / coil.amplitude()
+}
+
+// How much of a field is at right angles to its own phase. For a wire alone, none is.
+fn eddy_share(field: Field, phase: Phasor) -> F64 {
+  var out_of_phase = 0.0, total = 0.0
+  for coil in field {
+    out_of_phase += coil.relative_to(phase).im.powi(2)
+    total += coil.power()
+  }
+
+  out_of_phase / total
+}
+
+// A coil that's d to the side of a wire and h above it hears current * h / (d² + h²). So the three
+// coils' reciprocals lie on a parabola, which gives the offset, the height and the current. The
+// height is known, so it shows whether the field has a lone wire's shape.
+fn locate(left: F64, center: F64, right: F64, geometry: Geometry) -> Sighting {
+  claim if result is :wire(fix) { fix.offset.abs() <= geometry.reach() }
+
+  if not (left > 0.0 and center > 0.0 and right > 0.0) { return :distorted }
+  spacing = F64(geometry.coil_spacing)
+  curvature = (1.0 / left + 1.0 / right - 2.0 / center) / (2.0 * spacing * spacing)
+  offset = (1.0 / left - 1.0 / right) / (4.0 * curvature * spacing)
+  if not (curvature > 0.0 and offset.abs() <= geometry.reach()) { return :out_of_reach }
+
+  height_squared = 1.0 / (center * curvature) - offset * offset
+  if height_squared <= 0.0 { return :distorted }
+  height = height_squared.sqrt()
+  nominal_height = F64(geometry.coil_height)
+  if (height - nominal_height).abs() > F64(geometry.height_tolerance) { return :distorted }
+  :wire(Fix { offset, strength: 1.0 / (curvature * height * nominal_height) })
+}

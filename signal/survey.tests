@@ -1,0 +1,76 @@
+import ../simulator { Steel, Truck, Wire, World }
+import ./detector { Detector }
+import ./receiver { Receiver }
+
+const guide = Wire { frequency: 6250.0 }
+const tuned = Detector(6250)
+
+fn look(wires: [Wire], truck: Truck = Truck {}, steel: [Steel] = []) -> Survey {
+  var world = World(copy wires, truck), front = Receiver(2000, 200), rear = Receiver(2000, 200)
+  world.steel.extend(steel)
+  block = world.sample()
+  Survey.of(
+    front.receive(tuned.measure_bar(block.front)),
+    rear.receive(tuned.measure_bar(block.rear)),
+    truck.geometry,
+  )
+}
+
+fn is_at(sighting: Sighting, offset: F64, tolerance: F64 = 0.5) -> Bool {
+  sighting is :wire(fix) and (fix.offset - offset).abs() < tolerance
+}
+
+test "the offset and the current are recovered anywhere within reach" {
+  strength = each(500.0, 2000.0, -2000.0, 25_000.0)
+  for y in -145..=145 by 5 {
+    seen = look([Wire { ..guide, strength }], Truck { y: F64(y) })
+    expect is_at(seen.front, F64(y)) and is_at(seen.rear, F64(y))
+    expect seen.front is :wire(fix) and (fix.strength / strength.abs() - 1.0).abs() < 0.01
+  }
+}
+
+test "a bar of another size works too" {
+  geometry = Geometry { coil_spacing: 60, coil_height: 50 }
+  expect is_at(look([guide], Truck { geometry, y: -70.0 }).front, -70.0)
+}
+
+test "a turned truck has a different offset at each end" {
+  seen = look([guide], Truck { heading: 50.0 })
+  expect is_at(seen.front, 60.0) and is_at(seen.rear, -20.0)
+}
+
+test "a distant wire isn't taken for a centered one, though both sides hear it alike" {
+  seen = look([Wire { ..guide, y: each(-900.0, -300.0, 155.0, 600.0), strength: 30_000.0 }])
+  expect seen.front is :out_of_reach and seen.rear is :out_of_reach
+}
+
+test "eddy currents under either bar are ignored" {
+  strip = Steel { x: each(1200.0, -400.0), y: each(-150.0, -50.0, 0.0, 100.0), eddy_share: 0.6 }
+  y = each(0.0, 40.0)
+  seen = look([guide], Truck { y }, [strip])
+  expect is_at(seen.front, y) and is_at(seen.rear, y)
+}
+
+// Going by amplitudes, the left coil would hear 12% too much, and the offset would be 6 mm out.
+test "eddy currents under both bars are reduced" {
+  seen = look([guide], steel: [Steel { x: 400.0, y: 100.0, length: 20_000.0, eddy_share: 0.2 }])
+  expect is_at(seen.front, 0.0, 2.0) and is_at(seen.rear, 0.0, 2.0)
+}
+
+test "magnetized steel is recognized by the field's shape" {
+  strip = Steel { x: 1200.0, y: each(-100.0, 100.0), magnetic_share: each(-0.5, -0.2, 0.2, 0.5) }
+  seen = look([guide], steel: [strip])
+  expect seen.front is :distorted and is_at(seen.rear, 0.0)
+}
+
+test "a bar over the return wire doesn't match one over the guide wire" {
+  side = Phasor { re: 780.0, im: 0.0 }
+  center = Phasor { re: 2000.0, im: 0.0 }
+  seen = Survey.of(:heard([side, center, side]), :heard([-side, -center, -side]), Geometry {})
+  expect seen.front is :out_of_phase and seen.rear is :out_of_phase
+}
+
+test "one bar's fault doesn't blind the other" {
+  seen = look([guide], Truck { y: 30.0, front_gains: [1.0, 0.0, 1.0] })
+  expect seen.front is :unheard(:bad_coil) and is_at(seen.rear, 30.0)
+}
