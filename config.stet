@@ -18,3 +18,11 @@ pub fn Geometry.reach(self) -> F64 { 1.5 * F64(@coil_spacing) }
 
 // A tone's amplitude, in ADC counts.
 pub type Amplitude = i16 where it > 0
+
+pub type BlockCount = u32 where it > 0
+
+pub data LockRules {
+  blocks_to_lock: BlockCount = 10,  // The bars have to agree this many times in a row at first.
+  allowed_lost_blocks: BlockCount = 10,  // The last of this many in a row commands a stop.
+  max_unlocked_travel: u32 = 1000,  // How far the truck may go after the bars last agreed.
+}

@@ -1,0 +1,82 @@
+// Decides when the truck is locked on, and when it has to stop.
+import ../config { LockRules }
+import ../signal/survey { Survey }
+
+// What a block says about the selected wire.
+pub type Evidence =
+  | agreed   // Both bars place it, and find the same current in it.
+  | partial  // Both hear it and at least one places it, but they don't agree.
+  | lost
+
+pub type StopReason = signal_lost | unlocked_too_far
+
+pub type Status =
+  | searching            // The truck has to stand until the bars have agreed for long enough.
+  | locked               // The bars agreed in this very block.
+  | bridging             // The truck is crossing a distorted field.
+  | coasting             // The signal is lost, but not yet for the allowed number of blocks.
+  | stopped(StopReason)  // This lasts until the caller resumes.
+
+pub fn Status.may_move(self) -> Bool { self is :locked | :bridging | :coasting }
+
+const max_strength_ratio = 1.25
+
+pub fn Evidence.of(survey: Survey) -> Evidence {
+  match (survey.front, survey.rear) {
+    (:wire(front), :wire(rear)) => {
+      is_same_current = front.strength <= max_strength_ratio * rear.strength
+        and rear.strength <= max_strength_ratio * front.strength
+      if is_same_current { :agreed } else { :partial }
+    }
+    (:wire(_), :distorted) | (:distorted, :wire(_)) => :partial
+    else => :lost
+  }
+}
+
+pub type Lock {
+  pub readonly rules: LockRules,
+  pub readonly status: Status = :searching,
+  pub readonly agreed_blocks: u32 = 0,  // In a row, while searching.
+  pub readonly lost_blocks: u32 = 0,    // In a row, once the truck may move.
+  pub readonly unlocked_micrometers: Size = 0,
+}
+  claim if @status is :searching { @agreed_blocks < @rules.blocks_to_lock }
+  claim if @status.may_move() { @lost_blocks < @rules.allowed_lost_blocks }
+  claim if @status.may_move() { @unlocked_micrometers <= 1000 * @rules.max_unlocked_travel }
+
+pub fn Lock.new(rules: LockRules) -> Lock { Lock { rules } }
+
+// Takes in one block, during which the truck traveled so many micrometers.
+pub fn Lock.update(edit self, evidence: Evidence, micrometers: u32) {
+  claim if @status is :locked { evidence is :agreed }
+  claim if old @status is :stopped(_) { @status == old @status }
+  claim if (old @status).may_move() and evidence is :agreed { @status is :locked }
+
+  match @status {
+    :stopped(_) => {}
+    :searching => {
+      agreed_blocks = if evidence is :agreed { @agreed_blocks + 1 } else { 0 }
+      status: Status = if agreed_blocks == @rules.blocks_to_lock { :locked } else { :searching }
+      self = Lock { rules: @rules, status, agreed_blocks }
+    }
+    :locked | :bridging | :coasting => @follow(evidence, micrometers)
+  }
+}
+
+fn Lock.follow(edit self, evidence: Evidence, micrometers: u32) {
+  require @status.may_move()
+
+  @lost_blocks = if evidence is :lost { @lost_blocks + 1 } else { 0 }
+  @unlocked_micrometers = if evidence is :agreed { 0 } else { @unlocked_micrometers + micrometers }
+  @status = if @lost_blocks >= @rules.allowed_lost_blocks {
+    :stopped(:signal_lost)
+  } else if @unlocked_micrometers > 1000 * Int(@rules.max_unlocked_travel) {
+    :stopped(:unlocked_too_far)
+  } else {
+    match evidence {
+      :agreed => :locked
+      :partial => :bridging
+      :lost => :coasting
+    }
+  }
+}
