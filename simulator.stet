@@ -8,7 +8,7 @@ import math { tau }
 import random
 import ./signal/phasor { Phasor }
 import ./signal/samples { BarSamples, block_size, pilot_frequency, sample_rate }
-import ./wireguide { Block, Geometry }
+import ./wireguide { Block, Direction, Geometry, Motion, SteeringAngle }
 
 // A straight wire along the aisle.
 pub data Wire {
@@ -33,6 +33,8 @@ pub data Truck {
   x: F64 = 0.0,  // Of the middle of the axle that doesn't steer.
   y: F64 = 0.0,
   heading: F64 = 0.0,
+  motion: Motion = Motion { direction: :forward, speed: 0, steering: 0 },
+  steering_error: F64 = 0.0,  // How much further left the wheel points than its sensor says.
   front_gains: [F64; 3] = [1.0; 3],
   rear_gains: [F64; 3] = [1.0; 3],
   pilot_level: F64 = 2000.0,
@@ -50,6 +52,11 @@ pub type World {
 }
 
 const switching_frequency = 8130.0
+
+// What the motors can do in one block, which comes to 1 m/s², 2 m/s² and 1 radian a second.
+const max_speed_gain = 10
+const max_speed_loss = 20
+const max_steering_change = 10
 
 pub fn World.new(take wires: List<Wire>, truck: Truck = Truck {}, seed: Int = 1) -> World {
   World { truck, wires, rng: random.new(seed) }
@@ -82,6 +89,24 @@ fn World.sample_bar(edit self, ahead: F64, gains: [F64; 3]) -> BarSamples {
   }
 
   bar
+}
+
+// Moves the truck on by 10 ms, as near to these orders as its motors allow. To change direction,
+// it first brakes to a stand.
+pub fn Truck.drive(edit self, direction: Direction, speed: u16, steering: SteeringAngle) {
+  if @motion.speed == 0 { @motion.direction = direction }
+  wanted_speed = if direction == @motion.direction { speed } else { 0 }
+  @motion.speed = u16(approach(@motion.speed, wanted_speed, max_speed_loss, max_speed_gain))
+  @motion.steering = approach(@motion.steering, steering, max_steering_change, max_steering_change)
+
+  travel = @motion.direction.sign * F64(@motion.speed) * F64(block_size) / F64(sample_rate)
+  wheel_angle = (F64(@motion.steering) + @steering_error) / 1000.0
+  (@x, @y) = @point(travel)
+  @heading += 1000.0 * travel * wheel_angle.tan() / F64(@geometry.wheelbase)
+}
+
+inline fn approach(now: Int, wanted: Int, max_fall: Int, max_rise: Int) -> Int {
+  wanted.clamp(now - max_fall, now + max_rise)
 }
 
 // Returns where on the floor a point of the truck is, as (x, y).

@@ -41,3 +41,18 @@ test "too strong a field saturates the ADC" {
   coil = world.sample().front[1]
   expect coil.max() == 32_767 and coil.min() == -32_768
 }
+
+test "a steered truck drives in a circle" {
+  var truck = Truck { motion: Motion { direction: :forward, speed: 100, steering: 785 } }
+  for _ in 0..2515 { truck.drive(:forward, 100, 785) }  // A quarter turn, of radius 1600 mm.
+  expect (truck.x - 1600.0).abs() < 3.0 and (truck.y - 1600.0).abs() < 3.0
+  expect (truck.heading - 1571.0).abs() < 2.0
+}
+
+test "a truck brakes before it reverses" {
+  var truck = Truck { motion: Motion { direction: :forward, speed: 1000, steering: 0 } }
+  for _ in 0..50 { truck.drive(:backward, 1000, 0) }
+  expect truck.motion.speed == 0 and (truck.x - 245.0).abs() < 0.1
+  truck.drive(:backward, 1000, 0)
+  expect truck.motion == Motion { direction: :backward, speed: 10, steering: 0 }
+}

@@ -1,0 +1,53 @@
+// Keeps an estimate of where the truck is. The wheels move it along, and the coils correct it.
+import ../config { Geometry }
+import ../signal/survey { Sighting, Survey }
+import ./motion { Motion }
+
+// Both numbers are positive to the truck's left.
+pub data Pose {
+  offset: F64,   // Millimeters from the wire to the middle of the axle that doesn't steer.
+  heading: F64,  // Milliradians from the wire's direction.
+}
+
+// Each bar's offset from the wire, in millimeters.
+pub data Track { front: F64, rear: F64 }
+
+// How far each fix pulls the track toward itself.
+const correction_gain = 1.0 / 8.0
+
+// A truck can't jump sideways, so a fix that's this many millimeters off the track is distortion.
+const max_jump = 15.0
+
+pub fn Track.start(survey: Survey) -> Track? {
+  (:wire(front), :wire(rear)) = (survey.front, survey.rear) else return none
+  Track { front: front.offset, rear: rear.offset }
+}
+
+pub fn Track.pose(self, geometry: Geometry) -> Pose {
+  slope = @slope(geometry)
+  along_axle = @front - slope * F64(geometry.front_bar)
+  Pose { offset: along_axle / (1.0 + slope * slope).sqrt(), heading: 1000.0 * slope.atan() }
+}
+
+fn Track.slope(self, geometry: Geometry) -> F64 {
+  (@front - @rear) / (F64(geometry.front_bar) - F64(geometry.rear_bar))
+}
+
+// Moves the track on by a block. Returns the survey without the fixes that it didn't believe.
+pub fn Track.update(edit self, survey: Survey, motion: Motion, geometry: Geometry) -> Survey {
+  travel = motion.direction.sign * F64(motion.micrometers()) / 1000.0
+  turn = travel * (F64(motion.steering) / 1000.0).tan() / F64(geometry.wheelbase)
+  drift = travel * @slope(geometry)
+  @front += drift + turn * F64(geometry.front_bar)
+  @rear += drift + turn * F64(geometry.rear_bar)
+  Survey { front: correct(edit @front, survey.front), rear: correct(edit @rear, survey.rear) }
+}
+
+fn correct(edit offset: F64, sighting: Sighting) -> Sighting {
+  if sighting is :wire(fix) {
+    if (fix.offset - offset).abs() > max_jump { return :distorted }
+    offset += (fix.offset - offset) * correction_gain
+  }
+
+  sighting
+}

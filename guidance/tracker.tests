@@ -1,0 +1,37 @@
+import ../signal/survey { Fix }
+import ../simulator { Truck }
+
+const standing = Motion { direction: :forward, speed: 0, steering: 0 }
+
+fn wire_at(offset: F64) -> Sighting { :wire(Fix { offset, strength: 2000.0 }) }
+
+test "the bars' offsets give the axle's offset and the heading" {
+  pose = Track { front: 70.0, rear: -10.0 }.pose(Geometry {})
+  expect (pose.offset - 9.99).abs() < 0.01 and (pose.heading - 49.96).abs() < 0.01
+}
+
+test "a track starts only from two fixes" {
+  both = Survey { front: wire_at(1.0), rear: wire_at(2.0) }
+  expect Track.start(both) == Track { front: 1.0, rear: 2.0 }
+  expect Track.start(Survey { ..both, rear: :distorted }) is none
+}
+
+test "a near fix corrects the track, and a jump is refused" {
+  var track = Track { front: 0.0, rear: 0.0 }
+  seen = track.update(Survey { front: wire_at(8.0), rear: wire_at(16.0) }, standing, Geometry {})
+  expect seen == Survey { front: wire_at(8.0), rear: :distorted }
+  expect track == Track { front: 1.0, rear: 0.0 }
+}
+
+test "with no fixes, the wheels carry the track along" {
+  motion = Motion { direction: each(:forward, :backward), speed: 1000, steering: each(-50, 50) }
+  var truck = Truck { motion }, track = Track { front: 0.0, rear: 0.0 }
+  for _ in 0..100 {
+    truck.drive(motion.direction, motion.speed, motion.steering)
+    _ = track.update(Survey { front: :distorted, rear: :distorted }, motion, truck.geometry)
+  }
+
+  pose = track.pose(truck.geometry)
+  expect truck.y.abs() > 15.0
+  expect (pose.offset - truck.y).abs() < 0.1 and (pose.heading - truck.heading).abs() < 0.1
+}
