@@ -1,4 +1,5 @@
 // What a caller says about its truck. Lengths are in millimeters.
+import ./guidance/motion { SteeringAngle }
 
 pub type Length = u32 where it > 0
 
@@ -26,3 +27,12 @@ pub data LockRules {
   allowed_lost_blocks: BlockCount = 10,  // The last of this many in a row commands a stop.
   max_unlocked_travel: u32 = 1000,  // How far the truck may go after the bars last agreed.
 }
+
+// Speeds are in millimeters a second, and angles in milliradians.
+pub data Limits {
+  max_speed: u16 = 2500,
+  creep_speed: u16 = 500,  // For when the truck is far from the wire, or isn't locked.
+  max_steering: SteeringAngle = 300,
+  // Sets how sharply the truck steers. An offset is 95% gone after five times this distance.
+  response_distance: Length = 1000,
+} where creep_speed <= max_speed and max_steering > 0
