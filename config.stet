@@ -36,3 +36,11 @@ pub data Limits {
   // Sets how sharply the truck steers. An offset is 95% gone after five times this distance.
   response_distance: Length = 1000,
 } where creep_speed <= max_speed and max_steering > 0
+
+pub data Config {
+  geometry: Geometry = Geometry {},
+  lock: LockRules = LockRules {},
+  limits: Limits = Limits {},
+  pilot_level: Amplitude = 2000,  // The pilot tone in a coil of nominal gain.
+  min_signal: Amplitude = 200,  // The least root-sum-square of a bar's coils that counts as a wire.
+}

@@ -1,19 +1,122 @@
 // Steers a forklift along a signal wire in the floor.
+//
+//     var driver = Driver(6250)
+//     command = driver.step(block, motion)  // Every 10 ms.
+//
+// The caller reads the coils, and obeys each command's `steering` and `speed_limit`.
 
 pub module
 
 import ./config
+import ./guidance/control
+import ./guidance/lock { Evidence, Lock }
 import ./guidance/motion
+import ./guidance/tracker { Track }
+import ./signal/detector { Detector }
+import ./signal/receiver { Receiver }
 import ./signal/samples
+import ./signal/survey
 
-pub type Length = config.Length
+pub type Config = config.Config
 pub type Geometry = config.Geometry
+pub type LockRules = config.LockRules
+pub type Limits = config.Limits
+pub type Length = config.Length
+pub type Amplitude = config.Amplitude
+pub type BlockCount = config.BlockCount
+
 pub type Block = samples.Block
 pub type Frequency = samples.Frequency
 pub type Motion = motion.Motion
 pub type Direction = motion.Direction
 pub type SteeringAngle = motion.SteeringAngle
 
+pub type Status = lock.Status
+pub type StopReason = lock.StopReason
+pub type Pose = tracker.Pose
+pub type Survey = survey.Survey
+pub type Sighting = survey.Sighting
+pub type Fix = survey.Fix
+pub type Fault = receiver.Fault
+
 pub const sample_rate = samples.sample_rate
 pub const block_size = samples.block_size
 pub const pilot_frequency = samples.pilot_frequency
+
+// What the truck should do until the next block, and why.
+pub data Command {
+  steering: SteeringAngle,
+  speed_limit: u16,  // In millimeters a second. 0 commands a stop.
+  status: Status,
+  pose: Pose?,  // This is known while searching too, if the bars agree, to help line the truck up.
+  survey: Survey,
+}
+
+pub type Driver {
+  pub readonly config: Config,
+  detector: Detector,
+  front: Receiver,
+  rear: Receiver,
+  lock: Lock,
+  track: Track? = none,
+}
+  claim @lock.rules == @config.lock
+  claim if @lock.status.may_move() { @track is not none }
+
+pub fn Driver.new(frequency: Frequency, settings: Config = Config {}) -> Driver {
+  Driver {
+    config: settings,
+    detector: Detector(frequency),
+    front: Receiver(settings.pilot_level, settings.min_signal),
+    rear: Receiver(settings.pilot_level, settings.min_signal),
+    lock: Lock(settings.lock),
+  }
+}
+
+pub fn Driver.frequency(self) -> Frequency { @detector.frequency }
+
+pub fn Driver.status(self) -> Status { @lock.status }
+
+// Takes in the next block of samples, and how the truck moved while it was recorded.
+pub fn Driver.step(edit self, block: Block, moved: Motion) -> Command {
+  front = @front.receive(@detector.measure_bar(block.front))
+  rear = @rear.receive(@detector.measure_bar(block.rear))
+  @guide(survey.find_wire(front, rear, @config.geometry), moved)
+}
+
+fn Driver.guide(edit self, sighted: Survey, moved: Motion) -> Command {
+  var believed = sighted
+  if edit @track is some(track) {
+    believed = track.update(sighted, moved, @config.geometry)
+  } else {
+    @track = Track.start(sighted)
+  }
+
+  evidence = Evidence.of(believed)
+  is_lined_up = @track is some(track) and track.is_lined_up(@config.geometry)
+  @lock.update(evidence, is_lined_up, moved.micrometers())
+
+  // Only the lock limits how long a track may go uncorrected, so without one it starts again.
+  if evidence is not :agreed and not @lock.status.may_move() { @track = none }
+  @command(believed, moved.direction)
+}
+
+fn Driver.command(self, believed: Survey, direction: Direction) -> Command {
+  Config { geometry, limits, .. } = @config
+  status = @status()
+  stand = Command { steering: 0, speed_limit: 0, status, pose: none, survey: believed }
+  track = @track else return stand
+  pose = track.pose(geometry)
+  speed_limit = match status {
+    :locked => control.locked_speed(track, geometry, limits)
+    :bridging | :coasting => limits.creep_speed
+    :searching | :stopped(_) => return Command { ..stand, pose }
+  }
+
+  Command {
+    ..stand,
+    pose,
+    speed_limit,
+    steering: control.steering(pose, direction, geometry, limits),
+  }
+}

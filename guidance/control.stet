@@ -27,7 +27,7 @@ const creep_offset = 0.4
 pub fn locked_speed(track: Track, geometry: Geometry, limits: Limits) -> u16 {
   claim limits.creep_speed <= result <= limits.max_speed
 
-  offset = max(track.front.abs(), track.rear.abs()) / geometry.reach()
+  offset = track.worst_offset() / geometry.reach()
   closeness = (creep_offset - offset) / (creep_offset - full_speed_offset)
   range = limits.max_speed - limits.creep_speed
   limits.creep_speed + u16((closeness * F64(range)).round().to_int_clamped(0, range))

@@ -29,6 +29,14 @@ pub fn Track.pose(self, geometry: Geometry) -> Pose {
   Pose { offset: along_axle / (1.0 + slope * slope).sqrt(), heading: 1000.0 * slope.atan() }
 }
 
+// One end of a truck swings out as it steers toward the wire. Starting within half the reach leaves
+// room for that.
+pub fn Track.is_lined_up(self, geometry: Geometry) -> Bool {
+  @worst_offset() <= geometry.reach() / 2.0
+}
+
+pub fn Track.worst_offset(self) -> F64 { max(@front.abs(), @rear.abs()) }
+
 fn Track.slope(self, geometry: Geometry) -> F64 {
   (@front - @rear) / (F64(geometry.front_bar) - F64(geometry.rear_bar))
 }

@@ -21,7 +21,7 @@ pub data Survey { front: Sighting, rear: Sighting }
 // The cosine of the largest phase angle between the bars, which is 45 degrees.
 const min_phase_match = 0.707
 
-pub fn Survey.of(front: Reception, rear: Reception, geometry: Geometry) -> Survey {
+pub fn find_wire(front: Reception, rear: Reception, geometry: Geometry) -> Survey {
   Survey { front: sight(front, rear, geometry), rear: sight(rear, front, geometry) }
 }
 

@@ -9,7 +9,7 @@ fn look(wires: [Wire], truck: Truck = Truck {}, steel: [Steel] = []) -> Survey {
   var world = World(copy wires, truck), front = Receiver(2000, 200), rear = Receiver(2000, 200)
   world.steel.extend(steel)
   block = world.sample()
-  Survey.of(
+  find_wire(
     front.receive(tuned.measure_bar(block.front)),
     rear.receive(tuned.measure_bar(block.rear)),
     truck.geometry,
@@ -66,7 +66,7 @@ test "magnetized steel is recognized by the field's shape" {
 test "a bar over the return wire doesn't match one over the guide wire" {
   side = Phasor { re: 780.0, im: 0.0 }
   center = Phasor { re: 2000.0, im: 0.0 }
-  seen = Survey.of(:heard([side, center, side]), :heard([-side, -center, -side]), Geometry {})
+  seen = find_wire(:heard([side, center, side]), :heard([-side, -center, -side]), Geometry {})
   expect seen.front is :out_of_phase and seen.rear is :out_of_phase
 }
 

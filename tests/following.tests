@@ -1,0 +1,35 @@
+import wireguide/simulator { Truck }
+import ./rig { Rig, guide, worn_truck }
+
+test "the truck stands until the tenth block of agreement" {
+  var rig = Rig([guide])
+  expect rig.run(9).all(command => command.status is :searching and command.speed_limit == 0)
+  command = rig.step()
+  expect command.status is :locked and command.speed_limit == 2500
+}
+
+test "the pose is reported, but there's no lock, until the truck is lined up" {
+  var rig = Rig([guide], Truck { ..worn_truck, y: 40.0, heading: 50.0 })
+  expect rig.run(100).all(command => command.status is :searching)
+  pose = rig.step().pose else panic("both bars can place the wire")
+  expect (pose.offset - 40.0).abs() < 2.0 and (pose.heading - 50.0).abs() < 3.0
+}
+
+test "the truck settles on the wire from each corner of the lock's range, in both directions" {
+  front = each(-72.0, 72.0)
+  rear = each(-72.0, 72.0)
+  truck = Truck { ..worn_truck, y: (front + 3.0 * rear) / 4.0, heading: (front - rear) / 1.6 }
+  var rig = Rig([guide], truck)
+  rig.direction = each(:forward, :backward)
+  _ = rig.run(1200)
+  command = rig.step()
+  expect command.status is :locked and command.speed_limit == 2500
+  expect rig.offset() < 3.0 and rig.worst_offset < 110.0
+}
+
+test "a worn truck keeps its lock, and stays within 4 mm of the wire" (seed: u32) {
+  var rig = Rig([guide], seed: seed)
+  if seed % 2 == 1 { rig.direction = :backward }
+  expect rig.run(400)[9..].all(command => command.status is :locked)
+  expect rig.worst_offset < 4.0
+}

@@ -1,0 +1,50 @@
+// A driver and a simulated truck in a closed loop.
+import wireguide { Command, Config, Direction, Driver }
+import wireguide/simulator { Truck, Wire, World }
+
+pub const guide = Wire { frequency: 6250.0 }
+
+// A truck with unequal coils, a loud motor and a wheel that isn't quite straight.
+pub const worn_truck = Truck {
+  front_gains: [0.7, 1.1, 1.4],
+  rear_gains: [1.3, 0.8, 0.9],
+  motor_whine: 3000.0,
+  noise: 100.0,
+  steering_error: 2.0,
+}
+
+pub data Rig {
+  world: World,
+  driver: Driver,
+  direction: Direction = :forward,
+  worst_offset: F64 = 0.0,  // The furthest that either bar has really been from y = 0.
+}
+
+pub fn Rig.new(
+  take wires: List<Wire>,
+  truck: Truck = worn_truck,
+  config: Config = Config {},
+  seed: Int = 1,
+) -> Rig {
+  Rig { world: World(wires, truck, seed), driver: Driver(6250, config) }
+}
+
+pub fn Rig.step(edit self) -> Command {
+  command = @driver.step(@world.sample(), @world.truck.motion)
+  @world.truck.drive(@direction, command.speed_limit, command.steering)
+  @worst_offset = max(@worst_offset, @offset())
+  command
+}
+
+pub fn Rig.run(edit self, blocks: Int) -> List<Command> {
+  var commands = List<Command>()
+  for _ in 0..blocks { commands.push(@step()) }
+  commands
+}
+
+pub fn Rig.offset(self) -> F64 {
+  truck = @world.truck
+  (_, front) = truck.point(F64(truck.geometry.front_bar))
+  (_, rear) = truck.point(F64(truck.geometry.rear_bar))
+  max(front.abs(), rear.abs())
+}
