@@ -84,6 +84,25 @@ pub fn Driver.step(edit self, block: Block, moved: Motion) -> Command {
   @guide(survey.find_wire(front, rear, @config.geometry), moved)
 }
 
+// Call this in place of `step` when a block's samples didn't arrive. It counts as a lost block.
+pub fn Driver.step_without_samples(edit self, moved: Motion) -> Command {
+  @guide(Survey { front: :unheard(:no_samples), rear: :unheard(:no_samples) }, moved)
+}
+
+// Lets a stopped driver search for the wire again. At any other time it does nothing.
+pub fn Driver.resume(edit self) {
+  if @status() is :stopped(_) { @lock = Lock(@config.lock) }
+}
+
+// Changes to another wire. The truck has to stand until it locks on that one, and a stopped driver
+// stays stopped. Selecting the current frequency does nothing.
+pub fn Driver.select(edit self, frequency: Frequency) {
+  if frequency == @frequency() { return }
+  @detector = Detector(frequency)
+  if @lock.status is not :stopped(_) { @lock = Lock(@config.lock) }
+  @track = none
+}
+
 fn Driver.guide(edit self, sighted: Survey, moved: Motion) -> Command {
   var believed = sighted
   if edit @track is some(track) {

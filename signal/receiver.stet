@@ -5,6 +5,7 @@ import ./phasor { Phasor }
 
 // Why a bar has no signal.
 pub type Fault =
+  | no_samples    // The block never arrived.
   | clipped       // A sample was at the ADC's limit.
   | bad_coil      // A coil's pilot tone was under half or over twice its nominal level.
   | weak          // There's too little at the selected frequency.

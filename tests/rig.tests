@@ -29,6 +29,14 @@ pub fn Rig.new(
   Rig { world: World(wires, truck, seed), driver: Driver(6250, config) }
 }
 
+// Returns a rig whose truck is locked on, and has been speeding up for a second.
+pub fn Rig.under_way(take wires: List<Wire>, config: Config = Config {}) -> Rig {
+  var rig = Rig(wires, config: config)
+  _ = rig.run(110)
+  expect rig.driver.status() is :locked and rig.world.truck.motion.speed >= 1000
+  rig
+}
+
 pub fn Rig.step(edit self) -> Command {
   command = @driver.step(@world.sample(), @world.truck.motion)
   @world.truck.drive(@direction, command.speed_limit, command.steering)

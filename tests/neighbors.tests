@@ -1,0 +1,46 @@
+import wireguide/simulator { Truck, Wire }
+import ./rig { Rig, guide, worn_truck }
+
+const loud_neighbor = Wire { frequency: 6650.0, y: 60.0, strength: 16_000.0 }
+
+test "a much stronger wire alongside doesn't pull the truck over" {
+  var rig = Rig.under_way([guide, loud_neighbor])
+  expect rig.run(500).all(command => command.status is :locked)
+  expect rig.worst_offset < 4.0
+}
+
+test "when the selected wire dies, a stronger one in the same slot doesn't take its place" {
+  var rig = Rig.under_way([guide])
+  frequency = each(3125.0, 5200.0, 6150.0, 6200.0, 6300.0, 6350.0, 6450.0, 6650.0, 12_500.0)
+  rig.world.wires = [Wire { frequency, strength: each(2000.0, 16_000.0) }]
+  expect rig.run(10)[9].status is :stopped(:signal_lost)
+  rig.driver.resume()
+  expect rig.run(200).all(command => command.status is :searching)
+  expect rig.driver.frequency() == 6250
+}
+
+test "there's no lock with one bar over the selected wire and the other over its neighbor" {
+  // The front bar is at y = 300, and the rear one at y = -100.
+  truck = Truck { ..worn_truck, heading: 252.7 }
+  (y, other_y) = each((300.0, -100.0), (-100.0, 300.0))
+  var rig = Rig([Wire { ..guide, y }, Wire { frequency: 7000.0, y: other_y }], truck)
+  for command in rig.run(100) {
+    expect command.survey.front is :wire(_) or command.survey.rear is :wire(_)
+    expect command.status is :searching
+  }
+}
+
+test "there's no lock with one bar over the wire and the other over its return" {
+  truck = Truck { ..worn_truck, heading: 252.7 }
+  var rig = Rig([Wire { ..guide, y: 300.0 }, Wire { ..guide, y: -100.0, strength: -2000.0 }], truck)
+  expect rig.run(100)
+    .all(command => command.status is :searching and command.survey.front is :out_of_phase)
+}
+
+test "selecting the neighbor halts the truck, and then moves it over" {
+  var rig = Rig.under_way([guide, loud_neighbor])
+  rig.driver.select(6650)
+  expect rig.run(9).all(command => command.status is :searching and command.speed_limit == 0)
+  expect rig.run(1000).all(command => command.status is :locked)
+  expect (rig.world.truck.y - 60.0).abs() < 3.0
+}

@@ -1,0 +1,79 @@
+import wireguide { Config, LockRules }
+import wireguide/simulator { Truck, Wire, World }
+import ./rig { Rig, guide, worn_truck }
+
+type Mishap = wire_cut | front_coil_dead | rear_coil_dead | pilot_dead | overload | knocked_aside
+
+fn suffer(edit world: World, mishap: Mishap) {
+  match mishap {
+    :wire_cut => world.wires.clear()
+    :front_coil_dead => world.truck.front_gains[0] = 0.0
+    :rear_coil_dead => world.truck.rear_gains[2] = 0.0
+    :pilot_dead => world.truck.pilot_level = 0.0
+    :overload => world.truck.motor_whine = 40_000.0
+    :knocked_aside => world.truck.y += 50.0
+  }
+}
+
+test "any loss of signal commands a stop on exactly the last allowed block" {
+  allowed = each(1, 10, 25)
+  var rig = Rig.under_way([guide], Config { lock: LockRules { allowed_lost_blocks: u32(allowed) } })
+  suffer(edit rig.world, each(Mishap.all))
+  expect rig.run(allowed - 1)
+    .all(command => command.status is :coasting and command.speed_limit == 500)
+  for command in rig.run(60) {
+    expect command.status is :stopped(:signal_lost)
+    expect command.speed_limit == 0 and command.steering == 0
+  }
+
+  expect rig.world.truck.motion.speed == 0
+}
+
+test "blocks that never arrive count as lost" {
+  var rig = Rig.under_way([guide])
+  motion = rig.world.truck.motion
+  for _ in 0..9 {
+    expect rig.driver.step_without_samples(motion).status is :coasting
+  }
+
+  expect rig.driver.step_without_samples(motion).status is :stopped(:signal_lost)
+}
+
+test "shorter dropouts are ridden out" {
+  var rig = Rig.under_way([guide])
+  for _ in 0..5 {
+    rig.world.wires.clear()
+    expect rig.run(9).all(command => command.status is :coasting)
+    rig.world.wires.push(guide)
+    expect rig.step().status is :locked
+  }
+}
+
+test "a stop lasts until it's resumed, and then the lock has to be earned again" {
+  var rig = Rig.under_way([guide])
+  rig.world.wires.clear()
+  _ = rig.run(10)
+  rig.world.wires = [guide, Wire { frequency: 7000.0 }]
+  rig.driver.select(each(6250, 7000))
+  expect rig.run(100).all(command => command.status is :stopped(_) and command.speed_limit == 0)
+  rig.driver.resume()
+  expect rig.run(9).all(command => command.status is :searching)
+  expect rig.step().status is :locked
+}
+
+test "resuming and reselecting in every block don't put off a stop" {
+  var rig = Rig.under_way([guide])
+  rig.world.wires.clear()
+  for _ in 0..9 {
+    expect rig.step().status is :coasting
+    rig.driver.resume()
+    rig.driver.select(6250)
+  }
+
+  expect rig.step().status is :stopped(:signal_lost)
+}
+
+test "noise alone never gives a lock" (seed: u32, noise: u8) {
+  var rig = Rig([], Truck { ..worn_truck, noise: 25.0 * F64(noise) }, seed: seed)
+  expect rig.run(200).all(command => command.status is :searching)
+}
