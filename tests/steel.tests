@@ -1,0 +1,65 @@
+import wireguide { Direction, Status }
+import wireguide/simulator { Steel }
+import ./rig { Rig, guide }
+
+// Drives over a strip that begins 4 m away, until the truck is 4 m past it or has come to a stop.
+// Returns the rig, and each change of status.
+fn cross(strip: Steel, direction: Direction) -> (Rig, List<Status>) {
+  var rig = Rig([guide]), statuses = List<Status>()
+  rig.direction = direction
+  rig.world.steel.push(Steel { ..strip, x: direction.sign * (4000.0 + strip.length / 2.0) })
+  for _ in 0..3000 {
+    status = rig.step().status
+    statuses.push(status)
+    if rig.world.truck.x.abs() > 8000.0 + strip.length { break }
+    if status is :stopped(_) and rig.world.truck.motion.speed == 0 { break }
+  }
+
+  statuses.dedup()
+  (rig, statuses)
+}
+
+test "the truck keeps its lock and its line over eddy currents" {
+  strip = Steel { x: 0.0, y: each(-100.0, 50.0), eddy_share: 0.6 }
+  (rig, statuses) = cross(strip, each(Direction.all))
+  expect statuses == [:searching, :locked]
+  expect rig.worst_offset < 4.0
+}
+
+test "each bar in turn bridges a magnetized plate" {
+  strip = Steel { x: 0.0, y: each(-100.0, 100.0), magnetic_share: each(-0.6, 0.6) }
+  (rig, statuses) = cross(strip, each(Direction.all))
+  expect statuses[1..].all(status => status is :locked | :bridging)
+  expect statuses.count(status => status is :bridging) >= 2 and statuses.last() == :locked
+  expect rig.worst_offset < 6.0
+}
+
+test "a rail that's too long to bridge stops the truck" {
+  rail = Steel { x: 0.0, y: 100.0, length: 3000.0, magnetic_share: -0.6 }
+  (rig, statuses) = cross(rail, each(Direction.all))
+  expect statuses.last() == :stopped(:unlocked_too_far)
+  expect rig.worst_offset < 15.0
+}
+
+data AnyStrip {
+  y: Int where -300 <= it <= 300,
+  length: Int where 50 <= it <= 10_000,
+  eddy_percent: Int where 0 <= it <= 100,
+  magnetic_percent: Int where -100 <= it <= 100,
+}
+
+test "no strip pulls either end of the truck 30 mm off the wire" (
+  drawn: AnyStrip,
+  direction: Direction,
+) {
+  strip = Steel {
+    x: 0.0,
+    y: F64(drawn.y),
+    length: F64(drawn.length),
+    eddy_share: F64(drawn.eddy_percent) / 100.0,
+    magnetic_share: F64(drawn.magnetic_percent) / 100.0,
+  }
+
+  (rig, statuses) = cross(strip, direction)
+  expect statuses.has(:locked) and rig.worst_offset < 30.0
+}
