@@ -7,6 +7,8 @@
 
 pub module
 
+must not panic
+
 import ./config
 import ./guidance/control
 import ./guidance/lock { Evidence, Lock }
@@ -62,8 +64,14 @@ pub type Driver {
 }
   claim @lock.rules == @config.lock
   claim if @lock.status.may_move() { @track is not none }
+  claim every pub method { @config == old @config }
+  // Nothing that the coils hear can retune the driver.
+  claim every pub method except [select] { identical(@detector, old @detector) }
 
 pub fn Driver.new(frequency: Frequency, settings: Config = Config {}) -> Driver {
+  claim result.frequency() == frequency and result.config == settings
+  claim result.status() is :searching
+
   Driver {
     config: settings,
     detector: Detector(frequency),
@@ -77,8 +85,14 @@ pub fn Driver.frequency(self) -> Frequency { @detector.frequency }
 
 pub fn Driver.status(self) -> Status { @lock.status }
 
+// How many blocks in a row have been lost since the truck was allowed to move, up to its stop.
+pub fn Driver.lost_blocks(self) -> u32 { @lock.lost_blocks }
+
 // Takes in the next block of samples, and how the truck moved while it was recorded.
 pub fn Driver.step(edit self, block: Block, moved: Motion) -> Command {
+  claim never allocates
+  claim terminates
+
   front = @front.receive(@detector.measure_bar(block.front))
   rear = @rear.receive(@detector.measure_bar(block.rear))
   @guide(survey.find_wire(front, rear, @config.geometry), moved)
@@ -97,6 +111,11 @@ pub fn Driver.resume(edit self) {
 // Changes to another wire. The truck has to stand until it locks on that one, and a stopped driver
 // stays stopped. Selecting the current frequency does nothing.
 pub fn Driver.select(edit self, frequency: Frequency) {
+  claim @frequency() == frequency
+
+  // A lock on one wire is never carried over to another.
+  claim if frequency != (old self).frequency() { not @status().may_move() }
+
   if frequency == @frequency() { return }
   @detector = Detector(frequency)
   if @lock.status is not :stopped(_) { @lock = Lock(@config.lock) }
