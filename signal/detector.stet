@@ -10,6 +10,9 @@ pub data Reading {
   // Whatever leaked into `wire` from nearby frequencies, times its distance in Hz. A tone that is
   // exactly on the selected frequency adds nothing to it.
   detuning: Phasor,
+  // The same, times the distance squared. Tones on opposite sides can cancel in `detuning`, but
+  // then they add up here.
+  spread: Phasor,
   pilot: Phasor,
   is_clipped: Bool,
 }
@@ -21,8 +24,8 @@ type Level = i16 where -reference_peak <= it <= reference_peak
 type Wave = [Level; block_size]
 type Envelope = [F64; block_size]
 
-// A cosine and a sine for each of a Reading's three phasors.
-const wave_count = 6
+// A cosine and a sine for each of a Reading's four phasors.
+const wave_count = 8
 
 type Waves = [Wave; wave_count]
 
@@ -33,8 +36,18 @@ pub fn Detector.new(frequency: Frequency) -> Detector {
 
   (wire_cos, wire_sin) = reference_waves(frequency, window)
   (detuning_cos, detuning_sin) = reference_waves(frequency, window_slope)
+  (spread_cos, spread_sin) = reference_waves(frequency, half_window_bend)
   (pilot_cos, pilot_sin) = reference_waves(pilot_frequency, window)
-  waves = [wire_cos, wire_sin, detuning_cos, detuning_sin, pilot_cos, pilot_sin]
+  waves = [
+    wire_cos,
+    wire_sin,
+    detuning_cos,
+    detuning_sin,
+    spread_cos,
+    spread_sin,
+    pilot_cos,
+    pilot_sin,
+  ]
   Detector { frequency, waves }
 }
 
@@ -47,7 +60,8 @@ pub fn Detector.measure(self, coil: CoilSamples) -> Reading {
   Reading {
     wire: to_counts(sums[0], sums[1]),
     detuning: to_counts(sums[2], sums[3]) * hertz_per_bin,
-    pilot: to_counts(sums[4], sums[5]),
+    spread: to_counts(sums[4], sums[5]) * (2.0 * hertz_per_bin * hertz_per_bin),
+    pilot: to_counts(sums[6], sums[7]),
     is_clipped,
   }
 }
@@ -62,6 +76,10 @@ const window: Envelope = envelope((harmonic, angle) => (harmonic * angle).cos())
 // Detecting with the window's derivative scales each tone by its distance from the reference, in
 // bins. That tells a weak tone on frequency from a strong one beside it.
 const window_slope: Envelope = envelope((harmonic, angle) => -harmonic * (harmonic * angle).sin())
+
+// The second derivative scales a tone by that distance squared. It's halved to stay within 1.
+const half_window_bend: Envelope =
+  envelope((harmonic, angle) => -0.5 * harmonic * harmonic * (harmonic * angle).cos())
 
 fn envelope(term: fn(F64, F64) -> F64) -> Envelope {
   var values = [0.0; block_size]

@@ -39,6 +39,12 @@ test "detuning says how far away a nearby tone is" {
   expect (reading.detuning.amplitude() / reading.wire.amplitude() - F64(distance.abs())).abs() < 3.0
 }
 
+test "spread is the square of a nearby tone's distance" {
+  distance = each(-200, -50, 0, 50, 100, 200)
+  reading = Detector(6250).measure(tone(6250 + distance, 30_000.0))
+  expect (reading.spread.amplitude() / reading.wire.amplitude() - F64(distance.pow(2))).abs() < 50.0
+}
+
 test "one sample at either limit counts as clipping" {
   detector = Detector(6250)
   for at in 0..block_size {
@@ -57,6 +63,7 @@ test "one sample at either limit counts as clipping" {
 
 // So quantizing them never clamps.
 expect window.all(value => value.abs() <= 1.0) and window_slope.all(value => value.abs() <= 1.0)
+expect half_window_bend.all(value => value.abs() <= 1.0)
 
 fn plain_correlate(coil: CoilSamples, waves: Waves) -> ([Int; wave_count], Bool) {
   var sums = [0; wave_count]

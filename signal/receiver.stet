@@ -24,6 +24,9 @@ const gain_smoothing = 1.0 / 16.0
 // In Hz. This leaves room for noise, and for a line driver that's 10 Hz out.
 const max_detuning = 25.0
 
+// In Hz squared. It refuses a pair of tones that are 50 Hz to either side.
+const max_spread = 45.0 * 45.0
+
 pub fn Receiver.new(pilot_level: Amplitude, min_signal: Amplitude) -> Receiver {
   Receiver { pilot_level, min_signal }
 }
@@ -32,16 +35,19 @@ pub fn Receiver.receive(edit self, coils: [Reading; 3]) -> Reception {
   if coils.any(coil => coil.is_clipped) { return :unheard(:clipped) }
   gains = @update_gains(coils) else return :unheard(:bad_coil)
 
-  var field = [Phasor { re: 0.0, im: 0.0 }; 3], power = 0.0, detuning_power = 0.0
+  var field = [Phasor { re: 0.0, im: 0.0 }; 3]
+  var power = 0.0, detuning_power = 0.0, spread_power = 0.0
   for at, coil in coils {
     correction = 1.0 / gains[at]
     field[at] = coil.wire * correction
     power += field[at].power()
     detuning_power += (coil.detuning * correction).power()
+    spread_power += (coil.spread * correction).power()
   }
 
   if power < F64(@min_signal) * F64(@min_signal) { return :unheard(:weak) }
   if detuning_power > power * max_detuning * max_detuning { return :unheard(:interference) }
+  if spread_power > power * max_spread * max_spread { return :unheard(:interference) }
   :heard(field)
 }
 

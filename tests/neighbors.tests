@@ -44,3 +44,11 @@ test "selecting the neighbor halts the truck, and then moves it over" {
   expect rig.run(1000).all(command => command.status is :locked)
   expect (rig.world.truck.y - 60.0).abs() < 3.0
 }
+
+// Their sum is a tone at the selected frequency, whose beat can keep step with the blocks.
+test "two wires on either side of the selected frequency aren't taken for it" {
+  distance = each(50.0, 100.0, 200.0, 300.0)
+  below = Wire { frequency: 6250.0 - distance, strength: 8000.0 }
+  var rig = Rig([below, Wire { ..below, frequency: 6250.0 + distance }])
+  expect rig.run(100).all(command => command.status is :searching)
+}
