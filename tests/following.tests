@@ -1,3 +1,4 @@
+import wireguide { Config, Geometry }
 import wireguide/simulator { Truck }
 import ./rig { Rig, guide, worn_truck }
 
@@ -32,4 +33,18 @@ test "a worn truck keeps its lock, and stays within 4 mm of the wire" (seed: u32
   if seed % 2 == 1 { rig.direction = :backward }
   expect rig.run(400)[9..].all(command => command.status is :locked)
   expect rig.worst_offset < 4.0
+}
+
+test "a smaller truck that's steered from behind settles too" {
+  geometry = Geometry {
+    wheelbase: 1200,
+    front_bar: 100,
+    rear_bar: -1100,
+    coil_spacing: 70,
+    coil_height: 60,
+  }
+
+  var rig = Rig([guide], Truck { ..worn_truck, geometry, y: 50.0 }, Config { geometry })
+  rig.direction = each(:forward, :backward)
+  expect rig.run(1200)[1199].status is :locked and rig.offset() < 3.0
 }
