@@ -18,3 +18,14 @@
    than creep speed while it's locked.
 6. Steel, motor noise and unequal coils don't steer the truck into the racks.
 7. No block of samples can crash or hang the driver.
+
+## Other rules
+- The bars agree when each places the wire where the truck's motion predicts (within 15 mm), their
+  phases are within 45 degrees, and their currents are within 25%.
+- A bar places the wire up to 1.5 coil spacings to either side. A wire beyond that is a lost signal.
+- One clipped sample loses its block, as does a coil with under half or over twice its nominal gain.
+- The wire's frequency may be 10 Hz from the selected one.
+- Any block that isn't lost starts the count of lost blocks again.
+- A searching or stopped truck is told to steer straight.
+- `select` doesn't end a stop. Selecting the current frequency does nothing, and nor does resuming a
+  driver that isn't stopped.

@@ -1,3 +1,95 @@
 # wireguide
 
-A guidance driver that locks a simulated forklift onto a signal wire in the floor.
+A Stet package that locks a forklift onto a signal wire in the floor. Every 10 ms you give it the
+samples from the truck's coils, and it returns a steering angle and a speed limit. It separates
+neighboring frequencies, balances the coils' gains and sees through distortion from steel. A
+simulated truck and aisle come with it, and it has only been tried on those.
+
+## Using it
+
+Add it with `stet add DIR local/wireguide`, where DIR is this folder.
+
+```stet
+import local/wireguide { Driver }
+import local/wireguide/simulator { Truck, Wire, World }
+
+fn main() {
+  var world = World([Wire { frequency: 6250.0 }], Truck { y: 50.0, noise: 100.0 })
+  var driver = Driver(6250)
+  for _ in 0..1000 {
+    command = driver.step(world.sample(), world.truck.motion)
+    world.truck.drive(:forward, command.speed_limit, command.steering)
+  }
+
+  Console.print("{driver.status()}, {world.truck.y.abs().to_fixed(0)} mm from the wire")
+}
+```
+
+That prints `locked, 0 mm from the wire`. For a run past a stronger wire, a steel plate and a break,
+build the demo: `stet build demo/main.stet -o tmp/demo && tmp/demo`.
+
+| Call | What it does |
+|-|-|
+| `Driver(frequency, config)` | Starts searching for a wire of 500 to 20,000 Hz. The `Config` is optional, and config.stet has its defaults. |
+| `step(block, motion)` | Takes a block, with the truck's direction, speed and wheel angle, and returns a `Command`. |
+| `step_without_samples(motion)` | Counts a block that didn't arrive as lost. The driver has no clock, so call this, and don't repeat an old block. |
+| `select(frequency)` | Changes to another wire, which needs a new lock. |
+| `resume()` | Starts a new search after a stop. |
+
+A `Command` also has the truck's offset and heading, what each end of the truck heard, and a status:
+
+| Status | Meaning, with the default settings | Speed limit |
+|-|-|-|
+| `searching` | The ends haven't yet agreed on the wire, within 75 mm of it, for 10 blocks in a row. | 0 |
+| `locked` | They agreed in this block. | 500 to 2,500 mm/s, by the offset |
+| `bridging` | Both hear the wire, but steel keeps them from agreeing. | 500 mm/s |
+| `coasting` | The signal has been lost for fewer than 10 blocks. | 500 mm/s |
+| `stopped` | It was lost for 10 blocks, or the truck went over 1 m without a lock. | 0 |
+
+Lengths are in millimeters and angles in milliradians. Left is positive.
+
+## How it works
+
+The truck has a bar of three coils at each end. A block is 480 16-bit samples of each, at 48 kHz.
+
+1. **Detection** multiplies the samples by windowed reference waves at the selected frequency.
+   Further references show whether what got through really has that frequency.
+2. **Balancing** divides each coil by its response to a 21 kHz pilot tone, which the hardware has to
+   feed equally to all six. That also finds a dead coil.
+3. **The survey** drops what's out of phase with the wire, which is steel's eddy currents. Three
+   coils then give the wire's offset, depth and current. A wrong depth means magnetized steel.
+4. **Tracking** blends the offsets with the wheels' motion, and refuses sudden jumps.
+5. **The lock** sets the status, and **control** the steering and the speed.
+
+The first three are in signal/, and the rest in guidance/. A block takes about 1 µs on a Xeon with
+AVX2, so bench/main.stet gets through an eight-hour shift in two or three seconds.
+
+Wires that share an aisle should be at least 400 Hz apart. A closer one is interference: it stops
+the truck, or shifts the measured offset if it's faint. Steel that moves the field without changing
+its shape can't be told from a bend in the wire, and the truck follows it.
+
+## What's proved
+
+For all samples, settings and orders of calls (proved.stet and wireguide.stet):
+- Lock is reported only in a block where both bars report a wire, with currents within 25% of each
+  other. Once the truck may move, every such block is locked.
+- When the bars have reported no usable signal for the allowed number of blocks in a row, the speed
+  limit is 0.
+- Only `select` changes the frequency that the driver is tuned to, and a lock never carries over.
+- The speed limit is 0 until a lock, and after a stop until `resume` and a new lock.
+- Steering and speed stay within your limits, and only a locked truck gets more than creep speed.
+- The driver never panics, and `step` always finishes and never allocates.
+
+## What's only tested
+
+That the bars' reports are true of the floor, and that the steering works, is only tested, against
+the simulator:
+- Without noise, offsets are right to 0.5 mm, up to 145 mm from the wire.
+- A tone 400 Hz away is 70 dB down. A wire 30 Hz or more away isn't taken for the selected one, and
+  nor is a pair 50 Hz or more to either side. There's no lock on noise, or with one bar over a
+  neighbor or the return wire.
+- A truck with unequal coils and a loud motor settles in either direction, and stays within 4 mm,
+  even beside a wire that's eight times as strong.
+- A steel strip pulls it less than 30 mm off, whether it crosses or stops.
+- Locks and stops come on exactly the right block, compared with a plain model.
+- The vector code gives the same sums as a plain loop.
