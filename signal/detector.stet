@@ -1,5 +1,7 @@
 // Synchronous detection: a coil's samples are multiplied by reference waves and summed, which
 // keeps a tone at the reference's frequency and cancels the others.
+part detector_proofs
+
 import math { tau }
 import ./phasor { Phasor }
 import ./samples { BarSamples, CoilSamples, Frequency, block_size, pilot_frequency, sample_rate }
@@ -109,18 +111,63 @@ fn quantize(value: F64) -> Level {
 
 fn to_counts(re: Int, im: Int) -> Phasor { Phasor { re: F64(re), im: F64(im) } * counts_per_sum }
 
+// The exact dot product of the first so many samples with a wave.
+spec fn dot(coil: CoilSamples, wave: Wave, count: Int) -> Int {
+  if not (0 < count <= block_size) { return 0 }
+  dot(coil, wave, count - 1) + Int(coil[count - 1]) * Int(wave[count - 1])
+}
+
+spec fn has_clipped_sample(coil: CoilSamples) -> Bool {
+  opaque
+  any at in 0..block_size { coil[at] == -32_768 or coil[at] == 32_767 }
+}
+
 // Returns the coil's dot product with each wave, and whether a sample is at the ADC's limit.
 // Each lane adds two neighboring products at a time, which is a single instruction.
 simd fn correlate(coil: CoilSamples, waves: Waves) -> ([Int; wave_count], Bool) {
+  // The sums are exact, so none has wrapped.
+  claim every wave in 0..wave_count { result.0[wave] == dot(coil, waves[wave], block_size) }
+  claim result.1 == has_clipped_sample(coil)
+
   var lanes = [[i32(0); 8]; wave_count]
   var lowest = [i16(0); 16], highest = [i16(0); 16]
   for row in 0..block_size / 16 {
+    // Each lane holds its exact share of the rows so far.
+    invariant every w in 0..wave_count {
+      every k in 0..8 { lanes[w][k] == lane_total(coil, waves[w], k, row) }
+    }
+
+    invariant every k in 0..16 {
+      (lowest[k] == -32_768) == any r in 0..row { coil[16 * r + k] == -32_768 }
+    }
+
+    invariant every k in 0..16 {
+      (highest[k] == 32_767) == any r in 0..row { coil[16 * r + k] == 32_767 }
+    }
+
     at = 16 * row
     for k in 0..16 { lowest[k] = min(lowest[k], coil[at + k]) }
     for k in 0..16 { highest[k] = max(highest[k], coil[at + k]) }
     for wave in 0..wave_count {
+      invariant every w in 0..wave_count {
+        every k in 0..8 {
+          lanes[w][k] == lane_total(coil, waves[w], k, if w < wave { row + 1 } else { row })
+        }
+      }
+
       for k in 0..8 {
-        // This never wraps, because of reference_peak. A checked sum would be much slower.
+        invariant every w in 0..wave_count {
+          every j in 0..8 {
+            lanes[w][j] == lane_total(
+              coil,
+              waves[w],
+              j,
+              if w < wave or (w == wave and j < k) { row + 1 } else { row },
+            )
+          }
+        }
+
+        // reference_peak keeps this from wrapping, and a checked sum would be much slower.
         lanes[wave][k] +%= i32(coil[at + 2 * k]) * i32(waves[wave][at + 2 * k])
           + i32(coil[at + 2 * k + 1]) * i32(waves[wave][at + 2 * k + 1])
       }
@@ -129,15 +176,24 @@ simd fn correlate(coil: CoilSamples, waves: Waves) -> ([Int; wave_count], Bool) 
 
   var sums = [0; wave_count]
   for wave in 0..wave_count {
+    proof lanes_make_dot(coil, waves[wave], block_size / 16)
     var sum = 0
-    for k in 0..8 { sum += lanes[wave][k] }
+    for k in 0..8 {
+      invariant sum == first_lanes_total(coil, waves[wave], k, block_size / 16)
+
+      sum += lanes[wave][k]
+    }
+
     sums[wave] = sum
   }
 
   var at_limit: u16 = 0
   for k in 0..16 {
+    invariant (at_limit != 0) == any j in 0..k { lowest[j] == -32_768 or highest[j] == 32_767 }
+
     at_limit |= if (lowest[k] == i16.min_value()) | (highest[k] == i16.max_value()) { 1 } else { 0 }
   }
 
+  proof lanes_cover_samples(coil)
   (sums, at_limit != 0)
 }
