@@ -63,6 +63,8 @@ pub type Driver {
   track: Track? = none,
 }
   claim @lock.rules == @config.lock
+  claim @front.pilot_level == @config.pilot_level and @front.min_signal == @config.min_signal
+  claim @rear.pilot_level == @config.pilot_level and @rear.min_signal == @config.min_signal
   claim if @lock.status.may_move() { @track is not none }
   claim every pub method { @config == old @config }
   // Nothing that the coils hear can retune the driver.

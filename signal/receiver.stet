@@ -16,7 +16,11 @@ pub type Field = [Phasor; 3]
 
 pub type Reception = heard(Field) | unheard(Fault)
 
-pub type Receiver { pilot_level: Amplitude, min_signal: Amplitude, gains: [F64; 3]? = none }
+pub type Receiver {
+  pub readonly pilot_level: Amplitude,
+  pub readonly min_signal: Amplitude,
+  gains: [F64; 3]? = none,
+}
 
 // Gains drift over minutes as the coils chill, so the pilot tone can be averaged for some blocks.
 const gain_smoothing = 1.0 / 16.0
@@ -31,13 +35,29 @@ pub fn Receiver.new(pilot_level: Amplitude, min_signal: Amplitude) -> Receiver {
   Receiver { pilot_level, min_signal }
 }
 
+// The power in a field's first so many coils.
+spec fn total_power(field: Field, coils: Int) -> F64 {
+  if 0 < coils <= 3 { total_power(field, coils - 1) + field[coils - 1].power() } else { 0.0 }
+}
+
 pub fn Receiver.receive(edit self, coils: [Reading; 3]) -> Reception {
+  spec is_clipped = any coil in coils { coil.is_clipped }
+  spec has_good_coils = every coil in coils {
+    0.5 <= coil.pilot.amplitude() / F64(old @pilot_level) <= 2.0
+  }
+
+  claim (result is :unheard(:clipped)) == is_clipped
+  claim (result is :unheard(:bad_coil)) == (not is_clipped and not has_good_coils)
+  claim if result is :heard(heard) { total_power(heard, 3) >= F64(@min_signal) * F64(@min_signal) }
+
   if coils.any(coil => coil.is_clipped) { return :unheard(:clipped) }
   gains = @update_gains(coils) else return :unheard(:bad_coil)
 
   var field = [Phasor { re: 0.0, im: 0.0 }; 3]
   var power = 0.0, detuning_power = 0.0, spread_power = 0.0
   for at, coil in coils {
+    invariant identical(power, total_power(field, at))
+
     correction = 1.0 / gains[at]
     field[at] = coil.wire * correction
     power += field[at].power()
@@ -45,7 +65,7 @@ pub fn Receiver.receive(edit self, coils: [Reading; 3]) -> Reception {
     spread_power += (coil.spread * correction).power()
   }
 
-  if power < F64(@min_signal) * F64(@min_signal) { return :unheard(:weak) }
+  if not (power >= F64(@min_signal) * F64(@min_signal)) { return :unheard(:weak) }
   if detuning_power > power * max_detuning * max_detuning { return :unheard(:interference) }
   if spread_power > power * max_spread * max_spread { return :unheard(:interference) }
   :heard(field)
