@@ -16,6 +16,7 @@ pub data Wire {
   y: F64 = 0.0,
   // The amplitude, in ADC counts, in a coil right above it. It's negative in a return wire.
   strength: F64 = 2000.0,
+  phase: F64 = 0.0,  // Of its cosine, at the first sample.
 }
 
 // A strip of steel, which acts as a short second wire that carries a share of each real one's
@@ -126,7 +127,7 @@ fn World.pickup(self, wire: Wire, x: F64, y: F64) -> Phasor {
     total += share * (along * coupling * falloff(y - strip.y, height))
   }
 
-  total * (wire.strength * (@truck.heading / 1000.0).cos())
+  total * Phasor.polar(wire.strength * (@truck.heading / 1000.0).cos(), wire.phase / 1000.0)
 }
 
 // The sideways field of a long straight current, as a fraction of the field right above it.

@@ -36,6 +36,12 @@ test "a tone carries on from one block into the next" {
   expect world.sample().front[1][0] == -2000  // 62.5 cycles later.
 }
 
+test "a wire's tone starts at its phase" {
+  var world = World([Wire { ..guide, phase: 1000.0 }])
+  heard = Detector(6250).measure(world.sample().front[1]).wire
+  expect (heard - Phasor.polar(2000.0, 1.0)).amplitude() < 2.0
+}
+
 test "too strong a field saturates the ADC" {
   var world = World([Wire { ..guide, strength: 50_000.0 }])
   coil = world.sample().front[1]

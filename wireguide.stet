@@ -15,7 +15,7 @@ import ./guidance/lock { Evidence, Lock }
 import ./guidance/motion
 import ./guidance/tracker { Track }
 import ./signal/detector { Detector }
-import ./signal/receiver { Receiver }
+import ./signal/receiver { Receiver, Reception }
 import ./signal/samples
 import ./signal/survey
 
@@ -95,9 +95,23 @@ pub fn Driver.step(edit self, block: Block, moved: Motion) -> Command {
   claim never allocates
   claim terminates
 
+  // The bars don't both report the wire unless they hear it in the same phase.
+  claim if result.survey.front is :wire(_) and result.survey.rear is :wire(_) {
+    survey.are_in_phase(
+      would_hear(old @front, @detector, block.front),
+      would_hear(old @rear, @detector, block.rear),
+    )
+  }
+
   front = @front.receive(@detector.measure_bar(block.front))
   rear = @rear.receive(@detector.measure_bar(block.rear))
   @guide(survey.find_wire(front, rear, @config.geometry), moved)
+}
+
+// What a receiver would make of a bar's samples. Only claims use it.
+fn would_hear(receiver: Receiver, tuned: Detector, bar: samples.BarSamples) -> Reception {
+  var trial = copy receiver
+  trial.receive(tuned.measure_bar(bar))
 }
 
 // Call this in place of `step` when a block's samples didn't arrive. It counts as a lost block.

@@ -17,5 +17,8 @@ pub fn Phasor.times(self, other: Phasor) -> Phasor {
 
 // Turns the phasor so that `re` is the part that's in phase with `reference`, whose amplitude is 1.
 pub fn Phasor.relative_to(self, reference: Phasor) -> Phasor {
-  self * Phasor { re: reference.re, im: -reference.im }
+  Phasor {
+    re: @re * reference.re + @im * reference.im,
+    im: @im * reference.re - @re * reference.im,
+  }
 }

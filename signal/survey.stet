@@ -21,7 +21,21 @@ pub data Survey { front: Sighting, rear: Sighting }
 // The cosine of the largest phase angle between the bars, which is 45 degrees.
 const min_phase_match = 0.707
 
+// Both bars hear the tone, and their strongest coils are within 45 degrees of each other.
+pub spec fn are_in_phase(front: Reception, rear: Reception) -> Bool {
+  (:heard(front_field), :heard(rear_field)) = (front, rear) else return false
+  a = strongest(front_field)
+  b = strongest(rear_field)
+  (a.re / a.amplitude()) * (b.re / b.amplitude()) + (a.im / a.amplitude()) * (b.im / b.amplitude())
+    >= 0.707
+}
+
 pub fn find_wire(front: Reception, rear: Reception, geometry: Geometry) -> Survey {
+  claim if result.front is :wire(_) and result.rear is :wire(_) { are_in_phase(front, rear) }
+  claim if are_in_phase(front, rear) {
+    result.front is not :out_of_phase and result.rear is not :out_of_phase
+  }
+
   Survey { front: sight(front, rear, geometry), rear: sight(rear, front, geometry) }
 }
 
@@ -36,7 +50,7 @@ fn sight(bar: Reception, other_bar: Reception, geometry: Geometry) -> Sighting {
   var wire_phase = phase_of(field)
   if other_bar is :heard(other) {
     other_phase = phase_of(other)
-    if wire_phase.relative_to(other_phase).re < min_phase_match { return :out_of_phase }
+    if not (wire_phase.relative_to(other_phase).re >= min_phase_match) { return :out_of_phase }
     if eddy_share(other, other_phase) < eddy_share(field, wire_phase) { wire_phase = other_phase }
   }
 
@@ -47,6 +61,9 @@ fn sight(bar: Reception, other_bar: Reception, geometry: Geometry) -> Sighting {
 }
 
 fn strongest(field: Field) -> Phasor {
+  claim any coil in field { identical(result, coil) }
+  claim not any coil in field { coil.power() > result.power() }
+
   var best = field[0]
   for coil in field[1..] {
     if coil.power() > best.power() { best = coil }

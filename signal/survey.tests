@@ -70,6 +70,24 @@ test "a bar over the return wire doesn't match one over the guide wire" {
   expect seen.front is :out_of_phase and seen.rear is :out_of_phase
 }
 
+fn centered_field(degrees: Int) -> Reception {
+  center = Phasor.polar(2000.0, F64(degrees).to_radians())
+  :heard([center * 0.39, center, center * 0.39])
+}
+
+test "the bars' phases may differ by up to 45 degrees" {
+  for front in 0..360 by 20 {
+    for difference in -180..=180 {
+      seen = find_wire(centered_field(front), centered_field(front + difference), Geometry {})
+      if difference.abs() <= 45 {
+        expect is_at(seen.front, 0.0) and is_at(seen.rear, 0.0)
+      } else {
+        expect seen.front is :out_of_phase and seen.rear is :out_of_phase
+      }
+    }
+  }
+}
+
 test "one bar's fault doesn't blind the other" {
   seen = look([guide], Truck { y: 30.0, front_gains: [1.0, 0.0, 1.0] })
   expect seen.front is :unheard(:bad_coil) and is_at(seen.rear, 30.0)

@@ -1,3 +1,4 @@
+import wireguide { Config, Geometry }
 import wireguide/simulator { Truck, Wire }
 import ./rig { Rig, guide, worn_truck }
 
@@ -35,6 +36,20 @@ test "there's no lock with one bar over the wire and the other over its return" 
   var rig = Rig([Wire { ..guide, y: 300.0 }, Wire { ..guide, y: -100.0, strength: -2000.0 }], truck)
   expect rig.run(100)
     .all(command => command.status is :searching and command.survey.front is :out_of_phase)
+}
+
+test "there's no lock across two wires of the selected frequency that are out of step" {
+  // The front bar is at y = 1200, and the rear one at y = -400.
+  geometry = Geometry { front_bar: 12_000, rear_bar: -4000 }
+  truck = Truck { ..worn_truck, geometry, heading: 100.2 }
+  other = Wire { ..guide, y: -400.0, phase: each(-2000.0, -900.0, 900.0, 2000.0) }
+  var rig = Rig([Wire { ..guide, y: 1200.0 }, other], truck, Config { geometry })
+  expect rig.run(100)
+    .all(command => command.status is :searching and command.survey.front is :out_of_phase)
+
+  // Nothing but the phase tells them from one wire.
+  rig.world.wires[1].phase = 0.0
+  expect rig.run(10)[9].status is :locked
 }
 
 test "selecting the neighbor halts the truck, and then moves it over" {
