@@ -55,6 +55,12 @@ pub fn perform(edit driver: Driver, call: Call) -> Command? {
     }
   }
 
+  // A standing truck forgets where it was as soon as the bars don't agree, since it may be moved.
+  claim if result is some(command) {
+    (command.pose is none)
+      == (command.status is :searching | :stopped(_) and not bars_agree(command.survey))
+  }
+
   claim if call is :step_without_samples(_) {
     result is some(command) and not has_signal(command.survey)
   }

@@ -65,7 +65,10 @@ pub type Driver {
   claim @lock.rules == @config.lock
   claim @front.pilot_level == @config.pilot_level and @front.min_signal == @config.min_signal
   claim @rear.pilot_level == @config.pilot_level and @rear.min_signal == @config.min_signal
-  claim if @lock.status.may_move() { @track is not none }
+  // So only the first block of a search has no prediction to meet.
+  claim if @lock.status.may_move() or @lock.agreed_blocks > 0 and @lock.status is :searching {
+    @track is not none
+  }
   claim every pub method { @config == old @config }
   // Nothing that the coils hear can retune the driver.
   claim every pub method except [select] { identical(@detector, old @detector) }
@@ -101,6 +104,15 @@ pub fn Driver.step(edit self, block: Block, moved: Motion) -> Command {
       would_hear(old @front, @detector, block.front),
       would_hear(old @rear, @detector, block.rear),
     )
+  }
+
+  // Nor does a bar report it anywhere but where the truck's motion predicts.
+  claim if old @track is some(track) {
+    predicted = track.predict(moved, @config.geometry)
+    (if result.survey.front is :wire(_) { tracker.is_near(result.survey.front, predicted.front) })
+      and (if result.survey.rear is :wire(_) {
+        tracker.is_near(result.survey.rear, predicted.rear)
+      })
   }
 
   front = @front.receive(@detector.measure_bar(block.front))

@@ -41,19 +41,38 @@ fn Track.slope(self, geometry: Geometry) -> F64 {
   (@front - @rear) / (F64(geometry.front_bar) - F64(geometry.rear_bar))
 }
 
-// Moves the track on by a block. Returns the survey without the fixes that it didn't believe.
-pub fn Track.update(edit self, survey: Survey, motion: Motion, geometry: Geometry) -> Survey {
+// Where a block's motion takes the truck, going by its wheels alone.
+pub fn Track.predict(self, motion: Motion, geometry: Geometry) -> Track {
   travel = motion.direction.sign * F64(motion.micrometers()) / 1000.0
   turn = travel * (F64(motion.steering) / 1000.0).tan() / F64(geometry.wheelbase)
   drift = travel * @slope(geometry)
-  @front += drift + turn * F64(geometry.front_bar)
-  @rear += drift + turn * F64(geometry.rear_bar)
+  Track {
+    front: @front + (drift + turn * F64(geometry.front_bar)),
+    rear: @rear + (drift + turn * F64(geometry.rear_bar)),
+  }
+}
+
+// The bar places the wire within 15 mm of this offset.
+pub spec fn is_near(sighting: Sighting, offset: F64) -> Bool {
+  sighting is :wire(fix) and (fix.offset - offset).abs() <= 15.0
+}
+
+// Moves the track on by a block. Returns the survey without the fixes that it didn't believe.
+pub fn Track.update(edit self, survey: Survey, motion: Motion, geometry: Geometry) -> Survey {
+  self = @predict(motion, geometry)
   Survey { front: correct(edit @front, survey.front), rear: correct(edit @rear, survey.rear) }
 }
 
 fn correct(edit offset: F64, sighting: Sighting) -> Sighting {
+  spec is_jump = sighting is :wire(_) and not is_near(sighting, old offset)
+
+  claim identical(result, if is_jump { :distorted } else { sighting })
+
+  // Only a fix that's believed moves the track.
+  claim if result is not :wire(_) { identical(offset, old offset) }
+
   if sighting is :wire(fix) {
-    if (fix.offset - offset).abs() > max_jump { return :distorted }
+    if not ((fix.offset - offset).abs() <= max_jump) { return :distorted }
     offset += (fix.offset - offset) * correction_gain
   }
 

@@ -23,6 +23,13 @@ test "a near fix corrects the track, and a jump is refused" {
   expect track == Track { front: 1.0, rear: 0.0 }
 }
 
+test "a fix is believed up to 15 mm to either side of the track" {
+  side = each(-1.0, 1.0)
+  var track = Track { front: 40.0, rear: -40.0 }
+  survey = Survey { front: wire_at(40.0 + side * 15.1), rear: wire_at(-40.0 + side * 15.0) }
+  expect track.update(survey, standing, Geometry {}) == Survey { ..survey, front: :distorted }
+}
+
 test "with no fixes, the wheels carry the track along" {
   motion = Motion { direction: each(:forward, :backward), speed: 1000, steering: each(-50, 50) }
   var truck = Truck { motion }, track = Track { front: 0.0, rear: 0.0 }

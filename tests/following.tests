@@ -16,6 +16,31 @@ test "the pose is reported, but there's no lock, until the truck is lined up" {
   expect (pose.offset - 40.0).abs() < 2.0 and (pose.heading - 50.0).abs() < 3.0
 }
 
+test "a truck that's moved while it searches is found in its new place" {
+  var rig = Rig([guide], Truck { y: 110.0 })
+  expect rig.run(20).all(command => command.status is :searching and command.pose is not none)
+  rig.world.truck.y = -30.0
+  expect rig.step().pose is none
+  for command in rig.run(9) {
+    expect command.status is :searching
+    expect command.pose is some(pose) and (pose.offset + 30.0).abs() < 3.0
+  }
+
+  expect rig.step().status is :locked
+}
+
+test "a truck that's moved while it's stopped locks in its new place" {
+  var rig = Rig.under_way([guide])
+  rig.world.wires.clear()
+  expect rig.run(100)[9..].all(command => command.status is :stopped(_) and command.pose is none)
+  rig.world.wires.push(guide)
+  rig.world.truck.y = 50.0
+  rig.driver.resume()
+  command = rig.run(10)[9]
+  expect command.status is :locked
+  expect command.pose is some(pose) and (pose.offset - 50.0).abs() < 3.0
+}
+
 test "the truck settles on the wire from each corner of the lock's range, in both directions" {
   front = each(-72.0, 72.0)
   rear = each(-72.0, 72.0)
