@@ -1,6 +1,6 @@
 // The safety rules, stated in terms of what a caller does and gets back. This file is only here for
 // its proofs.
-import ./wireguide { Block, Command, Driver, Frequency, Motion, Sighting, Survey }
+import ./wireguide { Block, Command, Config, Driver, Frequency, Motion, Sighting, Status, Survey }
 
 // Everything that a caller can do to a driver.
 pub type Call = step(Block, Motion) | step_without_samples(Motion) | resume | select(Frequency)
@@ -21,6 +21,16 @@ fn has_signal(survey: Survey) -> Bool {
 
 fn is_over_wire(sighting: Sighting) -> Bool { sighting is :wire(_) | :distorted }
 
+spec fn is_under_way(status: Status) -> Bool { status is :locked | :bridging | :coasting }
+
+// How far the wheels say that the truck went. A block lasts a hundredth of a second.
+spec fn micrometers(call: Call) -> Int {
+  match call {
+    :step(_, motion) | :step_without_samples(motion) => 1000 * Int(motion.speed) / 100
+    :resume | :select(_) => 0
+  }
+}
+
 pub fn perform(edit driver: Driver, call: Call) -> Command? {
   spec before = (old driver).status()
   spec limits = (old driver).config.limits
@@ -33,7 +43,7 @@ pub fn perform(edit driver: Driver, call: Call) -> Command? {
   claim if result is some(command) {
     command.status == driver.status()
       and (if command.status is :locked { bars_agree(command.survey) })
-      and (if before.may_move() and bars_agree(command.survey) { command.status is :locked })
+      and (if is_under_way(before) and bars_agree(command.survey) { command.status is :locked })
   }
 
   // Only a lock sets the truck moving, and only `resume` ends a stop.
@@ -92,4 +102,95 @@ pub fn drives_on_without_signal(edit driver: Driver, calls: [Call]) -> Bool {
   }
 
   false
+}
+
+// A search ends in a lock on exactly the block that makes `blocks_to_lock` in a row in which the
+// bars agreed and the truck was lined up. Blocks from before a stop, or on another wire, don't
+// count.
+pub fn locks_on_time(frequency: Frequency, settings: Config, calls: [Call]) -> ProofOnly<Bool> {
+  claim result
+
+  var driver = Driver(frequency, settings)
+  spec var is_on_time = true
+  spec var in_a_row = 0
+  for call in calls {
+    invariant is_on_time and driver.config == settings
+    invariant in_a_row == if driver.status() is :searching { driver.agreed_blocks() } else { 0 }
+
+    spec before = driver
+    answer = perform(edit driver, call)
+    if answer is some(command) {
+      spec counts =
+        before.status() is :searching and bars_agree(command.survey) and driver.is_lined_up()
+      spec in_a_row = if counts { in_a_row + 1 } else { 0 }
+      spec is_first_lock = before.status() is :searching and command.status is :locked
+      spec is_on_time = is_on_time and is_first_lock == (in_a_row >= settings.lock.blocks_to_lock)
+    }
+
+    spec starts_again =
+      driver.status() is not :searching or driver.frequency() != before.frequency()
+    spec in_a_row = if starts_again { 0 } else { in_a_row }
+  }
+
+  proof_only(is_on_time)
+}
+
+// Once the truck is under way, it's stopped on exactly the block that makes `allowed_lost_blocks`
+// in a row without a signal, or that takes it more than `max_unlocked_travel` past its last lock.
+pub fn stops_on_time(frequency: Frequency, settings: Config, calls: [Call]) -> ProofOnly<Bool> {
+  claim result
+
+  var driver = Driver(frequency, settings)
+  spec var is_on_time = true
+  spec var lost_in_a_row = 0
+  spec var since_lock = 0
+  for call in calls {
+    invariant is_on_time and driver.config == settings
+    invariant if is_under_way(driver.status()) {
+      lost_in_a_row == driver.lost_blocks() and since_lock == driver.unlocked_micrometers()
+    }
+
+    spec before = driver.status()
+    command = perform(edit driver, call) else continue
+    spec lost_in_a_row = if has_signal(command.survey) { 0 } else { lost_in_a_row + 1 }
+    spec since_lock = if bars_agree(command.survey) { 0 } else { since_lock + micrometers(call) }
+    spec is_lost = lost_in_a_row >= settings.lock.allowed_lost_blocks
+    spec is_too_far = since_lock > 1000 * settings.lock.max_unlocked_travel
+    spec expected: Status = if is_lost {
+      :stopped(:signal_lost)
+    } else if is_too_far {
+      :stopped(:unlocked_too_far)
+    } else if bars_agree(command.survey) {
+      :locked
+    } else if has_signal(command.survey) {
+      :bridging
+    } else {
+      :coasting
+    }
+
+    spec is_on_time = is_on_time and (if is_under_way(before) { command.status == expected })
+  }
+
+  proof_only(is_on_time)
+}
+
+// From any state, no command lets the truck move once it has gone more than `max_unlocked_travel`
+// since the last one that reported a lock.
+pub fn never_drives_far_unlocked(edit driver: Driver, calls: [Call]) -> ProofOnly<Bool> {
+  claim result
+
+  spec allowed = 1000 * driver.config.lock.max_unlocked_travel
+  spec var is_safe = true
+  spec var since_lock = 0
+  for call in calls {
+    invariant is_safe and 1000 * driver.config.lock.max_unlocked_travel == allowed
+    invariant if is_under_way(driver.status()) { since_lock <= driver.unlocked_micrometers() }
+
+    command = perform(edit driver, call) else continue
+    prove if is_under_way(command.status) { driver.unlocked_micrometers() <= allowed }
+    spec since_lock = if command.status is :locked { 0 } else { since_lock + micrometers(call) }
+    spec is_safe = is_safe and (if since_lock > allowed { command.speed_limit == 0 })
+  }
+
+  proof_only(is_safe)
 }

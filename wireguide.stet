@@ -93,6 +93,21 @@ pub fn Driver.status(self) -> Status { @lock.status }
 // How many blocks in a row have been lost since the truck was allowed to move, up to its stop.
 pub fn Driver.lost_blocks(self) -> u32 { @lock.lost_blocks }
 
+// These three are for the claims in proved.stet.
+pub spec fn Driver.agreed_blocks(self) -> Int { @lock.agreed_blocks }
+
+pub spec fn Driver.unlocked_micrometers(self) -> Int {
+  claim if @status().may_move() { result <= 1000 * @config.lock.max_unlocked_travel }
+
+  @lock.unlocked_micrometers
+}
+
+// The track has both bars within half of their reach, which is 1.5 coil spacings.
+pub spec fn Driver.is_lined_up(self) -> Bool {
+  limit = 1.5 * F64(@config.geometry.coil_spacing) / 2.0
+  @track is some(track) and track.front.abs() <= limit and track.rear.abs() <= limit
+}
+
 // Takes in the next block of samples, and how the truck moved while it was recorded.
 pub fn Driver.step(edit self, block: Block, moved: Motion) -> Command {
   claim never allocates
@@ -128,6 +143,9 @@ fn would_hear(receiver: Receiver, tuned: Detector, bar: samples.BarSamples) -> R
 
 // Call this in place of `step` when a block's samples didn't arrive. It counts as a lost block.
 pub fn Driver.step_without_samples(edit self, moved: Motion) -> Command {
+  claim never allocates
+  claim terminates
+
   @guide(Survey { front: :unheard(:no_samples), rear: :unheard(:no_samples) }, moved)
 }
 
@@ -142,7 +160,8 @@ pub fn Driver.select(edit self, frequency: Frequency) {
   claim @frequency() == frequency
 
   // A lock on one wire is never carried over to another.
-  claim if frequency != (old self).frequency() { not @status().may_move() }
+  claim if frequency != (old self).frequency() { @status() is :searching | :stopped(_) }
+  claim if frequency == (old self).frequency() { identical(self, old self) }
 
   if frequency == @frequency() { return }
   @detector = Detector(frequency)
@@ -151,11 +170,26 @@ pub fn Driver.select(edit self, frequency: Frequency) {
 }
 
 fn Driver.guide(edit self, sighted: Survey, moved: Motion) -> Command {
+  // A truck that counts as lined up is near the wire by what its bars report in this very block.
+  claim if @is_lined_up()
+      and result.survey.front is :wire(ahead)
+      and result.survey.rear is :wire(behind) {
+    limit = 0.75 * F64(@config.geometry.coil_spacing) + 15.0
+    ahead.offset.abs() <= limit and behind.offset.abs() <= limit
+  }
+
   var believed = sighted
   if edit @track is some(track) {
     believed = track.update(sighted, moved, @config.geometry)
   } else {
     @track = Track.start(sighted)
+  }
+
+  proof if @track is some(now)
+      and believed.front is :wire(ahead)
+      and believed.rear is :wire(behind) {
+    tracker.fix_is_near_wire(ahead.offset, now.front, @config.geometry.coil_spacing)
+    tracker.fix_is_near_wire(behind.offset, now.rear, @config.geometry.coil_spacing)
   }
 
   evidence = Evidence.of(believed)

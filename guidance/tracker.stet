@@ -18,6 +18,9 @@ const correction_gain = 1.0 / 8.0
 // A truck can't jump sideways, so a fix that's this many millimeters off the track is distortion.
 const max_jump = 15.0
 
+// In millimeters. A claim about rounding needs a bound on its numbers.
+const beyond_any_reach = 1e10
+
 pub fn Track.start(survey: Survey) -> Track? {
   (:wire(front), :wire(rear)) = (survey.front, survey.rear) else return none
   Track { front: front.offset, rear: rear.offset }
@@ -32,7 +35,8 @@ pub fn Track.pose(self, geometry: Geometry) -> Pose {
 // One end of a truck swings out as it steers toward the wire. Starting within half the reach leaves
 // room for that.
 pub fn Track.is_lined_up(self, geometry: Geometry) -> Bool {
-  @worst_offset() <= geometry.reach() / 2.0
+  limit = geometry.reach() / 2.0
+  @front.abs() <= limit and @rear.abs() <= limit
 }
 
 pub fn Track.worst_offset(self) -> F64 { max(@front.abs(), @rear.abs()) }
@@ -68,8 +72,11 @@ fn correct(edit offset: F64, sighting: Sighting) -> Sighting {
 
   claim identical(result, if is_jump { :distorted } else { sighting })
 
-  // Only a fix that's believed moves the track.
+  // Only a fix that's believed moves the track, which ends up closer to it.
   claim if result is not :wire(_) { identical(offset, old offset) }
+  claim if result is :wire(fix) and offset.abs() <= beyond_any_reach {
+    (fix.offset - offset).abs() <= 14.0
+  }
 
   if sighting is :wire(fix) {
     if not ((fix.offset - offset).abs() <= max_jump) { return :distorted }
@@ -77,4 +84,15 @@ fn correct(edit offset: F64, sighting: Sighting) -> Sighting {
   }
 
   sighting
+}
+
+// A fix that's close to a lined-up track is within 15 mm of half the reach, despite rounding.
+pub proof fn fix_is_near_wire(fix: F64, offset: F64, spacing: u32) {
+  spec is_lined_up = offset.abs() <= 1.5 * F64(spacing) / 2.0
+
+  claim if is_lined_up {
+    offset.abs() <= beyond_any_reach and offset.abs() <= 0.75 * F64(spacing) + 15.0
+  }
+
+  claim if is_lined_up and (fix - offset).abs() <= 14.0 { fix.abs() <= 0.75 * F64(spacing) + 15.0 }
 }

@@ -1,4 +1,4 @@
-import wireguide { Config, Geometry }
+import wireguide { Config, Geometry, LockRules }
 import wireguide/simulator { Truck }
 import ./rig { Rig, guide, worn_truck }
 
@@ -7,6 +7,23 @@ test "the truck stands until the tenth block of agreement" {
   expect rig.run(9).all(command => command.status is :searching and command.speed_limit == 0)
   command = rig.step()
   expect command.status is :locked and command.speed_limit == 2500
+}
+
+test "one block without agreement starts the count toward a lock again" {
+  needed = each(2, 10, 30)
+  var rig = Rig([guide], config: Config { lock: LockRules { blocks_to_lock: u32(needed) } })
+  expect rig.run(needed - 1).all(command => command.status is :searching)
+  expect rig.driver.step_without_samples(rig.world.truck.motion).status is :searching
+  expect rig.run(needed - 1).all(command => command.status is :searching)
+  expect rig.step().status is :locked
+}
+
+test "a first lock needs each bar within 75 mm of the wire" {
+  front = each(-76.0, -74.0, 0.0, 74.0, 76.0)
+  rear = each(-76.0, -74.0, 0.0, 74.0, 76.0)
+  var rig = Rig([guide], Truck { y: (front + 3.0 * rear) / 4.0, heading: (front - rear) / 1.6 })
+  has_locked = rig.run(30).any(command => command.status is :locked)
+  expect has_locked == (front.abs() < 75.0 and rear.abs() < 75.0)
 }
 
 test "the pose is reported, but there's no lock, until the truck is lined up" {

@@ -1,5 +1,5 @@
-import wireguide { Config, LockRules }
-import wireguide/simulator { Truck, Wire, World }
+import wireguide { Config, LockRules, Motion }
+import wireguide/simulator { Steel, Truck, Wire, World }
 import ./rig { Rig, guide, worn_truck }
 
 type Mishap = wire_cut | front_coil_dead | rear_coil_dead | pilot_dead | overload | knocked_aside
@@ -37,6 +37,22 @@ test "blocks that never arrive count as lost" {
   }
 
   expect rig.driver.step_without_samples(motion).status is :stopped(:signal_lost)
+}
+
+test "a truck that's bridging is stopped by the first block past its allowed travel" {
+  allowed = each(0, 200, 1000)
+  var rig = Rig([guide], Truck {}, Config { lock: LockRules { max_unlocked_travel: u32(allowed) } })
+  expect rig.run(10)[9].status is :locked
+
+  // The wheels report 5 mm a block, while the front bar stays over a plate.
+  rig.world.steel.push(Steel { x: 1200.0, y: 100.0, magnetic_share: -0.5 })
+  moved = Motion { direction: each(:forward, :backward), speed: 500, steering: 0 }
+  for _ in 0..allowed / 5 {
+    expect rig.driver.step(rig.world.sample(), moved).status is :bridging
+  }
+
+  command = rig.driver.step(rig.world.sample(), moved)
+  expect command.status is :stopped(:unlocked_too_far) and command.speed_limit == 0
 }
 
 test "shorter dropouts are ridden out" {
