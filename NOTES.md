@@ -24,6 +24,7 @@
   phases are within 45 degrees, and their currents are within 25%.
 - A bar places the wire up to 1.5 coil spacings to either side. A wire beyond that is a lost signal.
 - One clipped sample loses its block, as does a coil with under half or over twice its nominal gain.
+- A signal under 50 counts is never taken for a wire, even if `min_signal` is lower.
 - The wire's frequency may be 10 Hz from the selected one.
 - Any block that isn't lost starts the count of lost blocks again.
 - A searching or stopped truck is told to steer straight.

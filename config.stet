@@ -42,5 +42,7 @@ pub data Config {
   lock: LockRules = LockRules {},
   limits: Limits = Limits {},
   pilot_level: Amplitude = 2000,  // The pilot tone in a coil of nominal gain.
-  min_signal: Amplitude = 200,  // The least root-sum-square of a bar's coils that counts as a wire.
+  // The least root-sum-square of a bar's coils that counts as a wire. A value under 50 acts as 50,
+  // since a strong wire at another frequency can leak nearly that much.
+  min_signal: Amplitude = 200,
 }

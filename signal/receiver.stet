@@ -31,6 +31,11 @@ const max_detuning = 25.0
 // In Hz squared. It refuses a pair of tones that are 50 Hz to either side.
 const max_spread = 45.0 * 45.0
 
+// Rounding in the reference waves lets up to 11 counts of a full-scale tone at any frequency into a
+// coil's reading, which comes to 38 over three coils of half gain. So anything fainter than this
+// may be another wire, however low `min_signal` is.
+const leakage_floor = 50
+
 pub fn Receiver.new(pilot_level: Amplitude, min_signal: Amplitude) -> Receiver {
   Receiver { pilot_level, min_signal }
 }
@@ -65,7 +70,8 @@ pub fn Receiver.receive(edit self, coils: [Reading; 3]) -> Reception {
     spread_power += (coil.spread * correction).power()
   }
 
-  if not (power >= F64(@min_signal) * F64(@min_signal)) { return :unheard(:weak) }
+  least = F64(max(@min_signal, leakage_floor))
+  if not (power >= least * least) { return :unheard(:weak) }
   if detuning_power > power * max_detuning * max_detuning { return :unheard(:interference) }
   if spread_power > power * max_spread * max_spread { return :unheard(:interference) }
   :heard(field)

@@ -17,10 +17,10 @@ test "both bars are balanced against the caller's pilot level" {
 }
 
 // A centered bar's coils have a root-sum-square of 1.142 times the wire's strength.
-test "both bars need the caller's least signal, and no more" {
-  min_signal = i16(each(100, 200, 3000))
-  config = Config { min_signal }
-  least = F64(min_signal) / 1.142
+test "both bars need the caller's least signal, or 50 counts if that's more" {
+  (min_signal, counts) = each((1, 50.0), (100, 100.0), (200, 200.0), (3000, 3000.0))
+  config = Config { min_signal: i16(min_signal) }
+  least = counts / 1.142
   expect both_bars(Rig([Wire { ..guide, strength: 1.02 * least }], Truck {}, config))
     .all(bar => bar is :wire(_))
   expect both_bars(Rig([Wire { ..guide, strength: 0.98 * least }], Truck {}, config))
