@@ -75,6 +75,20 @@ pub fn perform(edit driver: Driver, call: Call) -> Command? {
     result is some(command) and not has_signal(command.survey)
   }
 
+  // How a search counts its blocks. `locks_on_time` says what that comes to.
+  claim if before is :searching and result is some(command) {
+    counts = bars_agree(command.survey) and driver.is_lined_up()
+    in_a_row = if counts { (old driver).agreed_blocks() + 1 } else { 0 }
+    driver.agreed_blocks() == in_a_row
+      and (command.status is :locked) == (in_a_row >= driver.config.lock.blocks_to_lock)
+  }
+
+  claim if driver.status() is :searching and (result is none or before is not :searching) {
+    is_same_search = before is :searching and driver.frequency() == (old driver).frequency()
+    result is none
+      and driver.agreed_blocks() == if is_same_search { (old driver).agreed_blocks() } else { 0 }
+  }
+
   match call {
     :step(block, motion) => return driver.step(block, motion)
     :step_without_samples(motion) => return driver.step_without_samples(motion)
@@ -117,18 +131,17 @@ pub fn locks_on_time(frequency: Frequency, settings: Config, calls: [Call]) -> P
     invariant is_on_time and driver.config == settings
     invariant in_a_row == if driver.status() is :searching { driver.agreed_blocks() } else { 0 }
 
-    spec before = driver
+    spec was_searching = driver.status() is :searching
+    spec tuned_to = driver.frequency()
     answer = perform(edit driver, call)
     if answer is some(command) {
-      spec counts =
-        before.status() is :searching and bars_agree(command.survey) and driver.is_lined_up()
+      spec counts = was_searching and bars_agree(command.survey) and driver.is_lined_up()
       spec in_a_row = if counts { in_a_row + 1 } else { 0 }
-      spec is_first_lock = before.status() is :searching and command.status is :locked
+      spec is_first_lock = was_searching and command.status is :locked
       spec is_on_time = is_on_time and is_first_lock == (in_a_row >= settings.lock.blocks_to_lock)
     }
 
-    spec starts_again =
-      driver.status() is not :searching or driver.frequency() != before.frequency()
+    spec starts_again = driver.status() is not :searching or driver.frequency() != tuned_to
     spec in_a_row = if starts_again { 0 } else { in_a_row }
   }
 

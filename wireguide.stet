@@ -70,7 +70,9 @@ pub type Driver {
     @track is not none
   }
   claim every pub method { @config == old @config }
-  // Nothing that the coils hear can retune the driver.
+  // The reference waves are those of the selected frequency, and nothing that the coils hear can
+  // retune them.
+  claim identical(@detector, Detector(@detector.frequency))
   claim every pub method except [select] { identical(@detector, old @detector) }
 
 pub fn Driver.new(frequency: Frequency, settings: Config = Config {}) -> Driver {
@@ -113,11 +115,12 @@ pub fn Driver.step(edit self, block: Block, moved: Motion) -> Command {
   claim never allocates
   claim terminates
 
-  // The bars don't both report the wire unless they hear it in the same phase.
+  // The bars don't both report the wire unless each one's own samples in this block have the
+  // selected frequency, and have it in the same phase.
   claim if result.survey.front is :wire(_) and result.survey.rear is :wire(_) {
     survey.are_in_phase(
-      would_hear(old @front, @detector, block.front),
-      would_hear(old @rear, @detector, block.rear),
+      would_hear(old @front, @frequency(), block.front),
+      would_hear(old @rear, @frequency(), block.rear),
     )
   }
 
@@ -135,10 +138,10 @@ pub fn Driver.step(edit self, block: Block, moved: Motion) -> Command {
   @guide(survey.find_wire(front, rear, @config.geometry), moved)
 }
 
-// What a receiver would make of a bar's samples. Only claims use it.
-fn would_hear(receiver: Receiver, tuned: Detector, bar: samples.BarSamples) -> Reception {
+// What a receiver would make of a bar's samples, if it were freshly tuned. Only claims use it.
+fn would_hear(receiver: Receiver, frequency: Frequency, bar: samples.BarSamples) -> Reception {
   var trial = copy receiver
-  trial.receive(tuned.measure_bar(bar))
+  trial.receive(Detector(frequency).measure_bar(bar))
 }
 
 // Call this in place of `step` when a block's samples didn't arrive. It counts as a lost block.

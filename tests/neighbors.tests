@@ -1,4 +1,4 @@
-import wireguide { Config, Driver, Geometry }
+import wireguide { Config, Geometry }
 import wireguide/simulator { Truck, Wire }
 import ./rig { Rig, guide, worn_truck }
 
@@ -71,8 +71,8 @@ test "two wires on either side of the selected frequency aren't taken for it" {
 // Rounding in the reference waves lets a few counts of these wires through, with no detuning.
 test "a strong wire far from the selected frequency isn't taken for a faint one on it" {
   (selected, frequency, phase) = each((13_480, 500.0, 800.0), (3500, 16_000.0, 800.0))
-  var rig = Rig([Wire { frequency, strength: 30_000.0, phase }], Truck { y: 20.0 })
-  rig.driver = Driver(selected, Config { min_signal: 1 })
+  wire = Wire { frequency, strength: 30_000.0, phase }
+  var rig = Rig([wire], Truck { y: 20.0 }, Config { min_signal: 1 }, selected: selected)
   expect rig.run(20)
     .all(command => command.status is :searching and command.survey.front is :unheard(:weak))
 }

@@ -1,5 +1,5 @@
 // A driver and a simulated truck in a closed loop.
-import wireguide { Command, Config, Direction, Driver }
+import wireguide { Command, Config, Direction, Driver, Frequency }
 import wireguide/simulator { Truck, Wire, World }
 
 pub const guide = Wire { frequency: 6250.0 }
@@ -25,8 +25,9 @@ pub fn Rig.new(
   truck: Truck = worn_truck,
   config: Config = Config {},
   seed: Int = 1,
+  selected: Frequency = 6250,
 ) -> Rig {
-  Rig { world: World(wires, truck, seed), driver: Driver(6250, config) }
+  Rig { world: World(wires, truck, seed), driver: Driver(selected, config) }
 }
 
 // Returns a rig whose truck is locked on, and has been speeding up for a second.
