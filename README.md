@@ -68,6 +68,13 @@ Wires that share an aisle should be at least 400 Hz apart. A closer one is inter
 the truck, or shifts the measured offset if it's faint. Steel that moves the field without changing
 its shape can't be told from a bend in the wire, and the truck follows it.
 
+**Choose a frequency that's 400 Hz from your motors' tones,** including the harmonics that sampling
+folds back. On or near one, the truck may never lock, or may keep dropping its lock. The simulator's
+loud motor switches at 8130 Hz. Of the 391 frequencies at every 50 Hz, it prevents a lock on 59 (such
+as 5000, 6500, 7350 and 8150 Hz) and interrupts it on 18 more (such as 4200 and 6350 Hz). A tone
+within about 1 Hz of the wire's can also give a false lock to a truck that starts over 70 mm away,
+as NOTES.md explains.
+
 ## What's proved
 
 For all samples, settings and orders of calls (proved.stet and wireguide.stet):
@@ -88,8 +95,11 @@ the simulator:
 - A tone 400 Hz away is 70 dB down. A wire 30 Hz or more away isn't taken for the selected one, and
   nor is a pair 50 Hz or more to either side. There's no lock on noise, or with one bar over a
   neighbor or the return wire.
-- A truck with unequal coils and a loud motor settles in either direction, and stays within 4 mm,
-  even beside a wire that's eight times as strong.
+- At 6250 Hz, a truck with unequal coils and a loud motor settles in either direction, and stays
+  within 4 mm, even beside a wire that's eight times as strong. Started on the wire at every 50 Hz,
+  it never strays 4 mm, and keeps its lock wherever the motor's tones are 400 Hz away.
+- Motor noise on or near the selected frequency gives no false lock and doesn't pull the truck aside,
+  if the truck starts within 70 mm of the wire or the noise is 2 Hz or more from the wire's tone.
 - A steel strip pulls it less than 30 mm off, whether it crosses or stops.
 - Locks and stops come on exactly the right block, compared with a plain model.
 - The vector code gives the same sums as a plain loop.

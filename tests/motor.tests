@@ -1,0 +1,150 @@
+// Motor noise on or near the selected frequency. It reaches all the coils alike.
+import math { tau }
+import wireguide { Direction, Frequency, Sighting }
+import wireguide/simulator { Truck, Wire, World }
+import ../signal/detector { Detector }
+import ./rig { Rig, worn_truck }
+
+// The worn truck's loudest tones: its switching frequency, and harmonics that sampling folds back.
+table Tone | frequency: Frequency | counts: F64 {
+  first    | 8130                 | 3820.0
+  fifth    | 7350                 | 764.0
+  seventh  | 8910                 | 546.0
+  eleventh | 6570                 | 347.0
+}
+
+// In milliradians. The motor's tones are sines, so a wire in this phase is opposite to the first.
+const quarter_turn = 250.0 * tau
+
+fn is_true(sighting: Sighting, truck: Truck, ahead: i32) -> Bool {
+  sighting is :wire(fix) and (fix.offset - truck.point(F64(ahead)).1).abs() < 15.0
+}
+
+// Expects each lock to have both bars where they really are, and the truck to get no further from
+// the wire than it began, but for 4 mm. Returns whether it ever locked.
+fn run_unfooled(edit rig: Rig, blocks: Int) -> Bool {
+  start = rig.offset()
+  var has_locked = false
+  for _ in 0..blocks {
+    truck = copy rig.world.truck
+    command = rig.step()
+    if command.status is :locked {
+      has_locked = true
+      expect is_true(command.survey.front, truck, truck.geometry.front_bar)
+      expect is_true(command.survey.rear, truck, truck.geometry.rear_bar)
+    }
+  }
+
+  expect rig.worst_offset < start + 4.0
+  has_locked
+}
+
+test "a motor alone is never taken for a wire" {
+  selected = each(Tone.all).frequency + each(-100, -20, 0, 10)
+  var rig =
+    Rig([], Truck { ..worn_truck, motor_whine: each(300.0, 3000.0, 15_000.0) }, selected: selected)
+  expect rig.run(50).all(command => command.status is :searching and command.pose is none)
+}
+
+test "a motor that's in step with the wire doesn't fool a truck that starts within 70 mm" {
+  y = each(0.0, -40.0, 70.0)
+  var locks = 0
+  for strength in [3000.0, 3500.0, 4000.0, 8000.0, 16_000.0, 25_000.0] {
+    for degrees in 0..360 by 10 {
+      wire = Wire { frequency: 8130.0, strength, phase: 1000.0 * F64(degrees).to_radians() }
+      var rig = Rig([wire], Truck { ..worn_truck, y }, selected: 8130)
+      if run_unfooled(edit rig, 12) {
+        locks += 1
+        _ = run_unfooled(edit rig, 300)
+      }
+    }
+  }
+
+  expect locks > 0
+}
+
+data AnyWire {
+  tone: Tone,
+  tenths_of_hertz: Int where -3000 <= it <= 3000,  // From the motor's tone.
+  percent: Int where 20 <= it <= 400,              // Its strength, against that tone's.
+  degrees: Int where 0 <= it < 360,
+}
+
+fn AnyWire.rig(self, y: Int) -> Rig {
+  wire = Wire {
+    frequency: F64(@tone.frequency) + F64(@tenths_of_hertz) / 10.0,
+    strength: @tone.counts * F64(@percent) / 100.0,
+    phase: 1000.0 * F64(@degrees).to_radians(),
+  }
+
+  selected = @tone.frequency + @tenths_of_hertz / 10
+  Rig([wire], Truck { ..worn_truck, y: F64(y) }, selected: selected)
+}
+
+type NearOffset = Int where -70 <= it <= 70
+type FarOffset = Int where -400 <= it <= 400
+
+test "no motor tone fools a truck that starts within 70 mm" (wire: AnyWire, y: NearOffset) {
+  var rig = wire.rig(y)
+  _ = run_unfooled(edit rig, 150)
+}
+
+test "no motor tone that's 2 Hz or more from the wire's fools a truck anywhere" (
+  wire: AnyWire,
+  y: FarOffset,
+) {
+  tenths = wire.tenths_of_hertz
+  var rig = AnyWire { ..wire, tenths_of_hertz: if tenths.abs() < 20 { 20 } else { tenths } }.rig(y)
+  _ = run_unfooled(edit rig, 100)
+}
+
+test "a motor that starts up on the selected frequency doesn't pull a moving truck aside" {
+  wire = Wire {
+    frequency: 8130.0 + each(0.0, 0.5, 10.0),
+    phase: each(0.0, 1.0, -1.0) * quarter_turn,
+  }
+
+  var rig = Rig([wire], Truck { ..worn_truck, motor_whine: 0.0 }, selected: 8130)
+  rig.direction = each(Direction.all)
+  expect run_unfooled(edit rig, 60)
+  rig.world.truck.motor_whine = each(100.0, 1000.0, 3000.0)
+  _ = run_unfooled(edit rig, 100)
+}
+
+// The one case that's left out above, which is the first open question in NOTES.md. The truck is
+// 100 mm to the left, and the motor all but cancels the wire in the nearest coil.
+const mirrored = Wire { frequency: 8130.0, strength: 2988.0, phase: quarter_turn }
+
+test "an opposite motor tone gives the very readings of a wire on the other side" {
+  var real = World([mirrored], Truck { y: 100.0, motor_whine: 3000.0 })
+  var image = World([Wire { ..mirrored, strength: -4211.0 }], Truck { y: -61.2 })
+  (heard, expected) = (real.sample().front, image.sample().front)
+  detector = Detector(8130)
+  for coil in 0..3 {
+    difference = detector.measure(heard[coil]).wire - detector.measure(expected[coil]).wire
+    expect difference.amplitude() < 20.0
+  }
+}
+
+test "a truck that locks on that image is stopped within 1.5 m, and strays under 100 mm more" {
+  // The second is the worst of 16,000 strengths and phases that were tried.
+  wire = each(mirrored, Wire { ..mirrored, strength: 3329.0, phase: 1200.0 })
+  var rig = Rig([wire], Truck { ..worn_truck, y: 100.0 }, selected: 8130)
+  rig.direction = each(Direction.all)
+  expect rig.run(400).all(command => command.speed_limit < 600)
+  expect rig.driver.status() is :stopped(_) and rig.world.truck.motion.speed == 0
+  expect rig.world.truck.x.abs() < 1500.0 and rig.worst_offset < 200.0
+}
+
+test "a motor tone that's 2 Hz from the wire's doesn't hold that image for long enough to lock" {
+  wire = Wire {
+    ..mirrored,
+    frequency: each(8128.0, 8132.0),
+    strength: each(3000.0, 3100.0, 3200.0),
+  }
+
+  var rig = Rig([wire], Truck { ..worn_truck, y: 100.0 }, selected: 8130)
+  commands = rig.run(100)
+  expect commands.any(command => command.pose is some(pose) and pose.offset < 0.0)
+  expect commands.all(command => command.status is :searching)
+}
