@@ -24,3 +24,9 @@ test speed {
   60.0, 0.0    => 500
   150.0, 150.0 => 500
 }
+
+test "a shorter truck steers less, and one with narrower bars slows sooner" {
+  geometry = Geometry { wheelbase: 800, coil_spacing: 50 }
+  expect steering(Pose { offset: 10.0, heading: 0.0 }, :forward, geometry, Limits {}) == -8
+  expect locked_speed(Track { front: 18.75, rear: 0.0 }, geometry, Limits {}) == 1500
+}

@@ -30,9 +30,17 @@ test "a fix is believed up to 15 mm to either side of the track" {
   expect track.update(survey, standing, Geometry {}) == Survey { ..survey, front: :distorted }
 }
 
+test "a narrower bar has to be closer to the wire to be lined up" {
+  geometry = Geometry { coil_spacing: 60 }
+  expect Track { front: 45.0, rear: -45.0 }.is_lined_up(geometry)
+  expect not Track { front: 45.1, rear: 0.0 }.is_lined_up(geometry)
+  expect not Track { front: 0.0, rear: -45.1 }.is_lined_up(geometry)
+}
+
 test "with no fixes, the wheels carry the track along" {
   motion = Motion { direction: each(:forward, :backward), speed: 1000, steering: each(-50, 50) }
-  var truck = Truck { motion }, track = Track { front: 0.0, rear: 0.0 }
+  geometry = each(Geometry {}, Geometry { wheelbase: 1200, front_bar: 100, rear_bar: -1100 })
+  var truck = Truck { geometry, motion }, track = Track { front: 0.0, rear: 0.0 }
   for _ in 0..100 {
     truck.drive(motion.direction, motion.speed, motion.steering)
     _ = track.update(Survey { front: :distorted, rear: :distorted }, motion, truck.geometry)

@@ -32,6 +32,9 @@ test "the offset and the current are recovered anywhere within reach" {
 test "a bar of another size works too" {
   geometry = Geometry { coil_spacing: 60, coil_height: 50 }
   expect is_at(look([guide], Truck { geometry, y: -70.0 }).front, -70.0)
+  expect look([guide], Truck { geometry }).front is :wire(fix)
+    and (fix.strength - 2000.0).abs() < 10.0
+  expect look([guide], Truck { geometry, y: -95.0 }).front is :out_of_reach
 }
 
 test "a turned truck has a different offset at each end" {
@@ -42,6 +45,18 @@ test "a turned truck has a different offset at each end" {
 test "a distant wire isn't taken for a centered one, though both sides hear it alike" {
   seen = look([Wire { ..guide, y: each(-900.0, -300.0, 155.0, 600.0), strength: 30_000.0 }])
   expect seen.front is :out_of_reach and seen.rear is :out_of_reach
+}
+
+test "a bar between two wires isn't over either, though it hears them both" {
+  seen = look([Wire { ..guide, y: 200.0 }, Wire { ..guide, y: -200.0 }])
+  expect seen.front is :out_of_reach and seen.rear is :out_of_reach
+}
+
+test "a wire that lies a little deep or shallow shows the same current" {
+  depth = each(73.0, 87.0)
+  (side, center) = (2000.0 * 80.0 * depth / (10_000.0 + depth * depth), 2000.0 * 80.0 / depth)
+  expect locate(side, center, side, Geometry {}) is :wire(fix)
+    and (fix.strength - 2000.0).abs() < 1.0
 }
 
 test "eddy currents under either bar are ignored" {
