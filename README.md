@@ -65,8 +65,9 @@ The first three are in signal/, and the rest in guidance/. A block takes about 1
 AVX2, so bench/main.stet gets through an eight-hour shift in two or three seconds.
 
 Wires that share an aisle should be at least 400 Hz apart. A closer one is interference: it stops
-the truck, or shifts the measured offset if it's faint. Steel that moves the field without changing
-its shape can't be told from a bend in the wire, and the truck follows it.
+the truck, or shifts the measured offset if it's faint. So is a tone within 400 Hz of the pilot.
+Steel that moves the field without changing its shape can't be told from a bend in the wire, and the
+truck follows it.
 
 **Choose a frequency that's 400 Hz from your motors' tones,** including the harmonics that sampling
 folds back. On or near one, the truck may never lock, or may keep dropping its lock. The simulator's

@@ -67,3 +67,21 @@ test "a wire that's 30 Hz or more off frequency is never heard, whatever its str
     expect first_reception([wire]) is :unheard(:weak | :interference)
   }
 }
+
+test "the coils' gains don't change which frequencies are heard" {
+  truck = Truck { front_gains: [each(0.51, 1.0, 1.99); 3] }
+  side = each(-1.0, 1.0)
+  expect first_reception([Wire { frequency: 6250.0 + side * 20.0 }], truck) is :heard(_)
+  expect first_reception([Wire { frequency: 6250.0 + side * 30.0 }], truck)
+    is :unheard(:interference)
+}
+
+test "a pair of wires that's 50 Hz or more to either side is never heard, in any phase" {
+  truck = Truck { front_gains: [each(0.51, 1.0, 1.99); 3] }
+  distance = each(50.0, 60.0, 100.0, 200.0)
+  for phase in 0..6283 by 200 {
+    below = Wire { frequency: 6250.0 - distance, strength: 5000.0 }
+    above = Wire { ..below, frequency: 6250.0 + distance, phase: F64(phase) }
+    expect first_reception([below, above], truck) is :unheard(:weak | :interference)
+  }
+}

@@ -74,3 +74,17 @@ test "of all the pairs of frequencies at every 250 Hz, only a wire's own hears i
     }
   }
 }
+
+// It makes the coils' gains look wrong, which is why README.md says to keep clear of the pilot
+// tone.
+test "a wire on the pilot tone's frequency pulls the truck less than 30 mm" {
+  stray = Wire {
+    frequency: 21_000.0,
+    y: each(40.0, 100.0, 250.0),
+    strength: each(-1000.0, 300.0, 2000.0, 16_000.0),
+  }
+
+  var rig = Rig([Wire { frequency: 6250.0 }, stray], quiet_truck)
+  _ = rig.run(500)
+  expect rig.worst_offset < 30.0
+}

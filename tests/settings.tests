@@ -27,6 +27,12 @@ test "both bars need the caller's least signal, or 50 counts if that's more" {
     .all(bar => bar is :unheard(:weak))
 }
 
+test "by default, the least signal is 200 counts" {
+  expect both_bars(Rig([Wire { ..guide, strength: 180.0 }], Truck {})).all(bar => bar is :wire(_))
+  expect both_bars(Rig([Wire { ..guide, strength: 170.0 }], Truck {}))
+    .all(bar => bar is :unheard(:weak))
+}
+
 test "the wire may be as far from its height as the caller allows" {
   tolerance = u32(each(3, 8, 20))
   side = each(-1, 1)
