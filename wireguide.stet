@@ -14,7 +14,7 @@ import ./guidance/control
 import ./guidance/lock { Evidence, Lock }
 import ./guidance/motion
 import ./guidance/tracker { Track }
-import ./signal/detector { Detector }
+import ./signal/detector { Detector, has_clipped_sample }
 import ./signal/receiver { Receiver, Reception }
 import ./signal/samples
 import ./signal/survey
@@ -65,7 +65,7 @@ pub type Driver {
   claim @lock.rules == @config.lock
   claim @front.pilot_level == @config.pilot_level and @front.min_signal == @config.min_signal
   claim @rear.pilot_level == @config.pilot_level and @rear.min_signal == @config.min_signal
-  // So only the first block of a search has no prediction to meet.
+  // Of the blocks that lead to a lock, only the first can be without a prediction to meet.
   claim if @lock.status.may_move() or @lock.agreed_blocks > 0 and @lock.status is :searching {
     @track is not none
   }
@@ -122,6 +122,15 @@ pub fn Driver.step(edit self, block: Block, moved: Motion) -> Command {
       would_hear(old @front, @frequency(), block.front),
       would_hear(old @rear, @frequency(), block.rear),
     )
+  }
+
+  // A bar doesn't report it if any of its samples is clipped.
+  claim if result.survey.front is :wire(_) {
+    not any coil in block.front { has_clipped_sample(coil) }
+  }
+
+  claim if result.survey.rear is :wire(_) {
+    not any coil in block.rear { has_clipped_sample(coil) }
   }
 
   // Nor does a bar report it anywhere but where the truck's motion predicts.

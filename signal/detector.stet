@@ -58,6 +58,8 @@ pub fn Detector.measure_bar(self, bar: BarSamples) -> [Reading; 3] {
 }
 
 pub fn Detector.measure(self, coil: CoilSamples) -> Reading {
+  claim result.is_clipped == has_clipped_sample(coil)
+
   (sums, is_clipped) = correlate(coil, @waves)
   Reading {
     wire: to_counts(sums[0], sums[1]),
@@ -117,7 +119,7 @@ spec fn dot(coil: CoilSamples, wave: Wave, count: Int) -> Int {
   dot(coil, wave, count - 1) + Int(coil[count - 1]) * Int(wave[count - 1])
 }
 
-spec fn has_clipped_sample(coil: CoilSamples) -> Bool {
+pub spec fn has_clipped_sample(coil: CoilSamples) -> Bool {
   opaque
   any at in 0..block_size { coil[at] == -32_768 or coil[at] == 32_767 }
 }
