@@ -1,6 +1,8 @@
 // The safety rules, stated in terms of what a caller does and gets back. This file is only here for
 // its proofs.
-import ./wireguide { Block, Command, Config, Driver, Frequency, Motion, Sighting, Status, Survey }
+import ./wireguide {
+  Block, Command, Config, Driver, Frequency, LockRules, Motion, Sighting, Status, Survey,
+}
 
 // Everything that a caller can do to a driver.
 pub type Call = step(Block, Motion) | step_without_samples(Motion) | resume | select(Frequency)
@@ -29,6 +31,14 @@ spec fn micrometers(call: Call) -> Int {
     :step(_, motion) | :step_without_samples(motion) => 1000 * Int(motion.speed) / 100
     :resume | :select(_) => 0
   }
+}
+
+// What a block makes the status of a moving truck, given how many in a row have now been lost, and
+// how many micrometers it has gone since the bars last agreed.
+spec fn status_under_way(survey: Survey, lost: Int, travel: Int, rules: LockRules) -> Status {
+  if lost >= rules.allowed_lost_blocks { return :stopped(:signal_lost) }
+  if travel > 1000 * rules.max_unlocked_travel { return :stopped(:unlocked_too_far) }
+  if bars_agree(survey) { :locked } else if has_signal(survey) { :bridging } else { :coasting }
 }
 
 pub fn perform(edit driver: Driver, call: Call) -> Command? {
@@ -89,6 +99,25 @@ pub fn perform(edit driver: Driver, call: Call) -> Command? {
       and driver.agreed_blocks() == if is_same_search { (old driver).agreed_blocks() } else { 0 }
   }
 
+  // How a moving truck counts its lost blocks and its travel. `stops_on_time` builds on this.
+  spec lost = if result is some(command) and not has_signal(command.survey) {
+    (old driver).lost_blocks() + 1
+  } else {
+    0
+  }
+
+  spec travel = if result is some(command) and not bars_agree(command.survey) {
+    (old driver).unlocked_micrometers() + micrometers(call)
+  } else {
+    0
+  }
+
+  claim if is_under_way(before) and result is some(command) {
+    command.status == status_under_way(command.survey, lost, travel, driver.config.lock)
+      and driver.lost_blocks() == lost
+      and driver.unlocked_micrometers() == travel
+  }
+
   match call {
     :step(block, motion) => return driver.step(block, motion)
     :step_without_samples(motion) => return driver.step_without_samples(motion)
@@ -128,6 +157,7 @@ pub fn locks_on_time(frequency: Frequency, settings: Config, calls: [Call]) -> P
   spec var is_on_time = true
   spec var in_a_row = 0
   for call in calls {
+    // No block so far has been early or late, and the driver's count is the true one.
     invariant is_on_time and driver.config == settings
     invariant in_a_row == if driver.status() is :searching { driver.agreed_blocks() } else { 0 }
 
@@ -167,20 +197,7 @@ pub fn stops_on_time(frequency: Frequency, settings: Config, calls: [Call]) -> P
     command = perform(edit driver, call) else continue
     spec lost_in_a_row = if has_signal(command.survey) { 0 } else { lost_in_a_row + 1 }
     spec since_lock = if bars_agree(command.survey) { 0 } else { since_lock + micrometers(call) }
-    spec is_lost = lost_in_a_row >= settings.lock.allowed_lost_blocks
-    spec is_too_far = since_lock > 1000 * settings.lock.max_unlocked_travel
-    spec expected: Status = if is_lost {
-      :stopped(:signal_lost)
-    } else if is_too_far {
-      :stopped(:unlocked_too_far)
-    } else if bars_agree(command.survey) {
-      :locked
-    } else if has_signal(command.survey) {
-      :bridging
-    } else {
-      :coasting
-    }
-
+    spec expected = status_under_way(command.survey, lost_in_a_row, since_lock, settings.lock)
     spec is_on_time = is_on_time and (if is_under_way(before) { command.status == expected })
   }
 

@@ -151,12 +151,6 @@ simd fn correlate(coil: CoilSamples, waves: Waves) -> ([Int; wave_count], Bool) 
     for k in 0..16 { lowest[k] = min(lowest[k], coil[at + k]) }
     for k in 0..16 { highest[k] = max(highest[k], coil[at + k]) }
     for wave in 0..wave_count {
-      invariant every w in 0..wave_count {
-        every k in 0..8 {
-          lanes[w][k] == lane_total(coil, waves[w], k, if w < wave { row + 1 } else { row })
-        }
-      }
-
       for k in 0..8 {
         invariant every w in 0..wave_count {
           every j in 0..8 {
