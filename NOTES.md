@@ -34,6 +34,7 @@
 - A signal under 50 counts is never taken for a wire, even if `min_signal` is lower.
 - The wire's frequency may be 10 Hz from the selected one.
 - Any block that isn't lost starts the count of lost blocks again.
-- A searching or stopped truck is told to steer straight.
+- A searching or stopped truck is told to steer straight. If it's moved by more than 15 mm at once,
+  it loses one block and then finds the wire afresh.
 - `select` doesn't end a stop. Selecting the current frequency does nothing, and nor does resuming a
   driver that isn't stopped.

@@ -71,36 +71,64 @@ truck follows it.
 
 **Choose a frequency that's 400 Hz from your motors' tones,** including the harmonics that sampling
 folds back. On or near one, the truck may never lock, or may keep dropping its lock. The simulator's
-loud motor switches at 8130 Hz. Of the 391 frequencies at every 50 Hz, it prevents a lock on 59 (such
-as 5000, 6500, 7350 and 8150 Hz) and interrupts it on 18 more (such as 4200 and 6350 Hz). A tone
-within about 1 Hz of the wire's can also give a false lock to a truck that starts over 70 mm away,
-as NOTES.md explains.
+loud motor switches at 8130 Hz. Of the 391 frequencies at every 50 Hz, on a wire of strength 2000,
+it prevents a lock on 59 (such as 5000, 6500, 7350 and 8150 Hz) and interrupts it on 18 more (such
+as 4200 and 6350 Hz). A tone within about 1 Hz of the wire's can also give a false lock to a truck
+that starts over 70 mm away, as NOTES.md explains.
 
 ## What's proved
 
 For all samples, settings and orders of calls (proved.stet and wireguide.stet):
-- Lock is reported only in a block where both bars report a wire, with currents within 25% of each
-  other. Once the truck may move, every such block is locked.
-- When the bars have reported no usable signal for the allowed number of blocks in a row, the speed
-  limit is 0.
-- Only `select` changes the frequency that the driver is tuned to, and a lock never carries over.
-- The speed limit is 0 until a lock, and after a stop until `resume` and a new lock.
-- Steering and speed stay within your limits, and only a locked truck gets more than creep speed.
-- The driver never panics, and `step` always finishes and never allocates.
+- **Agreement.** Lock is reported only in a block where both bars report a wire, and:
+  - each places it within 15 mm of where the truck's motion predicts. The first block of a run of
+    agreement may have no prediction, so with `blocks_to_lock: 1` a first lock needn't meet one;
+  - their strongest coils are within 45 degrees of each other;
+  - their currents are within 25% of each other;
+  - no sample is clipped, each coil's pilot tone is from half to twice your `pilot_level`, and each
+    bar has at least your `min_signal`.
+- **The first lock** comes on exactly the block that makes `blocks_to_lock` in a row in which the
+  bars agreed and the driver's estimate had both within half their reach (75 mm by default). What
+  they report in that block is at most 15 mm further out. Blocks from before a stop or a change of
+  wire don't count.
+- **Stops.** A moving truck is stopped on exactly the block that makes `allowed_lost_blocks` in a
+  row with no usable signal, or that takes it more than `max_unlocked_travel` past its last lock.
+  Until then, every block in which the bars agree is locked.
+- **Standing.** The speed limit is 0 until a lock, and after a stop until `resume` and a new lock. A
+  standing truck forgets its pose in any block where the bars don't agree.
+- **Frequency.** Only `select` changes it, and a lock never carries over. A lock needs both bars'
+  samples to pass the receiver's checks with that frequency's own reference waves.
+- **Limits.** Steering and speed stay within your limits, and only a locked truck gets more than
+  creep speed.
+- **Crashes.** The driver never panics. `step` and `step_without_samples` always finish and never
+  allocate. The vector code's sums are exact, so none wraps.
+
+### Where the proofs stop
+
+They're about what the bars report, what the wheels say and what the driver commands. They don't say
+that a report is true of the floor, or that a good wire is ever reported. The formulas for the
+reference waves, the balancing, the checks for interference, the offset, the prediction and the
+steering aren't proved right. The truck needs further distance to brake after a stop is commanded.
+
+The ranges of `Frequency`, `Config` and `Motion` are checked where your program makes those values,
+at run time unless it proves them.
 
 ## What's only tested
 
-That the bars' reports are true of the floor, and that the steering works, is only tested, against
-the simulator:
+All of this is against the simulator, and mostly with the default settings:
 - Without noise, offsets are right to 0.5 mm, up to 145 mm from the wire.
-- A tone 400 Hz away is 70 dB down. A wire 30 Hz or more away isn't taken for the selected one, and
-  nor is a pair 50 Hz or more to either side. There's no lock on noise, or with one bar over a
-  neighbor or the return wire.
-- At 6250 Hz, a truck with unequal coils and a loud motor settles in either direction, and stays
-  within 4 mm, even beside a wire that's eight times as strong. Started on the wire at every 50 Hz,
-  it never strays 4 mm, and keeps its lock wherever the motor's tones are 400 Hz away.
-- Motor noise on or near the selected frequency gives no false lock and doesn't pull the truck aside,
-  if the truck starts within 70 mm of the wire or the noise is 2 Hz or more from the wire's tone.
-- A steel strip pulls it less than 30 mm off, whether it crosses or stops.
-- Locks and stops come on exactly the right block, compared with a plain model.
-- The vector code gives the same sums as a plain loop.
+- From 500 to 20,000 Hz, the driver finds the selected wire between two that are 400 Hz away and
+  five times as strong, and doesn't hear a lone wire that's 30 Hz or more away.
+- At five frequencies across that range, a tone 400 Hz away is 70 dB down.
+- Motor noise on or near the selected frequency gives no false lock and doesn't pull the truck
+  aside, if it starts within 70 mm of the wire or the noise is 2 Hz or more from the wire's tone.
+- A truck with unequal coils and a loud motor, started on the wire at every 50 Hz, never strays
+  4 mm. It keeps its lock wherever the motor's tones are 400 Hz away (test/motor_sweep.stet).
+
+And at 6250 Hz:
+- That truck settles in either direction, and stays within 4 mm, even beside a wire that's eight
+  times as strong.
+- A pair of wires 50 Hz or more to either side isn't taken for the selected one. There's no lock on
+  noise, or with one bar over a neighbor or the return wire.
+- A steel strip pulls the truck less than 30 mm off, whether it crosses or stops, and so does a wire
+  on the pilot tone's frequency.
+- The wheels alone carry the estimate for a meter to within 0.1 mm, if their sensors are exact.
