@@ -126,6 +126,18 @@ test "an opposite motor tone gives the very readings of a wire on the other side
   }
 }
 
+test "a truck doesn't lock on that image" {
+  (y, wire) = each(
+    (100.0, mirrored),
+    (100.0, Wire { ..mirrored, strength: 3329.0, phase: 1200.0 }),
+    (248.0, Wire { ..mirrored, strength: 15_170.0, phase: 1950.0 }),
+  )
+
+  var rig = Rig([wire], Truck { ..worn_truck, y }, selected: 8130)
+  rig.direction = each(Direction.all)
+  expect rig.run(400).all(command => command.status is :searching)
+}
+
 test "a truck that locks on that image is stopped within 1.5 m, and strays under 100 mm more" {
   // The second is the worst of 16,000 strengths and phases that were tried.
   wire = each(mirrored, Wire { ..mirrored, strength: 3329.0, phase: 1200.0 })
