@@ -1,6 +1,6 @@
 // Motor noise on or near the selected frequency. It reaches all the coils alike.
 import math { tau }
-import wireguide { Direction, Frequency, Sighting }
+import wireguide { Config, Direction, Frequency, Geometry, Sighting }
 import wireguide/simulator { Truck, Wire, World }
 import ../signal/detector { Detector }
 import ./rig { Rig, worn_truck }
@@ -81,21 +81,42 @@ fn AnyWire.rig(self, y: Int) -> Rig {
   Rig([wire], Truck { ..worn_truck, y: F64(y) }, selected: selected)
 }
 
-type NearOffset = Int where -70 <= it <= 70
-type FarOffset = Int where -400 <= it <= 400
+type Offset = Int where -400 <= it <= 400
 
-test "no motor tone fools a truck that starts within 70 mm" (wire: AnyWire, y: NearOffset) {
+test "no motor tone fools a truck anywhere" (wire: AnyWire, y: Offset) {
   var rig = wire.rig(y)
   _ = run_unfooled(edit rig, 150)
 }
 
-test "no motor tone that's 2 Hz or more from the wire's fools a truck anywhere" (
-  wire: AnyWire,
-  y: FarOffset,
+data AnyBar {
+  spacing: u32 where 50 <= it <= 150,
+  height: u32 where 50 <= it <= 120,
+  tolerance: u32 where 2 <= it <= 12,
+}
+
+type Skew = Int where -60 <= it <= 60  // In degrees.
+
+// Only a narrow band of strengths looks like another wire, so this goes through them all.
+test "no motor tone that cancels the wire gives a false lock, whatever the bars' shape" (
+  bar: AnyBar,
+  y: Offset,
+  skew: Skew,
 ) {
-  tenths = wire.tenths_of_hertz
-  var rig = AnyWire { ..wire, tenths_of_hertz: if tenths.abs() < 20 { 20 } else { tenths } }.rig(y)
-  _ = run_unfooled(edit rig, 100)
+  geometry = Geometry {
+    coil_spacing: bar.spacing,
+    coil_height: bar.height,
+    height_tolerance: bar.tolerance,
+  }
+
+  truck = Truck { ..worn_truck, geometry, y: F64(y) }
+  to_nearest_coil = F64(min(y.abs(), (y.abs() - bar.spacing).abs())) / F64(bar.height)
+  to_cancel = Tone.first.counts * (1.0 + to_nearest_coil.powi(2))
+  phase = quarter_turn + 1000.0 * F64(skew).to_radians()
+  for percent in 40..=160 by 4 {
+    wire = Wire { frequency: 8130.0, strength: to_cancel * F64(percent) / 100.0, phase }
+    var rig = Rig([wire], truck, Config { geometry }, selected: 8130)
+    _ = run_unfooled(edit rig, 11)
+  }
 }
 
 test "a motor that starts up on the selected frequency doesn't pull a moving truck aside" {
