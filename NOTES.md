@@ -1,13 +1,9 @@
 # Notes
 
 ## Open questions
-- **Can a site keep its wires' frequencies clear of its motors' tones?** Rules 1 and 6 depend on it.
-  A tone within about 1 Hz of the wire's, opposite in phase and about as strong in the nearest coil,
-  gives the very readings of a wire on the truck's other side. A truck that stands over 70 mm from
-  the wire can then lock, and steer the wrong way until it's stopped (1.4 m along and 83 mm further
-  off, at the worst that was found). Three coils can't tell the difference. Refusing a first lock
-  beyond 50 mm should rule it out with the default bars, as would a fourth coil. The range was left
-  at 75 mm, and README.md tells callers to keep clear of those tones.
+- **Is 50 mm enough room to line a truck up?** A first lock needs each bar within half a coil spacing
+  of the wire. Further out, a motor tone that's in step with the wire can give the very readings of a
+  wire on the truck's other side. For more room, space the coils wider, or add a fourth.
 - **May the truck drive on by itself when a lost signal comes back?** The spec doesn't say. Someone
   may have walked up to it by then, so it stays stopped until the caller resumes it.
 - **Is steel under one end of the truck a lost signal?** Taken as no, or the truck would be stranded

@@ -14,7 +14,7 @@ import local/wireguide { Driver }
 import local/wireguide/simulator { Truck, Wire, World }
 
 fn main() {
-  var world = World([Wire { frequency: 6250.0 }], Truck { y: 50.0, noise: 100.0 })
+  var world = World([Wire { frequency: 6250.0 }], Truck { y: 40.0, noise: 100.0 })
   var driver = Driver(6250)
   for _ in 0..1000 {
     command = driver.step(world.sample(), world.truck.motion)
@@ -40,7 +40,7 @@ A `Command` also has the truck's offset and heading, what each end of the truck 
 
 | Status | Meaning, with the default settings | Speed limit |
 |-|-|-|
-| `searching` | The ends haven't yet agreed on the wire, within 75 mm of it, for 10 blocks in a row. | 0 |
+| `searching` | The ends haven't yet agreed on the wire, within 50 mm of it, for 10 blocks in a row. | 0 |
 | `locked` | They agreed in this block. | 500 to 2,500 mm/s, by the offset |
 | `bridging` | Both hear the wire, but steel keeps them from agreeing. | 500 mm/s |
 | `coasting` | The signal has been lost for fewer than 10 blocks. | 500 mm/s |
@@ -73,8 +73,7 @@ truck follows it.
 folds back. On or near one, the truck may never lock, or may keep dropping its lock. The simulator's
 loud motor switches at 8130 Hz. Of the 391 frequencies at every 50 Hz, on a wire of strength 2000,
 it prevents a lock on 59 (such as 5000, 6500, 7350 and 8150 Hz) and interrupts it on 18 more (such
-as 4200 and 6350 Hz). A tone within about 1 Hz of the wire's can also give a false lock to a truck
-that starts over 70 mm away, as NOTES.md explains.
+as 4200 and 6350 Hz).
 
 ## What's proved
 
@@ -87,9 +86,8 @@ For all samples, settings and orders of calls (proved.stet and wireguide.stet):
   - no sample is clipped, each coil's pilot tone is from half to twice your `pilot_level`, and each
     bar has at least your `min_signal`.
 - **The first lock** comes on exactly the block that makes `blocks_to_lock` in a row in which the
-  bars agreed and the driver's estimate had both within half their reach (75 mm by default). What
-  they report in that block is at most 15 mm further out. Blocks from before a stop or a change of
-  wire don't count.
+  bars agreed, and each placed the wire within half a coil spacing (50 mm by default). Blocks from
+  before a stop or a change of wire don't count.
 - **Stops.** A moving truck is stopped on exactly the block that makes `allowed_lost_blocks` in a
   row with no usable signal, or that takes it more than `max_unlocked_travel` past its last lock.
   Until then, every block in which the bars agree is locked.
@@ -120,7 +118,7 @@ All of this is against the simulator, and mostly with the default settings:
   five times as strong, and doesn't hear a lone wire that's 30 Hz or more away.
 - At five frequencies across that range, a tone 400 Hz away is 70 dB down.
 - Motor noise on or near the selected frequency gives no false lock and doesn't pull the truck
-  aside, if it starts within 70 mm of the wire or the noise is 2 Hz or more from the wire's tone.
+  aside, wherever it starts. The simulator's motor reaches all the coils alike.
 - A truck with unequal coils and a loud motor, started on the wire at every 50 Hz, never strays
   4 mm. It keeps its lock wherever the motor's tones are 400 Hz away (test/motor_sweep.stet).
 

@@ -1,7 +1,7 @@
 // The safety rules, stated in terms of what a caller does and gets back. This file is only here for
 // its proofs.
 import ./wireguide {
-  Block, Command, Config, Driver, Frequency, LockRules, Motion, Sighting, Status, Survey,
+  Block, Command, Config, Driver, Frequency, Geometry, LockRules, Motion, Sighting, Status, Survey,
 }
 
 // Everything that a caller can do to a driver.
@@ -13,6 +13,14 @@ spec fn bars_agree(survey: Survey) -> Bool {
     and survey.rear is :wire(rear)
     and front.strength <= 1.25 * rear.strength
     and rear.strength <= 1.25 * front.strength
+}
+
+// Both bars place the wire within half a coil spacing of their centers.
+spec fn is_lined_up(survey: Survey, geometry: Geometry) -> Bool {
+  survey.front is :wire(front)
+    and survey.rear is :wire(rear)
+    and front.offset.abs() <= F64(geometry.coil_spacing) / 2.0
+    and rear.offset.abs() <= F64(geometry.coil_spacing) / 2.0
 }
 
 fn has_signal(survey: Survey) -> Bool {
@@ -87,7 +95,7 @@ pub fn perform(edit driver: Driver, call: Call) -> Command? {
 
   // How a search counts its blocks. `locks_on_time` says what that comes to.
   claim if before is :searching and result is some(command) {
-    counts = bars_agree(command.survey) and driver.is_lined_up()
+    counts = bars_agree(command.survey) and is_lined_up(command.survey, driver.config.geometry)
     in_a_row = if counts { (old driver).agreed_blocks() + 1 } else { 0 }
     driver.agreed_blocks() == in_a_row
       and (command.status is :locked) == (in_a_row >= driver.config.lock.blocks_to_lock)
@@ -165,7 +173,9 @@ pub fn locks_on_time(frequency: Frequency, settings: Config, calls: [Call]) -> P
     spec tuned_to = driver.frequency()
     answer = perform(edit driver, call)
     if answer is some(command) {
-      spec counts = was_searching and bars_agree(command.survey) and driver.is_lined_up()
+      spec counts = was_searching
+        and bars_agree(command.survey)
+        and is_lined_up(command.survey, settings.geometry)
       spec in_a_row = if counts { in_a_row + 1 } else { 0 }
       spec is_first_lock = was_searching and command.status is :locked
       spec is_on_time = is_on_time and is_first_lock == (in_a_row >= settings.lock.blocks_to_lock)

@@ -95,19 +95,13 @@ pub fn Driver.status(self) -> Status { @lock.status }
 // How many blocks in a row have been lost since the truck was allowed to move, up to its stop.
 pub fn Driver.lost_blocks(self) -> u32 { @lock.lost_blocks }
 
-// These three are for the claims in proved.stet.
+// These two are for the claims in proved.stet.
 pub spec fn Driver.agreed_blocks(self) -> Int { @lock.agreed_blocks }
 
 pub spec fn Driver.unlocked_micrometers(self) -> Int {
   claim if @status().may_move() { result <= 1000 * @config.lock.max_unlocked_travel }
 
   @lock.unlocked_micrometers
-}
-
-// The track has both bars within half of their reach, which is 1.5 coil spacings.
-pub spec fn Driver.is_lined_up(self) -> Bool {
-  limit = 1.5 * F64(@config.geometry.coil_spacing) / 2.0
-  @track is some(track) and track.front.abs() <= limit and track.rear.abs() <= limit
 }
 
 // Takes in the next block of samples, and how the truck moved while it was recorded.
@@ -182,14 +176,6 @@ pub fn Driver.select(edit self, frequency: Frequency) {
 }
 
 fn Driver.guide(edit self, sighted: Survey, moved: Motion) -> Command {
-  // A truck that counts as lined up is near the wire by what its bars report in this very block.
-  claim if @is_lined_up()
-      and result.survey.front is :wire(ahead)
-      and result.survey.rear is :wire(behind) {
-    limit = 0.75 * F64(@config.geometry.coil_spacing) + 15.0
-    ahead.offset.abs() <= limit and behind.offset.abs() <= limit
-  }
-
   var believed = sighted
   if edit @track is some(track) {
     believed = track.update(sighted, moved, @config.geometry)
@@ -197,16 +183,8 @@ fn Driver.guide(edit self, sighted: Survey, moved: Motion) -> Command {
     @track = Track.start(sighted)
   }
 
-  proof if @track is some(now)
-      and believed.front is :wire(ahead)
-      and believed.rear is :wire(behind) {
-    tracker.fix_is_near_wire(ahead.offset, now.front, @config.geometry.coil_spacing)
-    tracker.fix_is_near_wire(behind.offset, now.rear, @config.geometry.coil_spacing)
-  }
-
   evidence = Evidence.of(believed)
-  is_lined_up = @track is some(track) and track.is_lined_up(@config.geometry)
-  @lock.update(evidence, is_lined_up, moved.micrometers())
+  @lock.update(evidence, believed.is_lined_up(@config.geometry), moved.micrometers())
 
   // Only the lock limits how long a track may go uncorrected, so without one it starts again.
   if evidence is not :agreed and not @lock.status.may_move() { @track = none }

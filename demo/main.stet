@@ -6,7 +6,7 @@ const wire_break = 20_000.0
 
 fn bad_aisle() -> World {
   truck = Truck {
-    y: 60.0,
+    y: 40.0,
     front_gains: [0.7, 1.1, 1.4],
     rear_gains: [1.3, 0.8, 0.9],
     motor_whine: 3000.0,

@@ -32,13 +32,6 @@ pub fn Track.pose(self, geometry: Geometry) -> Pose {
   Pose { offset: along_axle / (1.0 + slope * slope).sqrt(), heading: 1000.0 * slope.atan() }
 }
 
-// One end of a truck swings out as it steers toward the wire. Starting within half the reach leaves
-// room for that.
-pub fn Track.is_lined_up(self, geometry: Geometry) -> Bool {
-  limit = geometry.reach() / 2.0
-  @front.abs() <= limit and @rear.abs() <= limit
-}
-
 pub fn Track.worst_offset(self) -> F64 { max(@front.abs(), @rear.abs()) }
 
 fn Track.slope(self, geometry: Geometry) -> F64 {
@@ -84,15 +77,4 @@ fn correct(edit offset: F64, sighting: Sighting) -> Sighting {
   }
 
   sighting
-}
-
-// A fix that's close to a lined-up track is within 15 mm of half the reach, despite rounding.
-pub proof fn fix_is_near_wire(fix: F64, offset: F64, spacing: u32) {
-  spec is_lined_up = offset.abs() <= 1.5 * F64(spacing) / 2.0
-
-  claim if is_lined_up {
-    offset.abs() <= beyond_any_reach and offset.abs() <= 0.75 * F64(spacing) + 15.0
-  }
-
-  claim if is_lined_up and (fix - offset).abs() <= 14.0 { fix.abs() <= 0.75 * F64(spacing) + 15.0 }
 }

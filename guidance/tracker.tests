@@ -30,13 +30,6 @@ test "a fix is believed up to 15 mm to either side of the track" {
   expect track.update(survey, standing, Geometry {}) == Survey { ..survey, front: :distorted }
 }
 
-test "a narrower bar has to be closer to the wire to be lined up" {
-  geometry = Geometry { coil_spacing: 60 }
-  expect Track { front: 45.0, rear: -45.0 }.is_lined_up(geometry)
-  expect not Track { front: 45.1, rear: 0.0 }.is_lined_up(geometry)
-  expect not Track { front: 0.0, rear: -45.1 }.is_lined_up(geometry)
-}
-
 test "with no fixes, the wheels carry the track along" {
   motion = Motion { direction: each(:forward, :backward), speed: 1000, steering: each(-50, 50) }
   geometry = each(Geometry {}, Geometry { wheelbase: 1200, front_bar: 100, rear_bar: -1100 })

@@ -18,6 +18,16 @@ pub type Sighting =
 
 pub data Survey { front: Sighting, rear: Sighting }
 
+// Each bar has the wire nearer to its center coil than to the others. A fix that's further out may
+// be an image: a motor tone that outweighs the wire in all three coils turns their readings upside
+// down, and they then look like those of a wire on the other side. A wire is never faintest in the
+// center coil, so no image is strongest there.
+pub fn Survey.is_lined_up(self, geometry: Geometry) -> Bool {
+  (:wire(front), :wire(rear)) = (@front, @rear) else return false
+  limit = F64(geometry.coil_spacing) / 2.0
+  front.offset.abs() <= limit and rear.offset.abs() <= limit
+}
+
 // The cosine of the largest phase angle between the bars, which is 45 degrees.
 const min_phase_match = 0.707
 

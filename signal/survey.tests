@@ -20,6 +20,13 @@ fn is_at(sighting: Sighting, offset: F64, tolerance: F64 = 0.5) -> Bool {
   sighting is :wire(fix) and (fix.offset - offset).abs() < tolerance
 }
 
+fn placed(front: F64, rear: F64) -> Survey {
+  Survey {
+    front: :wire(Fix { offset: front, strength: 2000.0 }),
+    rear: :wire(Fix { offset: rear, strength: 2000.0 }),
+  }
+}
+
 test "the offset and the current are recovered anywhere within reach" {
   strength = each(500.0, 2000.0, -2000.0, 25_000.0)
   for y in -145..=145 by 5 {
@@ -35,6 +42,13 @@ test "a bar of another size works too" {
   expect look([guide], Truck { geometry }).front is :wire(fix)
     and (fix.strength - 2000.0).abs() < 10.0
   expect look([guide], Truck { geometry, y: -95.0 }).front is :out_of_reach
+}
+
+test "a narrower bar has to be closer to the wire to be lined up" {
+  geometry = Geometry { coil_spacing: 60 }
+  expect placed(30.0, -30.0).is_lined_up(geometry)
+  expect not placed(30.1, 0.0).is_lined_up(geometry)
+  expect not placed(0.0, -30.1).is_lined_up(geometry)
 }
 
 test "a turned truck has a different offset at each end" {

@@ -18,12 +18,12 @@ test "one block without agreement starts the count toward a lock again" {
   expect rig.step().status is :locked
 }
 
-test "a first lock needs each bar within 75 mm of the wire" {
-  front = each(-76.0, -74.0, 0.0, 74.0, 76.0)
-  rear = each(-76.0, -74.0, 0.0, 74.0, 76.0)
+test "a first lock needs each bar within 50 mm of the wire" {
+  front = each(-76.0, -51.0, -49.0, 0.0, 49.0, 51.0, 76.0)
+  rear = each(-76.0, -51.0, -49.0, 0.0, 49.0, 51.0, 76.0)
   var rig = Rig([guide], Truck { y: (front + 3.0 * rear) / 4.0, heading: (front - rear) / 1.6 })
   has_locked = rig.run(30).any(command => command.status is :locked)
-  expect has_locked == (front.abs() < 75.0 and rear.abs() < 75.0)
+  expect has_locked == (front.abs() < 50.0 and rear.abs() < 50.0)
 }
 
 test "the pose is reported, but there's no lock, until the truck is lined up" {
@@ -51,23 +51,23 @@ test "a truck that's moved while it's stopped locks in its new place" {
   rig.world.wires.clear()
   expect rig.run(100)[9..].all(command => command.status is :stopped(_) and command.pose is none)
   rig.world.wires.push(guide)
-  rig.world.truck.y = 50.0
+  rig.world.truck.y = 40.0
   rig.driver.resume()
   command = rig.run(10)[9]
   expect command.status is :locked
-  expect command.pose is some(pose) and (pose.offset - 50.0).abs() < 3.0
+  expect command.pose is some(pose) and (pose.offset - 40.0).abs() < 3.0
 }
 
 test "the truck settles on the wire from each corner of the lock's range, in both directions" {
-  front = each(-72.0, 72.0)
-  rear = each(-72.0, 72.0)
+  front = each(-47.0, 47.0)
+  rear = each(-47.0, 47.0)
   truck = Truck { ..worn_truck, y: (front + 3.0 * rear) / 4.0, heading: (front - rear) / 1.6 }
   var rig = Rig([guide], truck)
   rig.direction = each(:forward, :backward)
   _ = rig.run(1200)
   command = rig.step()
   expect command.status is :locked and command.speed_limit == 2500
-  expect rig.offset() < 3.0 and rig.worst_offset < 110.0
+  expect rig.offset() < 3.0 and rig.worst_offset < 75.0
 }
 
 test "a worn truck keeps its lock, and stays within 4 mm of the wire" (seed: u32) {
@@ -86,7 +86,7 @@ test "a smaller truck that's steered from behind settles too" {
     coil_height: 60,
   }
 
-  var rig = Rig([guide], Truck { ..worn_truck, geometry, y: 50.0 }, Config { geometry })
+  var rig = Rig([guide], Truck { ..worn_truck, geometry, y: 32.0 }, Config { geometry })
   rig.direction = each(:forward, :backward)
   expect rig.run(1200)[1199].status is :locked and rig.offset() < 3.0
 }

@@ -46,8 +46,8 @@ test "a motor alone is never taken for a wire" {
   expect rig.run(50).all(command => command.status is :searching and command.pose is none)
 }
 
-test "a motor that's in step with the wire doesn't fool a truck that starts within 70 mm" {
-  y = each(0.0, -40.0, 70.0)
+test "a motor that's in step with the wire doesn't fool a truck that starts near it" {
+  y = each(0.0, -40.0, 48.0, 70.0)
   var locks = 0
   for strength in [3000.0, 3500.0, 4000.0, 8000.0, 16_000.0, 25_000.0] {
     for degrees in 0..360 by 10 {
@@ -60,7 +60,7 @@ test "a motor that's in step with the wire doesn't fool a truck that starts with
     }
   }
 
-  expect locks > 0
+  expect (locks > 0) == (y.abs() < 50.0)
 }
 
 data AnyWire {
@@ -132,8 +132,7 @@ test "a motor that starts up on the selected frequency doesn't pull a moving tru
   _ = run_unfooled(edit rig, 100)
 }
 
-// The one case that's left out above, which is the first open question in NOTES.md. The truck is
-// 100 mm to the left, and the motor all but cancels the wire in the nearest coil.
+// The truck is 100 mm to the left, and the motor all but cancels the wire in the nearest coil.
 const mirrored = Wire { frequency: 8130.0, strength: 2988.0, phase: quarter_turn }
 
 test "an opposite motor tone gives the very readings of a wire on the other side" {
@@ -157,16 +156,6 @@ test "a truck doesn't lock on that image" {
   var rig = Rig([wire], Truck { ..worn_truck, y }, selected: 8130)
   rig.direction = each(Direction.all)
   expect rig.run(400).all(command => command.status is :searching)
-}
-
-test "a truck that locks on that image is stopped within 1.5 m, and strays under 100 mm more" {
-  // The second is the worst of 16,000 strengths and phases that were tried.
-  wire = each(mirrored, Wire { ..mirrored, strength: 3329.0, phase: 1200.0 })
-  var rig = Rig([wire], Truck { ..worn_truck, y: 100.0 }, selected: 8130)
-  rig.direction = each(Direction.all)
-  expect rig.run(400).all(command => command.speed_limit < 600)
-  expect rig.driver.status() is :stopped(_) and rig.world.truck.motion.speed == 0
-  expect rig.world.truck.x.abs() < 1500.0 and rig.worst_offset < 200.0
 }
 
 test "a motor tone that's 2 Hz from the wire's doesn't hold that image for long enough to lock" {

@@ -53,11 +53,11 @@ test "there's no lock across two wires of the selected frequency that are out of
 }
 
 test "selecting the neighbor halts the truck, and then moves it over" {
-  var rig = Rig.under_way([guide, loud_neighbor])
+  var rig = Rig.under_way([guide, Wire { ..loud_neighbor, y: 45.0 }])
   rig.driver.select(6650)
   expect rig.run(9).all(command => command.status is :searching and command.speed_limit == 0)
   expect rig.run(1000).all(command => command.status is :locked)
-  expect (rig.world.truck.y - 60.0).abs() < 3.0
+  expect (rig.world.truck.y - 45.0).abs() < 3.0
 }
 
 // Their sum is a tone at the selected frequency, whose beat can keep step with the blocks.
