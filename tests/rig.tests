@@ -1,5 +1,5 @@
 // A driver and a simulated truck in a closed loop.
-import wireguide { Command, Config, Direction, Driver, Frequency }
+import wireguide { Block, Command, Config, Direction, Driver, Frequency }
 import wireguide/simulator { Truck, Wire, World }
 
 pub const guide = Wire { frequency: 6250.0 }
@@ -38,8 +38,10 @@ pub fn Rig.under_way(take wires: List<Wire>, config: Config = Config {}) -> Rig 
   rig
 }
 
-pub fn Rig.step(edit self) -> Command {
-  command = @driver.step(@world.sample(), @world.truck.motion)
+pub fn Rig.step(edit self) -> Command { @step_with(@world.sample()) }
+
+pub fn Rig.step_with(edit self, block: Block) -> Command {
+  command = @driver.step(block, @world.truck.motion)
   @world.truck.drive(@direction, command.speed_limit, command.steering)
   @worst_offset = max(@worst_offset, @offset())
   command

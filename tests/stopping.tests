@@ -1,4 +1,4 @@
-import wireguide { Config, LockRules, Motion }
+import wireguide { Config, Frequency, LockRules, Motion, Status }
 import wireguide/simulator { Steel, Truck, Wire, World }
 import ./rig { Rig, guide, worn_truck }
 
@@ -27,6 +27,44 @@ test "any loss of signal commands a stop on exactly the last allowed block" {
   }
 
   expect rig.world.truck.motion.speed == 0
+}
+
+type End = front | rear
+
+// Locks on the wire, and then has one end hear only `remains`. Returns the next ten statuses.
+fn lose_one_end(
+  end: End,
+  wire: Wire,
+  take remains: List<Wire>,
+  selected: Frequency,
+) -> List<Status> {
+  var rig = Rig([wire], selected: selected), elsewhere = World(remains, worn_truck, seed: 2)
+  expect rig.run(50)[49].status is :locked
+  var statuses = List<Status>()
+  for _ in 0..10 {
+    var block = rig.world.sample()
+    match end {
+      :front => block.front = elsewhere.sample().front
+      :rear => block.rear = elsewhere.sample().rear
+    }
+
+    statuses.push(rig.step_with(block).status)
+  }
+
+  statuses
+}
+
+fn stops_on_last(statuses: [Status]) -> Bool {
+  statuses[..9].all(status => status is :coasting) and statuses[9] is :stopped(:signal_lost)
+}
+
+test "an end that hears only the motor has lost the signal" {
+  wire = Wire { frequency: 6560.0, strength: 8000.0 }  // The motor has a tone at 6570 Hz.
+  expect stops_on_last(lose_one_end(each(End.all), wire, [], 6560))
+}
+
+test "an end whose wire is out of reach has lost the signal, despite noise" {
+  expect stops_on_last(lose_one_end(each(End.all), guide, [Wire { ..guide, y: 250.0 }], 6250))
 }
 
 test "blocks that never arrive count as lost" {
