@@ -31,15 +31,19 @@ test "any loss of signal commands a stop on exactly the last allowed block" {
 
 type End = front | rear
 
-// Locks on the wire, and then has one end hear only `remains`. Returns the next ten statuses.
+// Locks on the wire, and then starts the motor and has one end hear only `remains` and that.
+// Returns the next ten statuses.
 fn lose_one_end(
   end: End,
   wire: Wire,
   take remains: List<Wire>,
   selected: Frequency,
+  seed: Int = 1,
 ) -> List<Status> {
-  var rig = Rig([wire], selected: selected), elsewhere = World(remains, worn_truck, seed: 2)
-  expect rig.run(50)[49].status is :locked
+  var rig = Rig([wire], Truck { ..worn_truck, motor_whine: 0.0, noise: 0.0 }, selected: selected)
+  expect rig.run(10)[9].status is :locked
+  rig.world = World([wire], Truck { ..worn_truck, motion: rig.world.truck.motion }, seed)
+  var elsewhere = World(remains, worn_truck, seed + 1)
   var statuses = List<Status>()
   for _ in 0..10 {
     var block = rig.world.sample()
@@ -65,6 +69,28 @@ test "an end that hears only the motor has lost the signal" {
 
 test "an end whose wire is out of reach has lost the signal, despite noise" {
   expect stops_on_last(lose_one_end(each(End.all), guide, [Wire { ..guide, y: 250.0 }], 6250))
+}
+
+data AnyLoss {
+  end: End,
+  tone: Int where 0 <= it < 5,
+  hertz: Int where -30 <= it <= 30,  // From that tone.
+  strength: Int where 1000 <= it <= 12_000,
+  degrees: Int where 0 <= it < 360,
+  beyond: Int where -500 <= it <= 500,  // How far past 250 mm the wire ends up, to either side.
+  seed: u32,
+}
+
+test "whatever an end hears when it's far from the wire, the tenth block stops the truck" (
+  loss: AnyLoss,
+) {
+  // The motor has a tone at each of these but the first.
+  selected = [6250, 6570, 7350, 8130, 8910][loss.tone] + loss.hertz
+  phase = 1000.0 * F64(loss.degrees).to_radians()
+  wire = Wire { frequency: F64(selected), strength: F64(loss.strength), phase }
+  far = Wire { ..wire, y: F64(loss.beyond + if loss.beyond < 0 { -250 } else { 250 }) }
+  expect stops_on_last(lose_one_end(loss.end, wire, [], selected, loss.seed))
+  expect stops_on_last(lose_one_end(loss.end, wire, [far], selected, loss.seed))
 }
 
 test "blocks that never arrive count as lost" {
