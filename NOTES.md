@@ -26,6 +26,8 @@
 - The bars agree when each places the wire where the truck's motion predicts (within 15 mm), their
   phases are within 45 degrees, and their currents are within 25%.
 - A bar places the wire up to 1.5 coil spacings to either side. A wire beyond that is a lost signal.
+- A bar has also lost the signal if it hears less of the other bar's wire than it would at that
+  distance, which is 22% with the default bars. Steel that hides more than that isn't bridged.
 - One clipped sample loses its block, as does a coil with under half or over twice its nominal gain.
 - A signal under 50 counts is never taken for a wire, even if `min_signal` is lower.
 - The wire's frequency may be 10 Hz from the selected one.

@@ -119,6 +119,8 @@ All of this is against the simulator, and mostly with the default settings:
 - At five frequencies across that range, a tone 400 Hz away is 70 dB down.
 - Motor noise on or near the selected frequency gives no false lock and doesn't pull the truck
   aside, wherever it starts. The simulator's motor reaches all the coils alike.
+- An end that's 250 mm or more from the wire, or has none under it, counts as a lost signal, even
+  with motor noise on the selected frequency.
 - A truck with unequal coils and a loud motor, started on the wire at every 50 Hz, never strays
   4 mm. It keeps its lock wherever the motor's tones are 400 Hz away (test/motor_sweep.stet).
 

@@ -1,4 +1,5 @@
 // Finds the wire under each bar, and tells its own field from one that steel has distorted.
+import arrays
 import ../config { Geometry }
 import ./phasor { Phasor }
 import ./receiver { Fault, Field, Reception }
@@ -58,16 +59,29 @@ fn sight(bar: Reception, other_bar: Reception, geometry: Geometry) -> Sighting {
   }
 
   var wire_phase = phase_of(field)
-  if other_bar is :heard(other) {
-    other_phase = phase_of(other)
-    if not (wire_phase.relative_to(other_phase).re >= min_phase_match) { return :out_of_phase }
-    if eddy_share(other, other_phase) < eddy_share(field, wire_phase) { wire_phase = other_phase }
+  :heard(other) = other_bar else return locate(in_phase(field, wire_phase), geometry)
+  other_phase = phase_of(other)
+  if not (wire_phase.relative_to(other_phase).re >= min_phase_match) { return :out_of_phase }
+  if eddy_share(other, other_phase) < eddy_share(field, wire_phase) { wire_phase = other_phase }
+
+  // Motor noise or a distant wire can look like steel, or even like a wire. What gives it away is
+  // that it's too faint to be the wire that the other bar has placed.
+  levels = in_phase(field, wire_phase)
+  if locate(in_phase(other, wire_phase), geometry) is :wire(fix)
+      and levels[1] < level_at_reach(fix.strength, geometry) {
+    return :out_of_reach
   }
 
-  left = field[0].relative_to(wire_phase).re
-  center = field[1].relative_to(wire_phase).re
-  right = field[2].relative_to(wire_phase).re
-  locate(left, center, right, geometry)
+  locate(levels, geometry)
+}
+
+fn in_phase(field: Field, phase: Phasor) -> [F64; 3] {
+  arrays.map(field, coil => coil.relative_to(phase).re)
+}
+
+// The least that a center coil hears of a wire that's within its bar's reach.
+fn level_at_reach(strength: F64, geometry: Geometry) -> F64 {
+  strength / (1.0 + (geometry.reach() / F64(geometry.coil_height)).powi(2))
 }
 
 fn strongest(field: Field) -> Phasor {
@@ -101,9 +115,10 @@ fn eddy_share(field: Field, phase: Phasor) -> F64 {
 // A coil that's d to the side of a wire and h above it hears current * h / (d² + h²). So the three
 // coils' reciprocals lie on a parabola, which gives the offset, the height and the current. The
 // height is known, so it shows whether the field has a lone wire's shape.
-fn locate(left: F64, center: F64, right: F64, geometry: Geometry) -> Sighting {
+fn locate(levels: [F64; 3], geometry: Geometry) -> Sighting {
   claim if result is :wire(fix) { fix.offset.abs() <= geometry.reach() }
 
+  [left, center, right] = levels
   if not (left > 0.0 and center > 0.0 and right > 0.0) { return :distorted }
   spacing = F64(geometry.coil_spacing)
   curvature = (1.0 / left + 1.0 / right - 2.0 / center) / (2.0 * spacing * spacing)

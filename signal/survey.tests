@@ -69,7 +69,7 @@ test "a bar between two wires isn't over either, though it hears them both" {
 test "a wire that lies a little deep or shallow shows the same current" {
   depth = each(73.0, 87.0)
   (side, center) = (2000.0 * 80.0 * depth / (10_000.0 + depth * depth), 2000.0 * 80.0 / depth)
-  expect locate(side, center, side, Geometry {}) is :wire(fix)
+  expect locate([side, center, side], Geometry {}) is :wire(fix)
     and (fix.strength - 2000.0).abs() < 1.0
 }
 
@@ -90,6 +90,16 @@ test "magnetized steel is recognized by the field's shape" {
   strip = Steel { x: 1200.0, y: each(-100.0, 100.0), magnetic_share: each(-0.5, -0.2, 0.2, 0.5) }
   seen = look([guide], steel: [strip])
   expect seen.front is :distorted and is_at(seen.rear, 0.0)
+}
+
+// The center coil hears 443 counts of this wire when it's 150 mm away.
+test "a bar has to hear as much of the other's wire as it would at the edge of its reach" {
+  for (counts, expected) in [(450.0, Sighting.distorted), (435.0, Sighting.out_of_reach)] {
+    center = Phasor { re: counts, im: 0.0 }
+    misshapen: Reception = :heard([center * 0.9, center, center * 0.9])
+    expect find_wire(misshapen, centered_field(0), Geometry {}).front == expected
+    expect find_wire(centered_field(0), misshapen, Geometry {}).rear == expected
+  }
 }
 
 test "a bar over the return wire doesn't match one over the guide wire" {

@@ -71,6 +71,11 @@ test "an end whose wire is out of reach has lost the signal, despite noise" {
   expect stops_on_last(lose_one_end(each(End.all), guide, [Wire { ..guide, y: 250.0 }], 6250))
 }
 
+test "a distant wire and a motor tone that together look like a faint wire are no signal" {
+  wire = Wire { frequency: 8911.0, strength: 4547.0 }
+  expect stops_on_last(lose_one_end(:front, wire, [Wire { ..wire, y: 250.0 }], 8911, seed: 0))
+}
+
 data AnyLoss {
   end: End,
   tone: Int where 0 <= it < 5,
