@@ -129,6 +129,6 @@ And at 6250 Hz:
   times as strong.
 - A pair of wires 50 Hz or more to either side isn't taken for the selected one. There's no lock on
   noise, or with one bar over a neighbor or the return wire.
-- A steel strip pulls the truck less than 30 mm off, whether it crosses or stops, and so does a wire
-  on the pilot tone's frequency.
+- A steel strip that the truck drives onto pulls it less than 35 mm off, whether it crosses or
+  stops. A wire on the pilot tone's frequency pulls it less than 30 mm.
 - The wheels alone carry the estimate for a meter to within 0.1 mm, if their sensors are exact.
