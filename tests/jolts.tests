@@ -1,7 +1,7 @@
 // A bump or a skid moves the truck sideways, which its wheels don't report.
 import wireguide { Direction }
 import wireguide/simulator { Truck }
-import ./rig { Rig, guide }
+import ./rig { Rig, guide, offset_of }
 
 // Moves each bar so many millimeters to the left.
 fn jolt(edit truck: Truck, front: F64, rear: F64) {
@@ -16,4 +16,37 @@ test "a truck whose leading end is knocked to the left isn't steered further lef
   (front, rear) = if rig.direction is :forward { (50.0, 0.0) } else { (0.0, 50.0) }
   jolt(edit rig.world.truck, front, rear)
   expect rig.run(300).all(command => command.steering < 5)
+}
+
+fn leading_offset(truck: Truck, direction: Direction) -> F64 {
+  bar = if direction is :forward { truck.geometry.front_bar } else { truck.geometry.rear_bar }
+  truck.point(F64(bar)).1.abs()
+}
+
+type Jolt = Int where -140 <= it <= 140
+type RunUp = Int where 20 <= it <= 260  // In blocks, which is enough to reach full speed.
+
+test "until it has the wire again, no jolted truck is steered further off than it would roll" (
+  front: Jolt,
+  rear: Jolt,
+  direction: Direction,
+  run_up: RunUp,
+) {
+  var rig = Rig([guide])
+  rig.direction = direction
+  _ = rig.run(run_up)
+  jolt(edit rig.world.truck, F64(front), F64(rear))
+
+  // This one goes at the same speed, with its wheel held where it was.
+  var unsteered = copy rig.world.truck, worst_unsteered = rig.offset()
+  for _ in 0..300 {
+    command = rig.step()
+    if command.status is :locked { break }
+    unsteered.drive(direction, command.speed_limit, unsteered.motion.steering)
+    worst_unsteered = max(worst_unsteered, offset_of(unsteered))
+    expect leading_offset(rig.world.truck, direction) < worst_unsteered + 5.0
+
+    // Steering toward the wire swings the trailing end out, so that has more room.
+    expect rig.offset() < worst_unsteered + 15.0
+  }
 }

@@ -53,8 +53,9 @@ pub fn Rig.run(edit self, blocks: Int) -> List<Command> {
   commands
 }
 
-pub fn Rig.offset(self) -> F64 {
-  truck = @world.truck
+pub fn Rig.offset(self) -> F64 { offset_of(@world.truck) }
+
+pub fn offset_of(truck: Truck) -> F64 {
   (_, front) = truck.point(F64(truck.geometry.front_bar))
   (_, rear) = truck.point(F64(truck.geometry.rear_bar))
   max(front.abs(), rear.abs())
