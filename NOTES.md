@@ -32,6 +32,8 @@
 - A signal under 50 counts is never taken for a wire, even if `min_signal` is lower.
 - The wire's frequency may be 10 Hz from the selected one.
 - Any block that isn't lost starts the count of lost blocks again.
+- While the leading end can't place the wire, the truck steers by its wheels alone. If the trailing
+  end then drifts 15 mm from where they put it, the signal is lost.
 - A searching or stopped truck is told to steer straight. If it's moved by more than 15 mm at once,
   it loses one block and then finds the wire afresh.
 - `select` doesn't end a stop. Selecting the current frequency does nothing, and nor does resuming a

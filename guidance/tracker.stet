@@ -56,8 +56,17 @@ pub spec fn is_near(sighting: Sighting, offset: F64) -> Bool {
 
 // Moves the track on by a block. Returns the survey without the fixes that it didn't believe.
 pub fn Track.update(edit self, survey: Survey, motion: Motion, geometry: Geometry) -> Survey {
-  self = @predict(motion, geometry)
-  Survey { front: correct(edit @front, survey.front), rear: correct(edit @rear, survey.rear) }
+  predicted = @predict(motion, geometry)
+  self = predicted
+  front = correct(edit @front, survey.front)
+  rear = correct(edit @rear, survey.rear)
+
+  // A trailing end that drifts left means that the truck is heading left, but to move that end
+  // alone would turn the track to the right. So without a fix at the leading end, only the wheels
+  // count.
+  leading = if motion.direction is :forward { front } else { rear }
+  if leading is not :wire(_) { self = predicted }
+  Survey { front, rear }
 }
 
 fn correct(edit offset: F64, sighting: Sighting) -> Sighting {

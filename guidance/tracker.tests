@@ -23,6 +23,15 @@ test "a near fix corrects the track, and a jump is refused" {
   expect track == Track { front: 1.0, rear: 0.0 }
 }
 
+test "the trailing end's fix doesn't move the track unless the leading end has one" {
+  var track = Track { front: 0.0, rear: 0.0 }
+  rear_only = Survey { front: :distorted, rear: wire_at(8.0) }
+  expect track.update(rear_only, standing, Geometry {}) == rear_only
+  expect track == Track { front: 0.0, rear: 0.0 }
+  _ = track.update(rear_only, Motion { ..standing, direction: :backward }, Geometry {})
+  expect track == Track { front: 0.0, rear: 1.0 }
+}
+
 test "a fix is believed up to 15 mm to either side of the track" {
   side = each(-1.0, 1.0)
   var track = Track { front: 40.0, rear: -40.0 }
