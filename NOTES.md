@@ -1,6 +1,17 @@
 # Notes
 
 ## Open questions
+- **Are there steel rails along the aisles, where trucks start?** Rules 1 and 6 assume not. A rail
+  with eddy currents nearly as strong as the wire's is a second wire of the selected frequency. A
+  truck that starts with both ends over one 150 mm from the wire can lock on it, and follow it at
+  full speed to its end. Refusing fields with much eddy current would catch only the nearer rails.
+- **Can a site have another wire within 25 Hz of the selected one?** Rule 3 assumes not. The driver
+  takes such a wire for the selected one, and follows it if it's several times as strong. Comparing
+  phases between blocks could narrow that, but not below the 10 Hz that a line driver may be out.
+- **Should the driver notice a frozen ADC?** It trusts the caller not to repeat a block. Given the
+  same one for good, a worn truck stays locked at full speed, and is 150 mm off after 14 m. The
+  driver could count an exact repeat as lost, but that would miss two buffers in turn, and would
+  stop a simulated truck that has no noise.
 - **Is 50 mm enough room to line a truck up?** A first lock needs each bar within half a coil spacing
   of the wire. Further out, a motor tone that's in step with the wire can give the very readings of a
   wire on the truck's other side. For more room, space the coils wider, or add a fourth.

@@ -42,7 +42,7 @@ A `Command` also has the truck's offset and heading, what each end of the truck 
 |-|-|-|
 | `searching` | The ends haven't yet agreed on the wire, within 50 mm of it, for 10 blocks in a row. | 0 |
 | `locked` | They agreed in this block. | 500 to 2,500 mm/s, by the offset |
-| `bridging` | Both hear the wire, but steel keeps them from agreeing. | 500 mm/s |
+| `bridging` | Both hear the wire, but steel or a jolt keeps them from agreeing. | 500 mm/s |
 | `coasting` | The signal has been lost for fewer than 10 blocks. | 500 mm/s |
 | `stopped` | It was lost for 10 blocks, or the truck went over 1 m without a lock. | 0 |
 
@@ -66,8 +66,10 @@ AVX2, so bench/main.stet gets through an eight-hour shift in two or three second
 
 Wires that share an aisle should be at least 400 Hz apart. A closer one is interference: it stops
 the truck, or shifts the measured offset if it's faint. So is a tone within 400 Hz of the pilot.
+**A wire within 25 Hz counts as the selected one,** and the truck follows it if it's much stronger.
+
 Steel that moves the field without changing its shape can't be told from a bend in the wire, and the
-truck follows it.
+truck follows it. **Don't start a truck over a long steel rail,** since it may lock on the rail.
 
 **Choose a frequency that's 400 Hz from your motors' tones,** including the harmonics that sampling
 folds back. On or near one, the truck may never lock, or may keep dropping its lock. The simulator's
@@ -103,9 +105,11 @@ For all samples, settings and orders of calls (proved.stet and wireguide.stet):
 ### Where the proofs stop
 
 They're about what the bars report, what the wheels say and what the driver commands. They don't say
-that a report is true of the floor, or that a good wire is ever reported. The formulas for the
-reference waves, the balancing, the checks for interference, the offset, the prediction and the
-steering aren't proved right. The truck needs further distance to brake after a stop is commanded.
+that a report is true of the floor, or that a good wire is ever reported. So a stop is proved to come
+on time once a bar reports the signal lost, and that it does report it is only tested. The formulas
+for the reference waves, the balancing, the checks for interference, the offset, the prediction and
+the steering aren't proved right. The truck needs further distance to brake after a stop is
+commanded.
 
 The ranges of `Frequency`, `Config` and `Motion` are checked where your program makes those values,
 at run time unless it proves them.
@@ -115,7 +119,7 @@ at run time unless it proves them.
 All of this is against the simulator, and mostly with the default settings:
 - Without noise, offsets are right to 0.5 mm, up to 145 mm from the wire.
 - From 500 to 20,000 Hz, the driver finds the selected wire between two that are 400 Hz away and
-  five times as strong, and doesn't hear a lone wire that's 30 Hz or more away.
+  five times as strong. Without noise, it doesn't hear a lone wire that's 30 Hz or more away.
 - At five frequencies across that range, a tone 400 Hz away is 70 dB down.
 - Motor noise on or near the selected frequency gives no false lock and doesn't pull the truck
   aside, wherever it starts. The simulator's motor reaches all the coils alike.
@@ -131,4 +135,6 @@ And at 6250 Hz:
   noise, or with one bar over a neighbor or the return wire.
 - A steel strip that the truck drives onto pulls it less than 35 mm off, whether it crosses or
   stops. A wire on the pilot tone's frequency pulls it less than 30 mm.
+- After a knock of up to 140 mm at either end, and until it locks again, the truck is steered at
+  most 15 mm further off than it would have rolled.
 - The wheels alone carry the estimate for a meter to within 0.1 mm, if their sensors are exact.
