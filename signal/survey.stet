@@ -1,5 +1,4 @@
 // Finds the wire under each bar, and tells its own field from one that steel has distorted.
-import arrays
 import ../config { Geometry }
 import ./phasor { Phasor }
 import ./receiver { Fault, Field, Reception }
@@ -76,7 +75,7 @@ fn sight(bar: Reception, other_bar: Reception, geometry: Geometry) -> Sighting {
 }
 
 fn in_phase(field: Field, phase: Phasor) -> [F64; 3] {
-  arrays.map(field, coil => coil.relative_to(phase).re)
+  [field[0].relative_to(phase).re, field[1].relative_to(phase).re, field[2].relative_to(phase).re]
 }
 
 // The least that a center coil hears of a wire that's within its bar's reach.
