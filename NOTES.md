@@ -1,6 +1,10 @@
 # Notes
 
 ## Open questions
+- **Is 30 mm a hard limit for a short steel strip?** A fully magnetized one that's about 850 mm long
+  and 46 mm from the wire pulls the worn truck 30.02 mm off with the tests' noise, and up to 31.4 mm
+  with other noise. The truck follows the shifted field while it bridges, runs out of its meter, and
+  brakes on that heading. Doing better means changing how it steers over all steel, so it's left.
 - **Are there steel rails along the aisles, where trucks start?** Rules 1 and 6 assume not. A rail
   with eddy currents nearly as strong as the wire's is a second wire of the selected frequency. A
   truck that starts with both ends over one 150 mm from the wire can lock on it, and follow it at

@@ -133,8 +133,11 @@ And at 6250 Hz:
   times as strong.
 - A pair of wires 50 Hz or more to either side isn't taken for the selected one. There's no lock on
   noise, or with one bar over a neighbor or the return wire.
-- A steel strip that the truck drives onto pulls it less than 35 mm off, whether it crosses or
-  stops. A wire on the pilot tone's frequency pulls it less than 30 mm.
+- A steel strip that the truck drives onto pulls it less than 30 mm off, whether it crosses or
+  stops, if the strip is at most 3 m long or more than 80 mm from the wire. Any other pulls it less
+  than 35 mm. One exception is known: a fully magnetized strip that's about 850 mm long and 46 mm
+  from the wire reaches 30.02 mm, and a little more with other noise (NOTES.md).
+- A wire on the pilot tone's frequency pulls the truck less than 30 mm.
 - After a knock of up to 140 mm at either end, and until it locks again, the truck is steered at
   most 15 mm further off than it would have rolled.
 - The wheels alone carry the estimate for a meter to within 0.1 mm, if their sensors are exact.

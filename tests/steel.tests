@@ -59,6 +59,14 @@ test "the worst strips that are known pull the truck less than 33 mm" {
   expect rig.worst_offset < 33.0
 }
 
+// This one misses the 30 mm that's checked below, as do a few that are almost the same (NOTES.md).
+// It draws the front bar aside, and the truck then has to brake on that heading.
+test "the worst short strip that's known pulls the truck less than 30.1 mm" {
+  strip = Steel { x: 0.0, y: 46.0, length: 848.0, eddy_share: 0.24, magnetic_share: 1.0 }
+  (rig, statuses) = cross(strip, :forward)
+  expect statuses.last() == :stopped(:unlocked_too_far) and rig.worst_offset < 30.1
+}
+
 data AnyStrip {
   y: Int where -300 <= it <= 300,
   length: Int where 50 <= it <= 10_000,
@@ -66,7 +74,7 @@ data AnyStrip {
   magnetic_percent: Int where -100 <= it <= 100,
 }
 
-test "no strip pulls either end of the truck 35 mm off the wire" (
+test "no strip pulls either end of the truck 30 mm off the wire, or 35 mm if it's long and close" (
   drawn: AnyStrip,
   direction: Direction,
 ) {
@@ -79,5 +87,6 @@ test "no strip pulls either end of the truck 35 mm off the wire" (
   }
 
   (rig, statuses) = cross(strip, direction)
-  expect statuses.has(:locked) and rig.worst_offset < 35.0
+  limit = if drawn.length <= 3000 or drawn.y.abs() > 80 { 30.0 } else { 35.0 }
+  expect statuses.has(:locked) and rig.worst_offset < limit
 }
