@@ -40,7 +40,9 @@ pub data Truck {
   rear_gains: [F64; 3] = [1.0; 3],
   pilot_level: F64 = 2000.0,
   motor_whine: F64 = 0.0,  // The amplitude of the motor's square switching wave.
-  noise: F64 = 0.0,        // The standard deviation of each sample's white noise.
+  // The standard deviation of each sample's white noise. With none, a steady wire's blocks can
+  // repeat exactly, which a real ADC's don't.
+  noise: F64 = 0.5,
 }
 
 // Any public field may be changed between blocks, for instance to cut a wire or to chill a coil.

@@ -1,4 +1,5 @@
 import ./signal/detector { Detector }
+import ./signal/samples { CoilSamples }
 
 const guide = Wire { frequency: 6250.0 }
 
@@ -31,9 +32,20 @@ test "steel only distorts the bar above it" {
 }
 
 test "a tone carries on from one block into the next" {
-  var world = World([guide], Truck { pilot_level: 0.0 })
+  var world = World([guide], Truck { pilot_level: 0.0, noise: 0.0 })
   expect world.sample().front[1][0] == 2000
   expect world.sample().front[1][0] == -2000  // 62.5 cycles later.
+}
+
+test "by default no coil repeats a block, even if the wire's tone does" {
+  gain = each(0.5, 1.0)
+  var world = World([Wire { frequency: each(6250.0, 12_000.0) }], Truck { front_gains: [gain; 3] })
+  var heard = List<CoilSamples>()
+  for _ in 0..50 {
+    coil = world.sample().front[1]
+    expect not heard.has(coil)
+    heard.push(coil)
+  }
 }
 
 test "a wire's tone starts at its phase" {

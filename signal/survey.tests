@@ -30,7 +30,7 @@ fn placed(front: F64, rear: F64) -> Survey {
 test "the offset and the current are recovered anywhere within reach" {
   strength = each(500.0, 2000.0, -2000.0, 25_000.0)
   for y in -145..=145 by 5 {
-    seen = look([Wire { ..guide, strength }], Truck { y: F64(y) })
+    seen = look([Wire { ..guide, strength }], Truck { y: F64(y), noise: 0.0 })
     expect is_at(seen.front, F64(y)) and is_at(seen.rear, F64(y))
     expect seen.front is :wire(fix) and (fix.strength / strength.abs() - 1.0).abs() < 0.01
   }

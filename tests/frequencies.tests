@@ -24,6 +24,14 @@ test "at every 50 Hz, the selected wire is found between two stronger ones" {
   }
 }
 
+test "at every 50 Hz, the default truck locks and drives with the default driver" {
+  for selected in 500..=20_000 by 50 {
+    var rig = Rig([Wire { frequency: F64(selected) }], Truck {}, selected: selected)
+    expect rig.run(30)[9..]
+      .all(command => command.status is :locked and command.speed_limit == 2500)
+  }
+}
+
 test "any frequency can be selected from any other" (first: Frequency, second: Frequency) {
   var rig = Rig(crowded_aisle(first), quiet_truck, selected: first)
   expect is_locked_at(rig.run(10)[9], 30.0)
@@ -41,7 +49,7 @@ test "at any frequency, the wire may be 10 Hz out" (selected: Frequency) {
 
 // With no noise, and with the least signal that a caller can ask for, nothing masks a leak.
 fn hears_nothing(selected: Frequency, wire: Wire) -> Bool {
-  var rig = Rig([wire], Truck { y: 20.0 }, Config { min_signal: 1 }, selected: selected)
+  var rig = Rig([wire], Truck { y: 20.0, noise: 0.0 }, Config { min_signal: 1 }, selected: selected)
   rig.run(3)
     .all(command => command.survey.front is :unheard(_) and command.survey.rear is :unheard(_))
 }
@@ -61,7 +69,8 @@ test "at any frequency, a wire that's 30 to 500 Hz away isn't heard" (
 test "of all the pairs of frequencies at every 250 Hz, only a wire's own hears it" {
   drivers = List.filled_by(79, at => Driver(500 + 250 * at, Config { min_signal: 1 }))
   for frequency in 500..=20_000 by 250 {
-    var world = World([Wire { frequency: F64(frequency), strength: 30_000.0 }])
+    var world =
+      World([Wire { frequency: F64(frequency), strength: 30_000.0 }], Truck { noise: 0.0 })
     block = world.sample()
     for fresh in drivers {
       var driver = copy fresh
