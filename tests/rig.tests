@@ -1,5 +1,5 @@
 // A driver and a simulated truck in a closed loop.
-import wireguide { Block, Command, Config, Direction, Driver, Frequency }
+import wireguide { Block, Command, Config, Direction, Driver, Frequency, Status }
 import wireguide/simulator { Truck, Wire, World }
 
 pub const guide = Wire { frequency: 6250.0 }
@@ -59,4 +59,9 @@ pub fn offset_of(truck: Truck) -> F64 {
   (_, front) = truck.point(F64(truck.geometry.front_bar))
   (_, rear) = truck.point(F64(truck.geometry.rear_bar))
   max(front.abs(), rear.abs())
+}
+
+// Of ten blocks, nine are coasting and the last is stopped for a lost signal.
+pub fn stops_on_last(statuses: [Status]) -> Bool {
+  statuses[..9].all(status => status is :coasting) and statuses[9] is :stopped(:signal_lost)
 }

@@ -1,6 +1,6 @@
 import wireguide { Config, Frequency, LockRules, Motion, Status }
 import wireguide/simulator { Steel, Truck, Wire, World }
-import ./rig { Rig, guide, worn_truck }
+import ./rig { Rig, guide, stops_on_last, worn_truck }
 
 type Mishap = wire_cut | front_coil_dead | rear_coil_dead | pilot_dead | overload | knocked_aside
 
@@ -56,10 +56,6 @@ fn lose_one_end(
   }
 
   statuses
-}
-
-fn stops_on_last(statuses: [Status]) -> Bool {
-  statuses[..9].all(status => status is :coasting) and statuses[9] is :stopped(:signal_lost)
 }
 
 test "an end that hears only the motor has lost the signal" {
