@@ -1,7 +1,8 @@
 // A frozen ADC, or a buffer that isn't refilled, hands in samples that the driver has had before.
-import wireguide { Block, Command, Frequency }
+import wireguide { Block, Command, Config, Frequency, LockRules, Sighting }
 import wireguide/simulator { Wire }
-import ./rig { Rig, stops_on_last }
+import ../signal/samples { BarSamples }
+import ./rig { Rig, guide, stops_on_last }
 
 // Returns a rig whose truck is locked on at full speed, and the last eight blocks that it was
 // given.
@@ -49,4 +50,59 @@ test "one repeated block is ridden out" {
   var (rig, blocks) = at_full_speed(6250)
   expect rig.step_with(blocks[7]).status is :coasting
   expect rig.step().status is :locked
+}
+
+type SampleNumber = Int where 0 <= it < 480
+
+// One coil's samples from so many blocks ago, perhaps with one of them a count out.
+data Replay {
+  is_front: Bool,
+  coil: Int where 0 <= it < 3,
+  age: Int where 1 <= it <= 12,
+  changed: SampleNumber?,
+}
+
+type Event = block(List<Replay>) | no_block | resume | select_other
+
+fn Replay.apply(self, edit block: Block, handed_in: [Block]) {
+  earlier = handed_in[handed_in.size - @age]
+  edit bar = if @is_front { block.front } else { block.rear }
+  bar[@coil] = if @is_front { earlier.front[@coil] } else { earlier.rear[@coil] }
+  if @changed is some(at) { bar[@coil][at] += 1 }
+}
+
+// Expects a bar to have no signal if it has a stale coil, and otherwise to report the wire. Returns
+// whether it has one.
+fn check_bar(sighting: Sighting, bar: BarSamples, earlier: [BarSamples]) -> Bool {
+  is_stale = earlier.last_items(8).any(other => [0, 1, 2].any(coil => other[coil] == bar[coil]))
+  expect if is_stale { sighting is :unheard(_) } else { sighting is :wire(_) }
+  is_stale
+}
+
+test "whichever coils repeat, and whatever comes between, only fresh samples are driven on" (
+  events: List<Event>,
+) {
+  config = Config { lock: LockRules { blocks_to_lock: 1, allowed_lost_blocks: 3 } }
+  var rig = Rig([guide, Wire { frequency: 7000.0 }], config: config)
+  standing = rig.world.truck.motion
+  var handed_in = List.filled_by(12, _ => rig.world.sample()), stale_in_a_row = 0
+  for block in handed_in { _ = rig.driver.step(block, standing) }
+  for event in events {
+    match event {
+      :no_block => _ = rig.driver.step_without_samples(standing)
+      :resume => rig.driver.resume()
+      :select_other => rig.driver.select(if rig.driver.frequency() == 6250 { 7000 } else { 6250 })
+      :block(replays) => {
+        var block = rig.world.sample()
+        for replay in replays { replay.apply(edit block, handed_in) }
+        command = rig.driver.step(block, standing)
+        front = check_bar(command.survey.front, block.front, handed_in.map(each => each.front))
+        rear = check_bar(command.survey.rear, block.rear, handed_in.map(each => each.rear))
+        stale_in_a_row = if front or rear { stale_in_a_row + 1 } else { 0 }
+        if stale_in_a_row > 0 { expect command.status is not :locked }
+        if stale_in_a_row >= 3 { expect command.speed_limit == 0 }
+        handed_in.push(block)
+      }
+    }
+  }
 }
