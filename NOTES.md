@@ -9,10 +9,6 @@
   with eddy currents nearly as strong as the wire's is a second wire of the selected frequency. A
   truck that starts with both ends over one 150 mm from the wire can lock on it, and follow it at
   full speed to its end. Refusing fields with much eddy current would catch only the nearer rails.
-- **Should the driver notice a frozen ADC?** It trusts the caller not to repeat a block. Given the
-  same one for good, a worn truck stays locked at full speed, and is 150 mm off after 14 m. The
-  driver could count an exact repeat as lost, but that would miss two buffers in turn, and would
-  stop a simulated truck that has no noise.
 
 ## Rules that must always hold
 1. The truck reports lock only when its front and rear coils agree on the wire that I selected.
@@ -23,7 +19,9 @@
 5. The truck is never told to steer or drive beyond the limits that I set, and it only gets more
    than creep speed while it's locked.
 6. Steel, motor noise and unequal coils don't steer the truck into the racks.
-7. No block of samples can crash or hang the driver.
+7. No block of samples can crash or hang the driver, or make it allocate.
+8. A block with a stale coil never gives lock, and the allowed number of them in a row always stops
+   a moving truck, unless I've turned the check off.
 
 ## Other rules
 - The bars agree when each places the wire where the truck's motion predicts (within 15 mm), their
@@ -34,6 +32,8 @@
 - A bar has also lost the signal if it hears less of the other bar's wire than it would at that
   distance, which is 22% with the default bars. Steel that hides more than that isn't bridged.
 - One clipped sample loses its block, as does a coil with under half or over twice its nominal gain.
+- A bar with a stale coil reports that, unless it has a clipped sample or a bad coil. It learns
+  nothing about its coils' gains from that block.
 - A signal under 50 counts is never taken for a wire, even if `min_signal` is lower.
 - The wire's frequency may be 10 Hz from the selected one.
 - Any block that isn't lost starts the count of lost blocks again.

@@ -48,6 +48,17 @@ A `Command` also has the truck's offset and heading, what each end of the truck 
 
 Lengths are in millimeters and angles in milliradians. Left is positive.
 
+### Frozen samples
+
+A coil is stale if all of its samples equal that coil's in any of the eight blocks that you handed
+in before, stale ones included. Its bar then reports `unheard(stale)`, and the block is lost like any
+other. Blocks that never arrived don't count among the eight, and neither they, `select` nor `resume`
+make the driver forget. **A cycle of more than eight blocks isn't noticed.**
+
+Samples that are computed and have no noise can repeat by themselves. For those, set
+`refuse_stale_samples: false` in the `Config`. The simulator's truck has half a count of noise by
+default, so it only needs that if you take the noise away.
+
 ## How it works
 
 The truck has a bar of three coils at each end. A block is 480 16-bit samples of each, at 48 kHz.
@@ -61,8 +72,9 @@ The truck has a bar of three coils at each end. A block is 480 16-bit samples of
 4. **Tracking** blends the offsets with the wheels' motion, and refuses sudden jumps.
 5. **The lock** sets the status, and **control** the steering and the speed.
 
-The first three are in signal/, and the rest in guidance/. A block takes about 1 µs on a Xeon with
-AVX2, so bench/main.stet gets through an eight-hour shift in two or three seconds.
+The first three are in signal/, and the rest in guidance/. A block takes about 1.3 µs on a Xeon with
+AVX2, so bench/main.stet gets through an eight-hour shift in about four seconds. A `Driver` holds
+54 KB, most of which is its last eight blocks.
 
 Wires that share an aisle should be at least 400 Hz apart. A closer one is interference: it stops
 the truck, or shifts the measured offset if it's faint. So is a tone within 400 Hz of the pilot.

@@ -45,4 +45,7 @@ pub data Config {
   // The least root-sum-square of a bar's coils that counts as a wire. A value under 50 acts as 50,
   // since a strong wire at another frequency can leak nearly that much.
   min_signal: Amplitude = 200,
+  // A coil that repeats its samples from any of the last eight blocks loses the block. Turn this
+  // off only if your samples are computed and have no noise.
+  refuse_stale_samples: Bool = true,
 }

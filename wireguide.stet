@@ -15,6 +15,7 @@ import ./guidance/lock { Evidence, Lock }
 import ./guidance/motion
 import ./guidance/tracker { Track }
 import ./signal/detector { Detector, has_clipped_sample }
+import ./signal/history { History }
 import ./signal/receiver { Receiver, Reception }
 import ./signal/samples
 import ./signal/survey
@@ -59,6 +60,8 @@ pub type Driver {
   detector: Detector,
   front: Receiver,
   rear: Receiver,
+  front_history: History = History(),
+  rear_history: History = History(),
   lock: Lock,
   track: Track? = none,
 }
@@ -136,15 +139,17 @@ pub fn Driver.step(edit self, block: Block, moved: Motion) -> Command {
       })
   }
 
-  front = @front.receive(@detector.measure_bar(block.front))
-  rear = @rear.receive(@detector.measure_bar(block.rear))
+  is_front_stale = @config.refuse_stale_samples and @front_history.add(block.front)
+  is_rear_stale = @config.refuse_stale_samples and @rear_history.add(block.rear)
+  front = @front.receive(@detector.measure_bar(block.front), is_front_stale)
+  rear = @rear.receive(@detector.measure_bar(block.rear), is_rear_stale)
   @guide(survey.find_wire(front, rear, @config.geometry), moved)
 }
 
 // What a receiver would make of a bar's samples, if it were freshly tuned. Only claims use it.
 fn would_hear(receiver: Receiver, frequency: Frequency, bar: samples.BarSamples) -> Reception {
   var trial = copy receiver
-  trial.receive(Detector(frequency).measure_bar(bar))
+  trial.receive(Detector(frequency).measure_bar(bar), is_stale: false)
 }
 
 // Call this in place of `step` when a block's samples didn't arrive. It counts as a lost block.

@@ -8,6 +8,7 @@ pub type Fault =
   | no_samples    // The block never arrived.
   | clipped       // A sample was at the ADC's limit.
   | bad_coil      // A coil's pilot tone was under half or over twice its nominal level.
+  | stale         // A coil's samples were the same as in one of the eight blocks before.
   | weak          // There's too little at the selected frequency.
   | interference  // What's there is noise, or a tone at some other frequency.
 
@@ -45,7 +46,7 @@ spec fn total_power(field: Field, coils: Int) -> F64 {
   if 0 < coils <= 3 { total_power(field, coils - 1) + field[coils - 1].power() } else { 0.0 }
 }
 
-pub fn Receiver.receive(edit self, coils: [Reading; 3]) -> Reception {
+pub fn Receiver.receive(edit self, coils: [Reading; 3], is_stale: Bool) -> Reception {
   spec is_clipped = any coil in coils { coil.is_clipped }
   spec has_good_coils = every coil in coils {
     0.5 <= coil.pilot.amplitude() / F64(old @pilot_level) <= 2.0
@@ -53,10 +54,13 @@ pub fn Receiver.receive(edit self, coils: [Reading; 3]) -> Reception {
 
   claim (result is :unheard(:clipped)) == is_clipped
   claim (result is :unheard(:bad_coil)) == (not is_clipped and not has_good_coils)
+  claim (result is :unheard(:stale)) == (not is_clipped and has_good_coils and is_stale)
   claim if result is :heard(heard) { total_power(heard, 3) >= F64(@min_signal) * F64(@min_signal) }
 
   if coils.any(coil => coil.is_clipped) { return :unheard(:clipped) }
-  gains = @update_gains(coils) else return :unheard(:bad_coil)
+  measured = @measure_gains(coils) else return :unheard(:bad_coil)
+  if is_stale { return :unheard(:stale) }
+  gains = @average_gains(measured)
 
   var field = [Phasor { re: 0.0, im: 0.0 }; 3]
   var power = 0.0, detuning_power = 0.0, spread_power = 0.0
@@ -77,16 +81,21 @@ pub fn Receiver.receive(edit self, coils: [Reading; 3]) -> Reception {
   :heard(field)
 }
 
-// Returns the averaged gains. If a coil is bad, it returns none and learns nothing from the block.
-fn Receiver.update_gains(edit self, coils: [Reading; 3]) -> [F64; 3]? {
+// Returns each coil's gain in this block, or none if a coil is bad.
+fn Receiver.measure_gains(self, coils: [Reading; 3]) -> [F64; 3]? {
   var gains = [0.0; 3]
   for at, coil in coils {
-    measured = coil.pilot.amplitude() / F64(@pilot_level)
-    if not (0.5 <= measured <= 2.0) { return none }
-    previous = if @gains is some(known) { known[at] } else { measured }
-    gains[at] = previous + (measured - previous) * gain_smoothing
+    gains[at] = coil.pilot.amplitude() / F64(@pilot_level)
+    if not (0.5 <= gains[at] <= 2.0) { return none }
   }
 
+  gains
+}
+
+// Takes a block's gains into the average, and returns that.
+fn Receiver.average_gains(edit self, measured: [F64; 3]) -> [F64; 3] {
+  var gains = @gains else measured
+  for at in 0..3 { gains[at] += (measured[at] - gains[at]) * gain_smoothing }
   @gains = gains
   gains
 }

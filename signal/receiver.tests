@@ -5,7 +5,7 @@ const guide = Wire { frequency: 6250.0 }
 const tuned = Detector(6250)
 
 fn listen(edit receiver: Receiver, edit world: World) -> Reception {
-  receiver.receive(tuned.measure_bar(world.sample().front))
+  receiver.receive(tuned.measure_bar(world.sample().front), is_stale: false)
 }
 
 fn first_reception(wires: [Wire], truck: Truck = Truck {}) -> Reception {
@@ -40,6 +40,15 @@ test "a bad coil is reported, and doesn't spoil the balance" {
   world.truck.front_gains[each(0..3)] = each(0.0, 0.49, 2.01)
   expect listen(edit receiver, edit world) is :unheard(:bad_coil)
   world.truck.front_gains = [1.0; 3]
+  expect is_centered(listen(edit receiver, edit world))
+}
+
+test "stale samples are reported, and don't spoil the balance" {
+  var receiver = Receiver(2000, 200), world = World([guide])
+  expect is_centered(listen(edit receiver, edit world))
+  var other = World(if each(true, false) { [guide] } else { [] }, Truck { front_gains: [1.9; 3] })
+  expect receiver.receive(tuned.measure_bar(other.sample().front), is_stale: true)
+    is :unheard(:stale)
   expect is_centered(listen(edit receiver, edit world))
 }
 

@@ -10,8 +10,8 @@ fn look(wires: [Wire], truck: Truck = Truck {}, steel: [Steel] = []) -> Survey {
   world.steel.extend(steel)
   block = world.sample()
   find_wire(
-    front.receive(tuned.measure_bar(block.front)),
-    rear.receive(tuned.measure_bar(block.rear)),
+    front.receive(tuned.measure_bar(block.front), is_stale: false),
+    rear.receive(tuned.measure_bar(block.rear), is_stale: false),
     truck.geometry,
   )
 }

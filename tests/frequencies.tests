@@ -49,7 +49,8 @@ test "at any frequency, the wire may be 10 Hz out" (selected: Frequency) {
 
 // With no noise, and with the least signal that a caller can ask for, nothing masks a leak.
 fn hears_nothing(selected: Frequency, wire: Wire) -> Bool {
-  var rig = Rig([wire], Truck { y: 20.0, noise: 0.0 }, Config { min_signal: 1 }, selected: selected)
+  config = Config { min_signal: 1, refuse_stale_samples: false }
+  var rig = Rig([wire], Truck { y: 20.0, noise: 0.0 }, config, selected: selected)
   rig.run(3)
     .all(command => command.survey.front is :unheard(_) and command.survey.rear is :unheard(_))
 }

@@ -27,6 +27,8 @@ test "the tenth block stops a truck whose front bar has frozen" {
   }
 
   expect stops_on_last(commands.map(command => command.status))
+  expect commands.all(command => command.survey.front is :unheard(:stale))
+  expect commands.all(command => command.survey.rear is :wire(_))
 }
 
 test "the tenth block stops a truck whose last few blocks come round again" {
@@ -52,6 +54,47 @@ test "one repeated block is ridden out" {
   expect rig.step().status is :locked
 }
 
+test "a cycle of nine blocks isn't noticed" {
+  var rig = Rig([guide])
+  cycle = List.filled_by(9, _ => rig.world.sample())
+  for at in 0..30 {
+    survey = rig.driver.step(cycle[at % 9], rig.world.truck.motion).survey
+    expect survey.front is :wire(_) and survey.rear is :wire(_)
+  }
+}
+
+test "a block is still stale after a stop, twenty missing blocks and a resume" {
+  var rig = Rig([guide], config: Config { lock: LockRules { blocks_to_lock: 1 } })
+  block = rig.world.sample()
+  expect rig.step_with(block).status is :locked
+  expect stops_on_last(List.filled_by(10, _ => rig.step_with(block).status))
+  for _ in 0..20 { _ = rig.driver.step_without_samples(rig.world.truck.motion) }
+  rig.driver.resume()
+  command = rig.step_with(block)
+  expect command.status is :searching and command.speed_limit == 0
+  expect command.survey.front is :unheard(:stale) and command.survey.rear is :unheard(:stale)
+  expect rig.step().status is :locked
+}
+
+test "one good block is enough for a lock only if the check is off" {
+  var trusting = Rig([guide], config: Config { refuse_stale_samples: false }), wary = Rig([guide])
+  block = trusting.world.sample()
+  for _ in 0..9 { expect trusting.step_with(block).status is :searching }
+  expect trusting.step_with(block).status is :locked
+  for _ in 0..100 { expect wary.step_with(block).status is :searching }
+}
+
+test "a coil that's stuck at zero or at the ADC's limit keeps its own reason" {
+  var rig = Rig([guide], config: Config { refuse_stale_samples: each(true, false) })
+  for _ in 0..20 {
+    var block = rig.world.sample()
+    block.front[1] = [0; 480]
+    block.rear[2] = [32_767; 480]
+    survey = rig.step_with(block).survey
+    expect survey.front is :unheard(:bad_coil) and survey.rear is :unheard(:clipped)
+  }
+}
+
 type SampleNumber = Int where 0 <= it < 480
 
 // One coil's samples from so many blocks ago, perhaps with one of them a count out.
@@ -75,7 +118,7 @@ fn Replay.apply(self, edit block: Block, handed_in: [Block]) {
 // whether it has one.
 fn check_bar(sighting: Sighting, bar: BarSamples, earlier: [BarSamples]) -> Bool {
   is_stale = earlier.last_items(8).any(other => [0, 1, 2].any(coil => other[coil] == bar[coil]))
-  expect if is_stale { sighting is :unheard(_) } else { sighting is :wire(_) }
+  expect if is_stale { sighting is :unheard(:stale) } else { sighting is :wire(_) }
   is_stale
 }
 
@@ -83,7 +126,11 @@ test "whichever coils repeat, and whatever comes between, only fresh samples are
   events: List<Event>,
 ) {
   config = Config { lock: LockRules { blocks_to_lock: 1, allowed_lost_blocks: 3 } }
-  var rig = Rig([guide, Wire { frequency: 7000.0 }], config: config)
+
+  // These have whole cycles in a block, so an old coil that isn't stale is in phase with fresh
+  // ones.
+  var rig =
+    Rig([Wire { frequency: 6200.0 }, Wire { frequency: 7000.0 }], config: config, selected: 6200)
   standing = rig.world.truck.motion
   var handed_in = List.filled_by(12, _ => rig.world.sample()), stale_in_a_row = 0
   for block in handed_in { _ = rig.driver.step(block, standing) }
@@ -91,7 +138,7 @@ test "whichever coils repeat, and whatever comes between, only fresh samples are
     match event {
       :no_block => _ = rig.driver.step_without_samples(standing)
       :resume => rig.driver.resume()
-      :select_other => rig.driver.select(if rig.driver.frequency() == 6250 { 7000 } else { 6250 })
+      :select_other => rig.driver.select(if rig.driver.frequency() == 6200 { 7000 } else { 6200 })
       :block(replays) => {
         var block = rig.world.sample()
         for replay in replays { replay.apply(edit block, handed_in) }

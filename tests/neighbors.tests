@@ -72,7 +72,8 @@ test "two wires on either side of the selected frequency aren't taken for it" {
 test "a strong wire far from the selected frequency isn't taken for a faint one on it" {
   (selected, frequency, phase) = each((13_480, 500.0, 800.0), (3500, 16_000.0, 800.0))
   wire = Wire { frequency, strength: 30_000.0, phase }
-  var rig = Rig([wire], Truck { y: 20.0, noise: 0.0 }, Config { min_signal: 1 }, selected: selected)
+  config = Config { min_signal: 1, refuse_stale_samples: false }
+  var rig = Rig([wire], Truck { y: 20.0, noise: 0.0 }, config, selected: selected)
   expect rig.run(20)
     .all(command => command.status is :searching and command.survey.front is :unheard(:weak))
 }

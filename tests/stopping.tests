@@ -40,7 +40,8 @@ fn lose_one_end(
   selected: Frequency,
   seed: Int = 1,
 ) -> List<Status> {
-  var rig = Rig([wire], Truck { ..worn_truck, motor_whine: 0.0, noise: 0.0 }, selected: selected)
+  silent = Truck { ..worn_truck, motor_whine: 0.0, noise: 0.0 }
+  var rig = Rig([wire], silent, Config { refuse_stale_samples: false }, selected: selected)
   expect rig.run(10)[9].status is :locked
   rig.world = World([wire], Truck { ..worn_truck, motion: rig.world.truck.motion }, seed)
   var elsewhere = World(remains, worn_truck, seed + 1)
