@@ -20,6 +20,10 @@ pub fn Geometry.reach(self) -> F64 { 1.5 * F64(@coil_spacing) }
 // A tone's amplitude, in ADC counts.
 pub type Amplitude = i16 where it > 0
 
+// A wire's current, in the counts of a fix's `strength`. With weak coils it can be more than the
+// ADC's limit.
+pub type Strength = u32 where it > 0
+
 pub type BlockCount = u32 where it > 0
 
 pub data LockRules {
@@ -48,4 +52,7 @@ pub data Config {
   // A coil that repeats its samples from any of the last eight blocks loses the block. Turn this
   // off only if your samples are computed and have no noise.
   refuse_stale_samples: Bool = true,
+  // If this is given, a first lock needs both bars to find a strength within 10% of it, which keeps
+  // the truck from starting on a rail. It applies to whichever wire is selected.
+  wire_strength: Strength? = none,
 }

@@ -26,6 +26,7 @@ pub type LockRules = config.LockRules
 pub type Limits = config.Limits
 pub type Length = config.Length
 pub type Amplitude = config.Amplitude
+pub type Strength = config.Strength
 pub type BlockCount = config.BlockCount
 
 pub type Block = samples.Block
