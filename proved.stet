@@ -23,6 +23,20 @@ spec fn is_lined_up(survey: Survey, geometry: Geometry) -> Bool {
     and rear.offset.abs() <= F64(geometry.coil_spacing) / 2.0
 }
 
+// Both bars find the wire's known strength, to within a tenth of it.
+spec fn has_strength(survey: Survey, known: F64) -> Bool {
+  survey.front is :wire(front)
+    and survey.rear is :wire(rear)
+    and 10.0 * (front.strength - known).abs() <= known
+    and 10.0 * (rear.strength - known).abs() <= known
+}
+
+spec fn counts_toward_lock(survey: Survey, settings: Config) -> Bool {
+  bars_agree(survey)
+    and is_lined_up(survey, settings.geometry)
+    and (if settings.wire_strength is some(known) { has_strength(survey, F64(known)) })
+}
+
 fn has_signal(survey: Survey) -> Bool {
   is_over_wire(survey.front)
     and is_over_wire(survey.rear)
@@ -69,6 +83,11 @@ pub fn perform(edit driver: Driver, call: Call) -> Command? {
     result is some(command) and command.status is :locked
   }
 
+  // A standing truck is never set moving by a field of the wrong strength.
+  claim if driver.config.wire_strength is some(known) and result is some(command) {
+    if not is_under_way(before) and command.speed_limit > 0 { has_strength(command.survey, F64(known)) }
+  }
+
   claim if before is :stopped(_) {
     driver.status() == if call is :resume { :searching } else { before }
   }
@@ -95,7 +114,7 @@ pub fn perform(edit driver: Driver, call: Call) -> Command? {
 
   // How a search counts its blocks. `locks_on_time` says what that comes to.
   claim if before is :searching and result is some(command) {
-    counts = bars_agree(command.survey) and is_lined_up(command.survey, driver.config.geometry)
+    counts = counts_toward_lock(command.survey, driver.config)
     in_a_row = if counts { (old driver).agreed_blocks() + 1 } else { 0 }
     driver.agreed_blocks() == in_a_row
       and (command.status is :locked) == (in_a_row >= driver.config.lock.blocks_to_lock)
@@ -156,8 +175,8 @@ pub fn drives_on_without_signal(edit driver: Driver, calls: [Call]) -> Bool {
 }
 
 // A search ends in a lock on exactly the block that makes `blocks_to_lock` in a row in which the
-// bars agreed and the truck was lined up. Blocks from before a stop, or on another wire, don't
-// count.
+// bars agreed, the truck was lined up and the strength was the known one, if there is one. Blocks
+// from before a stop, or on another wire, don't count.
 pub fn locks_on_time(frequency: Frequency, settings: Config, calls: [Call]) -> ProofOnly<Bool> {
   claim result
 
@@ -173,9 +192,7 @@ pub fn locks_on_time(frequency: Frequency, settings: Config, calls: [Call]) -> P
     spec tuned_to = driver.frequency()
     answer = perform(edit driver, call)
     if answer is some(command) {
-      spec counts = was_searching
-        and bars_agree(command.survey)
-        and is_lined_up(command.survey, settings.geometry)
+      spec counts = was_searching and counts_toward_lock(command.survey, settings)
       spec in_a_row = if counts { in_a_row + 1 } else { 0 }
       spec is_first_lock = was_searching and command.status is :locked
       spec is_on_time = is_on_time and is_first_lock == (in_a_row >= settings.lock.blocks_to_lock)
