@@ -5,10 +5,6 @@
   and 46 mm from the wire pulls the worn truck 30.02 mm off with the tests' noise, and up to 31.4 mm
   with other noise. The truck follows the shifted field while it bridges, runs out of its meter, and
   brakes on that heading. Doing better means changing how it steers over all steel, so it's left.
-- **Are there steel rails along the aisles, where trucks start?** Rules 1 and 6 assume not. A rail
-  with eddy currents nearly as strong as the wire's is a second wire of the selected frequency. A
-  truck that starts with both ends over one 150 mm from the wire can lock on it, and follow it at
-  full speed to its end. Refusing fields with much eddy current would catch only the nearer rails.
 
 ## Rules that must always hold
 1. The truck reports lock only when its front and rear coils agree on the wire that I selected.
@@ -22,6 +18,7 @@
 7. No block of samples can crash or hang the driver, or make it allocate.
 8. A block with a stale coil never gives lock, and the allowed number of them in a row always stops
    a moving truck, unless I've turned the check off.
+9. If I give the wire's strength, the truck never starts on a field that's more than 10% from it.
 
 ## Other rules
 - The bars agree when each places the wire where the truck's motion predicts (within 15 mm), their

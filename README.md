@@ -40,13 +40,27 @@ A `Command` also has the truck's offset and heading, what each end of the truck 
 
 | Status | Meaning, with the default settings | Speed limit |
 |-|-|-|
-| `searching` | The ends haven't yet agreed on the wire, within 50 mm of it, for 10 blocks in a row. | 0 |
+| `searching` | The ends haven't yet agreed on the wire, within 50 mm of it and at any known strength, for 10 blocks in a row. | 0 |
 | `locked` | They agreed in this block. | 500 to 2,500 mm/s, by the offset |
 | `bridging` | Both hear the wire, but steel or a jolt keeps them from agreeing. | 500 mm/s |
 | `coasting` | The signal has been lost for fewer than 10 blocks. | 500 mm/s |
 | `stopped` | It was lost for 10 blocks, or the truck went over 1 m without a lock. | 0 |
 
 Lengths are in millimeters and angles in milliradians. Left is positive.
+
+### The wire's strength
+
+**Set `wire_strength` at every site.** Eddy currents make a long steel rail a second wire of the
+selected frequency, and without this a truck that starts over one may lock on it and follow it.
+
+To read the value off a truck, stand it over the wire and away from steel, and call `step` for a
+second. `command.survey.front` and `command.survey.rear` are then `:wire(fix)`. Average their
+`fix.strength`, round it, and pass it as in `Driver(6250, Config { wire_strength: 2000 })`.
+
+A block then counts toward a first lock only if both bars' strengths are within 10% of it, inclusive,
+and any other block starts the count again. The pose and the strengths are still reported. That holds
+for every search, on whichever wire is selected, and has no effect once the truck may move. **A rail
+that reads within that 10% can still be taken for the wire.**
 
 ### Frozen samples
 
@@ -81,7 +95,7 @@ the truck, or shifts the measured offset if it's faint. So is a tone within 400 
 **A wire within 25 Hz counts as the selected one,** and the truck follows it if it's much stronger.
 
 Steel that moves the field without changing its shape can't be told from a bend in the wire, and the
-truck follows it. **Don't start a truck over a long steel rail,** since it may lock on the rail.
+truck follows it.
 
 **Choose a frequency that's 400 Hz from your motors' tones,** including the harmonics that sampling
 folds back. On or near one, the truck may never lock, or may keep dropping its lock. The simulator's
@@ -100,8 +114,9 @@ For all samples, settings and orders of calls (proved.stet and wireguide.stet):
   - no sample is clipped, each coil's pilot tone is from half to twice your `pilot_level`, and each
     bar has at least your `min_signal`.
 - **The first lock** comes on exactly the block that makes `blocks_to_lock` in a row in which the
-  bars agreed, and each placed the wire within half a coil spacing (50 mm by default). Blocks from
-  before a stop or a change of wire don't count.
+  bars agreed, and each placed the wire within half a coil spacing (50 mm by default). If you gave
+  `wire_strength`, each also has to report a strength within 10% of it, so nothing else starts the
+  truck. Blocks from before a stop or a change of wire don't count.
 - **Stops.** A moving truck is stopped on exactly the block that makes `allowed_lost_blocks` in a
   row with no usable signal, or that takes it more than `max_unlocked_travel` past its last lock.
   Until then, every block in which the bars agree is locked.

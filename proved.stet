@@ -85,7 +85,9 @@ pub fn perform(edit driver: Driver, call: Call) -> Command? {
 
   // A standing truck is never set moving by a field of the wrong strength.
   claim if driver.config.wire_strength is some(known) and result is some(command) {
-    if not is_under_way(before) and command.speed_limit > 0 { has_strength(command.survey, F64(known)) }
+    if not is_under_way(before) and command.speed_limit > 0 {
+      has_strength(command.survey, F64(known))
+    }
   }
 
   claim if before is :stopped(_) {

@@ -190,7 +190,9 @@ fn Driver.guide(edit self, sighted: Survey, moved: Motion) -> Command {
   }
 
   evidence = Evidence.of(believed)
-  @lock.update(evidence, believed.is_lined_up(@config.geometry), moved.micrometers())
+  is_fit_to_start =
+    believed.is_lined_up(@config.geometry) and believed.matches_strength(@config.wire_strength)
+  @lock.update(evidence, is_fit_to_start, moved.micrometers())
 
   // Only the lock limits how long a track may go uncorrected, so without one it starts again.
   if evidence is not :agreed and not @lock.status.may_move() { @track = none }

@@ -46,9 +46,9 @@ pub type Lock {
 
 pub fn Lock.new(rules: LockRules) -> Lock { Lock { rules } }
 
-// Takes in one block, during which the truck traveled so many micrometers. The truck has to be
-// lined up to get a lock, but not to keep one.
-pub fn Lock.update(edit self, evidence: Evidence, is_lined_up: Bool, micrometers: u32) {
+// Takes in one block, during which the truck traveled so many micrometers. To get a lock, it has
+// to be fit to start: lined up, on a wire of the right strength. It needn't be to keep one.
+pub fn Lock.update(edit self, evidence: Evidence, is_fit_to_start: Bool, micrometers: u32) {
   claim if @status is :locked { evidence is :agreed }
   claim if old @status is :stopped(_) { @status == old @status }
   claim if (old @status).may_move() and evidence is :agreed { @status is :locked }
@@ -56,7 +56,7 @@ pub fn Lock.update(edit self, evidence: Evidence, is_lined_up: Bool, micrometers
   match @status {
     :stopped(_) => {}
     :searching => {
-      agreed_blocks = if evidence is :agreed and is_lined_up { @agreed_blocks + 1 } else { 0 }
+      agreed_blocks = if evidence is :agreed and is_fit_to_start { @agreed_blocks + 1 } else { 0 }
       status: Status = if agreed_blocks == @rules.blocks_to_lock { :locked } else { :searching }
       self = Lock { rules: @rules, status, agreed_blocks }
     }

@@ -1,5 +1,5 @@
 // Finds the wire under each bar, and tells its own field from one that steel has distorted.
-import ../config { Geometry }
+import ../config { Geometry, Strength }
 import ./phasor { Phasor }
 import ./receiver { Fault, Field, Reception }
 
@@ -26,6 +26,15 @@ pub fn Survey.is_lined_up(self, geometry: Geometry) -> Bool {
   (:wire(front), :wire(rear)) = (@front, @rear) else return false
   limit = F64(geometry.coil_spacing) / 2.0
   front.offset.abs() <= limit and rear.offset.abs() <= limit
+}
+
+// Each bar finds a strength within 10% of the known one, or none is known. A long rail's eddy
+// currents have a wire's frequency and shape, so this may be all that tells it from the wire.
+pub fn Survey.matches_strength(self, known: Strength?) -> Bool {
+  expected = F64(known else return true)
+  (:wire(front), :wire(rear)) = (@front, @rear) else return false
+  10.0 * (front.strength - expected).abs() <= expected
+    and 10.0 * (rear.strength - expected).abs() <= expected
 }
 
 // The cosine of the largest phase angle between the bars, which is 45 degrees.

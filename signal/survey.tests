@@ -51,6 +51,16 @@ test "a narrower bar has to be closer to the wire to be lined up" {
   expect not placed(0.0, -30.1).is_lined_up(geometry)
 }
 
+test "each bar's strength may be exactly 10% from the known one" {
+  right: Sighting = :wire(Fix { offset: 0.0, strength: 2000.0 })
+  for (strength, matches) in [(1799.99, false), (1800.0, true), (2200.0, true), (2200.01, false)] {
+    other: Sighting = :wire(Fix { offset: 0.0, strength })
+    for seen in [Survey { front: right, rear: other }, Survey { front: other, rear: right }] {
+      expect seen.matches_strength(2000) == matches and seen.matches_strength(none)
+    }
+  }
+}
+
 test "a turned truck has a different offset at each end" {
   seen = look([guide], Truck { heading: 50.0 })
   expect is_at(seen.front, 60.0) and is_at(seen.rear, -20.0)

@@ -1,15 +1,87 @@
 // A long rail's eddy currents make it a second, weaker wire of the selected frequency.
-import wireguide { Config }
+import wireguide { Command, Config }
 import wireguide/simulator { Steel, Truck, Wire }
 import ./rig { Rig, guide, worn_truck }
 
 const knows_strength = Config { wire_strength: 2000 }
 
+// Stands the truck right over the middle of a 60 m rail.
+fn over_rail(y: F64, eddy_share: F64, config: Config) -> Rig {
+  var rig = Rig([guide], Truck { ..worn_truck, y }, config)
+  rig.world.steel.push(Steel { x: 0.0, y, length: 60_000.0, eddy_share })
+  rig
+}
+
+fn stands(command: Command) -> Bool { command.status is :searching and command.speed_limit == 0 }
+
+fn locks_on_tenth(edit rig: Rig) -> Bool { rig.run(9).all(stands) and rig.step().status is :locked }
+
 test "a truck that knows the wire's strength doesn't start on a rail" {
   (y, eddy_share) = each((300.0, 0.8), (250.0, 1.0))
-  var rig = Rig([guide], Truck { ..worn_truck, y }, knows_strength)
-  rig.world.steel.push(Steel { x: 0.0, y, length: 60_000.0, eddy_share })
-  expect rig.run(600).all(command => command.status is :searching and command.speed_limit == 0)
+  var rig = over_rail(y, eddy_share, knows_strength)
+  expect rig.run(600).all(stands)
+}
+
+test "a rail that reads within 10% of the known strength can still be taken for the wire" {
+  var rig = over_rail(300.0, 0.8, Config { wire_strength: 1000 })
+  expect rig.run(600).any(command => command.status is :locked)
+}
+
+test "a wire near the known strength locks on the tenth block" {
+  var rig = Rig([Wire { ..guide, strength: each(1900.0, 2000.0, 2100.0) }], config: knows_strength)
+  expect locks_on_tenth(edit rig)
+}
+
+test "a wire of another strength gives no lock, but the pose and the strengths are reported" {
+  strength = each(1700.0, 2300.0)
+  var rig = Rig([Wire { ..guide, strength }], config: knows_strength)
+  for command in rig.run(100) {
+    expect stands(command) and command.pose is some(pose) and pose.offset.abs() < 3.0
+    for bar in [command.survey.front, command.survey.rear] {
+      expect bar is :wire(fix) and (fix.strength - strength).abs() < 100.0
+    }
+  }
+}
+
+test "without the setting, a wire of any of those strengths locks on the tenth block" {
+  var rig = Rig([Wire { ..guide, strength: each(1700.0, 1900.0, 2000.0, 2100.0, 2300.0) }])
+  expect locks_on_tenth(edit rig)
+}
+
+test "one block of another strength starts the count again" {
+  var rig = Rig([guide], config: knows_strength)
+  expect rig.run(9).all(stands)
+  rig.world.wires[0].strength = 1700.0
+  expect stands(rig.step())
+  rig.world.wires[0].strength = 2000.0
+  expect locks_on_tenth(edit rig)
+}
+
+test "a wire that weakens keeps its lock, but doesn't get a new one after a stop" {
+  weakened = Wire { ..guide, strength: 1500.0 }
+  var rig = Rig.under_way([guide], knows_strength)
+  rig.world.wires = [weakened]
+  expect rig.run(100).all(command => command.status is :locked)
+  rig.world.wires.clear()
+  expect rig.run(9).all(command => command.status is :coasting)
+  rig.world.wires = [weakened]
+  expect rig.step().status is :locked
+
+  rig.world.wires.clear()
+  expect rig.run(10)[9].status is :stopped(:signal_lost)
+  rig.world.wires = [weakened]
+  rig.driver.resume()
+  expect rig.run(200).all(stands)
+  rig.world.wires = [guide]
+  expect locks_on_tenth(edit rig)
+}
+
+test "the known strength applies to a newly selected wire too" {
+  var rig = Rig.under_way([guide, Wire { frequency: 7000.0, strength: 3000.0 }], knows_strength)
+  rig.driver.select(7000)
+  expect rig.run(100).all(stands)
+  rig.world.wires[1].strength = 2000.0
+  expect locks_on_tenth(edit rig)
 }
 
 data AnyField {
