@@ -120,6 +120,9 @@ For all samples, settings and orders of calls (proved.stet and wireguide.stet):
 - **Stops.** A moving truck is stopped on exactly the block that makes `allowed_lost_blocks` in a
   row with no usable signal, or that takes it more than `max_unlocked_travel` past its last lock.
   Until then, every block in which the bars agree is locked.
+- **Stale samples.** With the check on, a bar with a stale coil reports stale samples, a clipped
+  sample or a bad coil, and no other bar reports stale samples. Such a block never gives lock, and
+  after `allowed_lost_blocks` of them in a row the speed limit is 0. With it off, none is reported.
 - **Standing.** The speed limit is 0 until a lock, and after a stop until `resume` and a new lock. A
   standing truck forgets its pose in any block where the bars don't agree.
 - **Frequency.** Only `select` changes it, and a lock never carries over. A lock needs both bars'
@@ -133,10 +136,10 @@ For all samples, settings and orders of calls (proved.stet and wireguide.stet):
 
 They're about what the bars report, what the wheels say and what the driver commands. They don't say
 that a report is true of the floor, or that a good wire is ever reported. So a stop is proved to come
-on time once a bar reports the signal lost, and that it does report it is only tested. The formulas
-for the reference waves, the balancing, the checks for interference, the offset, the prediction and
-the steering aren't proved right. The truck needs further distance to brake after a stop is
-commanded.
+on time once a bar reports the signal lost, and that it does report it is only tested, except for
+clipped and stale samples. The formulas for the reference waves, the balancing, the checks for
+interference, the offset, the strength, the prediction and the steering aren't proved right. The
+truck needs further distance to brake after a stop is commanded.
 
 The ranges of `Frequency`, `Config` and `Motion` are checked where your program makes those values,
 at run time unless it proves them.
@@ -152,6 +155,7 @@ All of this is against the simulator, and mostly with the default settings:
   aside, wherever it starts. The simulator's motor reaches all the coils alike.
 - An end that's 250 mm or more from the wire, or has none under it, counts as a lost signal, even
   with motor noise on the selected frequency.
+- At every 50 Hz, the simulator's default truck locks and drives with the default driver.
 - A truck with unequal coils and a loud motor, started on the wire at every 50 Hz, never strays
   4 mm. It keeps its lock wherever the motor's tones are 400 Hz away (test/motor_sweep.stet).
 
@@ -160,6 +164,8 @@ And at 6250 Hz:
   times as strong.
 - A pair of wires 50 Hz or more to either side isn't taken for the selected one. There's no lock on
   noise, or with one bar over a neighbor or the return wire.
+- With `wire_strength` set, a quiet truck starts on a field that's really 9% from it, and not on one
+  that's 11% or more. The loud one stands over two long rails, 250 and 300 mm from the wire.
 - A steel strip that the truck drives onto pulls it less than 30 mm off, whether it crosses or
   stops, if the strip is at most 3 m long or more than 80 mm from the wire. Any other pulls it less
   than 35 mm. One exception is known: a fully magnetized strip that's about 850 mm long and 46 mm

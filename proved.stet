@@ -1,5 +1,7 @@
 // The safety rules, stated in terms of what a caller does and gets back. This file is only here for
 // its proofs.
+import ./signal/history { has_stale_coil }
+import ./signal/samples { BarSamples }
 import ./wireguide {
   Block, Command, Config, Driver, Frequency, Geometry, LockRules, Motion, Sighting, Status, Survey,
 }
@@ -52,6 +54,15 @@ spec fn micrometers(call: Call) -> Int {
   match call {
     :step(_, motion) | :step_without_samples(motion) => 1000 * Int(motion.speed) / 100
     :resume | :select(_) => 0
+  }
+}
+
+// A bar with a stale coil says so, unless it has a worse fault, and no other bar does.
+spec fn reports_staleness(sighting: Sighting, is_stale: Bool) -> Bool {
+  if is_stale {
+    sighting is :unheard(:stale | :clipped | :bad_coil)
+  } else {
+    sighting is not :unheard(:stale)
   }
 }
 
@@ -114,6 +125,30 @@ pub fn perform(edit driver: Driver, call: Call) -> Command? {
     result is some(command) and not has_signal(command.survey)
   }
 
+  // What the driver remembers, and what it makes of that. `refuses_stale_blocks` builds on this.
+  spec front_blocks = (old driver).front_blocks()
+  spec rear_blocks = (old driver).rear_blocks()
+  spec is_checked = (old driver).config.refuse_stale_samples
+
+  claim if is_checked and call is :step(block, _) {
+    driver.front_blocks() == front_blocks + [block.front]
+      and driver.rear_blocks() == rear_blocks + [block.rear]
+  } else {
+    driver.front_blocks() == front_blocks and driver.rear_blocks() == rear_blocks
+  }
+
+  claim if call is :step(block, _) {
+    result is some(command)
+      and reports_staleness(
+        command.survey.front,
+        is_checked and has_stale_coil(block.front, front_blocks),
+      )
+      and reports_staleness(
+        command.survey.rear,
+        is_checked and has_stale_coil(block.rear, rear_blocks),
+      )
+  }
+
   // How a search counts its blocks. `locks_on_time` says what that comes to.
   claim if before is :searching and result is some(command) {
     counts = counts_toward_lock(command.survey, driver.config)
@@ -174,6 +209,44 @@ pub fn drives_on_without_signal(edit driver: Driver, calls: [Call]) -> Bool {
   }
 
   false
+}
+
+// With the check on, a bar reports stale samples by exactly the blocks that were handed in before.
+// Such a block never gives lock, and the allowed number of them in a row leaves the truck standing,
+// whatever else the caller does between them.
+pub fn refuses_stale_blocks(
+  frequency: Frequency,
+  settings: Config,
+  calls: [Call],
+) -> ProofOnly<Bool> {
+  require settings.refuse_stale_samples
+  claim result
+
+  var driver = Driver(frequency, settings)
+  spec var is_safe = true
+  spec var fronts: [BarSamples] = []
+  spec var rears: [BarSamples] = []
+  spec var stale_in_a_row = 0
+  for call in calls {
+    invariant is_safe and driver.config == settings
+    invariant driver.front_blocks() == fronts and driver.rear_blocks() == rears
+    invariant if is_under_way(driver.status()) { stale_in_a_row <= driver.lost_blocks() }
+
+    command = perform(edit driver, call) else continue
+    :step(block, _) = call else continue
+    spec is_front_stale = has_stale_coil(block.front, fronts)
+    spec is_rear_stale = has_stale_coil(block.rear, rears)
+    spec stale_in_a_row = if is_front_stale or is_rear_stale { stale_in_a_row + 1 } else { 0 }
+    spec is_safe = is_safe
+      and reports_staleness(command.survey.front, is_front_stale)
+      and reports_staleness(command.survey.rear, is_rear_stale)
+      and (if is_front_stale or is_rear_stale { command.status is not :locked })
+      and (if stale_in_a_row >= settings.lock.allowed_lost_blocks { command.speed_limit == 0 })
+    spec fronts = fronts + [block.front]
+    spec rears = rears + [block.rear]
+  }
+
+  proof_only(is_safe)
 }
 
 // A search ends in a lock on exactly the block that makes `blocks_to_lock` in a row in which the

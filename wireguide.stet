@@ -99,7 +99,7 @@ pub fn Driver.status(self) -> Status { @lock.status }
 // How many blocks in a row have been lost since the truck was allowed to move, up to its stop.
 pub fn Driver.lost_blocks(self) -> u32 { @lock.lost_blocks }
 
-// These two are for the claims in proved.stet.
+// These four are for the claims in proved.stet.
 pub spec fn Driver.agreed_blocks(self) -> Int { @lock.agreed_blocks }
 
 pub spec fn Driver.unlocked_micrometers(self) -> Int {
@@ -107,6 +107,10 @@ pub spec fn Driver.unlocked_micrometers(self) -> Int {
 
   @lock.unlocked_micrometers
 }
+
+pub spec fn Driver.front_blocks(self) -> [samples.BarSamples] { @front_history.added }
+
+pub spec fn Driver.rear_blocks(self) -> [samples.BarSamples] { @rear_history.added }
 
 // Takes in the next block of samples, and how the truck moved while it was recorded.
 pub fn Driver.step(edit self, block: Block, moved: Motion) -> Command {
