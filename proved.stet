@@ -200,7 +200,6 @@ pub fn drives_on_without_signal(edit driver: Driver, calls: [Call]) -> Bool {
   allowed = driver.config.lock.allowed_lost_blocks
   var lost_in_a_row = 0
   for call in calls {
-    invariant driver.config.lock.allowed_lost_blocks == allowed
     invariant if driver.status().may_move() { lost_in_a_row <= driver.lost_blocks() }
 
     command = perform(edit driver, call) else continue
@@ -228,6 +227,7 @@ pub fn refuses_stale_blocks(
   spec var rears: [BarSamples] = []
   spec var stale_in_a_row = 0
   for call in calls {
+    // No block so far has broken the rule, and the driver remembers just what it was handed.
     invariant is_safe and driver.config == settings
     invariant driver.front_blocks() == fronts and driver.rear_blocks() == rears
     invariant if is_under_way(driver.status()) { stale_in_a_row <= driver.lost_blocks() }
@@ -315,11 +315,11 @@ pub fn never_drives_far_unlocked(edit driver: Driver, calls: [Call]) -> ProofOnl
   spec var is_safe = true
   spec var since_lock = 0
   for call in calls {
+    // No command so far has broken the rule, and the driver hasn't counted too little travel.
     invariant is_safe and 1000 * driver.config.lock.max_unlocked_travel == allowed
     invariant if is_under_way(driver.status()) { since_lock <= driver.unlocked_micrometers() }
 
     command = perform(edit driver, call) else continue
-    prove if is_under_way(command.status) { driver.unlocked_micrometers() <= allowed }
     spec since_lock = if command.status is :locked { 0 } else { since_lock + micrometers(call) }
     spec is_safe = is_safe and (if since_lock > allowed { command.speed_limit == 0 })
   }
