@@ -57,17 +57,17 @@ To read the value off a truck, stand it over the wire and away from steel, and c
 second. `command.survey.front` and `command.survey.rear` are then `:wire(fix)`. Average their
 `fix.strength`, round it, and pass it as in `Driver(6250, Config { wire_strength: 2000 })`.
 
-A block then counts toward a first lock only if both bars' strengths are within 10% of it, inclusive,
-and any other block starts the count again. The pose and the strengths are still reported. That holds
-for every search, on whichever wire is selected, and has no effect once the truck may move. **A rail
-that reads within that 10% can still be taken for the wire.**
+A block then counts toward a first lock only if both bars' strengths are within 10% of it,
+inclusive, and any other block starts the count again. The pose and the strengths are still
+reported. That holds for every search, on whichever wire is selected, and has no effect once the
+truck may move. **A rail that reads within that 10% can still be taken for the wire.**
 
 ### Frozen samples
 
 A coil is stale if all of its samples equal that coil's in any of the eight blocks that you handed
-in before, stale ones included. Its bar then reports `unheard(stale)`, and the block is lost like any
-other. Blocks that never arrived don't count among the eight, and neither they, `select` nor `resume`
-make the driver forget. **A cycle of more than eight blocks isn't noticed.**
+in before, stale ones included. Its bar then reports `unheard(stale)`, and the block is lost like
+any other. Blocks that never arrived don't count among the eight, and neither they, `select` nor
+`resume` make the driver forget. **A cycle of more than eight blocks isn't noticed.**
 
 Samples that are computed and have no noise can repeat by themselves. For those, set
 `refuse_stale_samples: false` in the `Config`. The simulator's truck has half a count of noise by
@@ -87,8 +87,8 @@ The truck has a bar of three coils at each end. A block is 480 16-bit samples of
 5. **The lock** sets the status, and **control** the steering and the speed.
 
 The first three are in signal/, and the rest in guidance/. A block takes about 1.3 µs on a Xeon with
-AVX2, so bench/main.stet gets through an eight-hour shift in about four seconds. A `Driver` holds
-54 KB, most of which is its last eight blocks.
+AVX2, so bench/main.stet gets through an eight-hour shift in about four seconds. A `Driver` holds 54
+KB, most of which is its last eight blocks.
 
 Wires that share an aisle should be at least 400 Hz apart. A closer one is interference: it stops
 the truck, or shifts the measured offset if it's faint. So is a tone within 400 Hz of the pilot.
