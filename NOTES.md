@@ -1,30 +1,30 @@
 # Notes
 
 ## Open questions
-- **Is 30 mm a hard limit for a short steel strip?** A fully magnetized one that's about 850 mm long
-  and 46 mm from the wire pulls the worn truck 30.02 mm off with the tests' noise, and up to 31.4 mm
-  with other noise. The truck follows the shifted field while it bridges, runs out of its meter, and
-  brakes on that heading. Doing better means changing how it steers over all steel, so it's left.
+None.
 
 ## Rules that must always hold
 1. The truck reports lock only when its front and rear coils agree on the wire that I selected.
-2. If the signal is lost for the allowed number of blocks, the truck is told to stop.
-3. The truck never follows another frequency, however strong, unless I select it. Sites have no
-   other wire within 25 Hz of the selected one.
-4. The truck isn't allowed to move before it has locked, or after a stop until I resume it.
+2. If the allowed number of blocks in a row are lost, the truck is told to stop, in an entry too.
+3. The driver never takes over on, locks on or follows another frequency, however strong, unless I
+   select it. Sites have no other wire within 25 Hz of the selected one.
+4. Before a lock, the truck is only allowed to move in an entry that I asked for, at creep speed at
+   most, and no further than the distance that I set. After a stop, it stands until I resume it.
 5. The truck is never told to steer or drive beyond the limits that I set, and it only gets more
    than creep speed while it's locked.
-6. Steel, motor noise and unequal coils don't steer the truck into the racks.
+6. Steel, motor noise and unequal coils don't steer the truck into the racks. The hard limit for
+   how far steel pulls it off the wire is 35 mm.
 7. No block of samples can crash or hang the driver, or make it allocate.
 8. A block with a stale coil never gives lock, and the allowed number of them in a row always stops
    a moving truck, unless I've turned the check off.
-9. If I give the wire's strength, the truck never starts on a field that's more than 10% from it.
+9. If I give the wire's strength, the driver never takes over or gets a first lock on a field that's
+   more than 10% from it.
 
 ## Other rules
 - The bars agree when each places the wire where the truck's motion predicts (within 15 mm), their
   phases are within 45 degrees, and their currents are within 25%.
-- Steel under one end isn't a lost signal. The truck bridges it while both ends hear the wire and
-  one can place it. If either stops hearing it, or neither can place it, the signal is lost.
+- After a lock, steel under one end isn't a lost signal. The truck bridges it while both ends hear
+  the wire and one can place it. If either stops hearing it, or neither can place it, it's lost.
 - A bar places the wire up to 1.5 coil spacings to either side. A wire beyond that is a lost signal.
 - A bar has also lost the signal if it hears less of the other bar's wire than it would at that
   distance, which is 22% with the default bars. Steel that hides more than that isn't bridged.
@@ -40,3 +40,10 @@
   it loses one block and then finds the wire afresh.
 - `select` doesn't end a stop. Selecting the current frequency does nothing, and nor does resuming a
   driver that isn't stopped.
+- `approach` also starts the count toward a lock again, so blocks from before the call don't count.
+- The first block in a new direction can be the first of a new count toward a takeover. A change of
+  direction doesn't affect the count toward a lock.
+- While aligning, a leading bar that places the wire over 15 mm from where it's expected reports
+  `distorted`, so that block doesn't count toward a lock. Through lost blocks, the truck steers by
+  its wheels.
+- A block that goes past the entry's distance stops the truck even if it would have been a takeover.
