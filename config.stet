@@ -30,6 +30,7 @@ pub data LockRules {
   blocks_to_lock: BlockCount = 10,  // The bars have to agree this many times in a row at first.
   allowed_lost_blocks: BlockCount = 10,  // The last of this many in a row commands a stop.
   max_unlocked_travel: u32 = 1000,  // How far the truck may go after the bars last agreed.
+  max_entry_travel: u32 = 10_000,  // How far it may go in an entry, in both directions added up.
 }
 
 // Speeds are in millimeters a second, and angles in milliradians.

@@ -11,7 +11,7 @@ must not panic
 
 import ./config
 import ./guidance/control
-import ./guidance/lock { Evidence, Lock }
+import ./guidance/lock { Evidence, Lead, Lock }
 import ./guidance/motion
 import ./guidance/tracker { Track }
 import ./signal/detector { Detector, has_clipped_sample }
@@ -52,7 +52,7 @@ pub data Command {
   steering: SteeringAngle,
   speed_limit: u16,  // In millimeters a second. 0 commands a stop.
   status: Status,
-  pose: Pose?,  // This is known while searching too, if the bars agree, to help line the truck up.
+  pose: Pose?,  // Before a lock, this is only known if the bars agree. It helps line the truck up.
   survey: Survey,
 }
 
@@ -70,9 +70,8 @@ pub type Driver {
   claim @front.pilot_level == @config.pilot_level and @front.min_signal == @config.min_signal
   claim @rear.pilot_level == @config.pilot_level and @rear.min_signal == @config.min_signal
   // Of the blocks that lead to a lock, only the first can be without a prediction to meet.
-  claim if @lock.status.may_move() or @lock.agreed_blocks > 0 and @lock.status is :searching {
-    @track is not none
-  }
+  claim if @lock.agreed_blocks > 0 and @lock.status is not :stopped(_) { @track is not none }
+  claim if @lock.status.is_following() { @track is not none }
   claim every pub method { @config == old @config }
   // The reference waves are those of the selected frequency, and nothing that the coils hear can
   // retune them.
@@ -103,7 +102,7 @@ pub fn Driver.lost_blocks(self) -> u32 { @lock.lost_blocks }
 pub spec fn Driver.agreed_blocks(self) -> Int { @lock.agreed_blocks }
 
 pub spec fn Driver.unlocked_micrometers(self) -> Int {
-  claim if @status().may_move() { result <= 1000 * @config.lock.max_unlocked_travel }
+  claim if @status().is_following() { result <= 1000 * @config.lock.max_unlocked_travel }
 
   @lock.unlocked_micrometers
 }
@@ -165,12 +164,16 @@ pub fn Driver.step_without_samples(edit self, moved: Motion) -> Command {
   @guide(Survey { front: :unheard(:no_samples), rear: :unheard(:no_samples) }, moved)
 }
 
+// Begins an entry, in which the operator may drive toward the wire at creep speed, for up to
+// `max_entry_travel`. Unless the driver is searching, it does nothing.
+pub fn Driver.approach(edit self) { @lock.approach() }
+
 // Lets a stopped driver search for the wire again. At any other time it does nothing.
 pub fn Driver.resume(edit self) {
   if @status() is :stopped(_) { @lock = Lock(@config.lock) }
 }
 
-// Changes to another wire. The truck has to stand until it locks on that one, and a stopped driver
+// Changes to another wire, and starts a search for it, which ends any entry. A stopped driver
 // stays stopped. Selecting the current frequency does nothing.
 pub fn Driver.select(edit self, frequency: Frequency) {
   claim @frequency() == frequency
@@ -196,29 +199,25 @@ fn Driver.guide(edit self, sighted: Survey, moved: Motion) -> Command {
   evidence = Evidence.of(believed)
   is_fit_to_start =
     believed.is_lined_up(@config.geometry) and believed.matches_strength(@config.wire_strength)
-  @lock.update(evidence, is_fit_to_start, moved.micrometers())
+  @lock.update(evidence, is_fit_to_start, Lead.of(believed), moved.micrometers())
 
   // Only the lock limits how long a track may go uncorrected, so without one it starts again.
-  if evidence is not :agreed and not @lock.status.may_move() { @track = none }
+  if evidence is not :agreed and not @lock.status.is_following() { @track = none }
   @command(believed, moved.direction)
 }
 
 fn Driver.command(self, believed: Survey, direction: Direction) -> Command {
   Config { geometry, limits, .. } = @config
   status = @status()
-  stand = Command { steering: 0, speed_limit: 0, status, pose: none, survey: believed }
-  track = @track else return stand
-  pose = track.pose(geometry)
+  pose = @track.map(track => track.pose(geometry))
+  stand = Command { steering: 0, speed_limit: 0, status, pose, survey: believed }
   speed_limit = match status {
-    :locked => control.locked_speed(track, geometry, limits)
+    :locked => control.locked_speed(@track else return stand, geometry, limits)
     :bridging | :coasting => limits.creep_speed
-    :searching | :stopped(_) => return Command { ..stand, pose }
+    :approaching => return Command { ..stand, speed_limit: limits.creep_speed }
+    :searching | :stopped(_) => return stand
   }
 
-  Command {
-    ..stand,
-    pose,
-    speed_limit,
-    steering: control.steering(pose, direction, geometry, limits),
-  }
+  steering = control.steering(pose else return stand, direction, geometry, limits)
+  Command { ..stand, speed_limit, steering }
 }

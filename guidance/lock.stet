@@ -8,16 +8,22 @@ pub type Evidence =
   | partial  // Both hear it and at least one places it, but they don't agree.
   | lost
 
-pub type StopReason = signal_lost | unlocked_too_far
+pub type StopReason = signal_lost | unlocked_too_far | entry_too_far
 
 pub type Status =
   | searching            // The truck has to stand until the bars have agreed for long enough.
+  | approaching          // An entry has begun, and the operator steers toward the wire.
   | locked               // The bars agreed in this very block.
   | bridging             // The truck is crossing a distorted field.
   | coasting             // The signal is lost, but not yet for the allowed number of blocks.
   | stopped(StopReason)  // This lasts until the caller resumes.
 
-pub fn Status.may_move(self) -> Bool { self is :locked | :bridging | :coasting }
+pub fn Status.is_entering(self) -> Bool { self is :approaching }
+
+// The truck has had its first lock, and hasn't been stopped since.
+pub fn Status.is_following(self) -> Bool { self is :locked | :bridging | :coasting }
+
+pub fn Status.may_move(self) -> Bool { @is_entering() or @is_following() }
 
 const max_strength_ratio = 1.25
 
@@ -33,39 +39,76 @@ pub fn Evidence.of(survey: Survey) -> Evidence {
   }
 }
 
+// What a block says to an entry.
+pub type Lead =
+  | faulty  // It never arrived, or either bar has a clipped sample, a bad coil or a stale one.
+  | sound
+
+pub fn Lead.of(survey: Survey) -> Lead {
+  if survey.front.is_faulty() or survey.rear.is_faulty() { :faulty } else { :sound }
+}
+
 pub type Lock {
   pub readonly rules: LockRules,
   pub readonly status: Status = :searching,
-  pub readonly agreed_blocks: u32 = 0,  // In a row, while searching.
-  pub readonly lost_blocks: u32 = 0,    // In a row, once the truck may move.
-  pub readonly unlocked_micrometers: Size = 0,
+  pub readonly agreed_blocks: u32 = 0,          // In a row, before the first lock.
+  pub readonly lost_blocks: u32 = 0,            // In a row, once the truck may move.
+  pub readonly unlocked_micrometers: Size = 0,  // Since the last lock, or the start of the entry.
 }
-  claim if @status is :searching { @agreed_blocks < @rules.blocks_to_lock }
+  claim if @status is :searching or @status.is_entering() { @agreed_blocks < @rules.blocks_to_lock }
   claim if @status.may_move() { @lost_blocks < @rules.allowed_lost_blocks }
-  claim if @status.may_move() { @unlocked_micrometers <= 1000 * @rules.max_unlocked_travel }
+  claim if @status.is_following() { @unlocked_micrometers <= 1000 * @rules.max_unlocked_travel }
+  claim if @status.is_entering() { @unlocked_micrometers <= 1000 * @rules.max_entry_travel }
 
 pub fn Lock.new(rules: LockRules) -> Lock { Lock { rules } }
 
+pub fn Lock.approach(edit self) {
+  if @status is :searching { self = Lock { rules: @rules, status: :approaching } }
+}
+
 // Takes in one block, during which the truck traveled so many micrometers. To get a lock, it has
 // to be fit to start: lined up, on a wire of the right strength. It needn't be to keep one.
-pub fn Lock.update(edit self, evidence: Evidence, is_fit_to_start: Bool, micrometers: u32) {
+pub fn Lock.update(
+  edit self,
+  evidence: Evidence,
+  is_fit_to_start: Bool,
+  lead: Lead,
+  micrometers: u32,
+) {
   claim if @status is :locked { evidence is :agreed }
   claim if old @status is :stopped(_) { @status == old @status }
-  claim if (old @status).may_move() and evidence is :agreed { @status is :locked }
+  claim if (old @status).is_following() and evidence is :agreed { @status is :locked }
 
+  counts_toward_lock = evidence is :agreed and is_fit_to_start
   match @status {
     :stopped(_) => {}
     :searching => {
-      agreed_blocks = if evidence is :agreed and is_fit_to_start { @agreed_blocks + 1 } else { 0 }
+      agreed_blocks = if counts_toward_lock { @agreed_blocks + 1 } else { 0 }
       status: Status = if agreed_blocks == @rules.blocks_to_lock { :locked } else { :searching }
       self = Lock { rules: @rules, status, agreed_blocks }
     }
+    :approaching => @enter(counts_toward_lock, lead, micrometers)
     :locked | :bridging | :coasting => @follow(evidence, micrometers)
   }
 }
 
+fn Lock.enter(edit self, counts_toward_lock: Bool, lead: Lead, micrometers: u32) {
+  require @status.is_entering()
+
+  @agreed_blocks = if counts_toward_lock { @agreed_blocks + 1 } else { 0 }
+  @lost_blocks = if lead is :faulty { @lost_blocks + 1 } else { 0 }
+  @unlocked_micrometers += micrometers
+  if @lost_blocks >= @rules.allowed_lost_blocks {
+    @status = :stopped(:signal_lost)
+  } else if @agreed_blocks == @rules.blocks_to_lock {
+    self = Lock { rules: @rules, status: :locked }
+  } else if @unlocked_micrometers > 1000 * Int(@rules.max_entry_travel) {
+    @status = :stopped(:entry_too_far)
+  }
+}
+
 fn Lock.follow(edit self, evidence: Evidence, micrometers: u32) {
-  require @status.may_move()
+  require @status.is_following()
 
   @lost_blocks = if evidence is :lost { @lost_blocks + 1 } else { 0 }
   @unlocked_micrometers = if evidence is :agreed { 0 } else { @unlocked_micrometers + micrometers }

@@ -16,6 +16,11 @@ pub type Sighting =
   | out_of_phase  // It isn't the current that the other bar hears. It may be the return wire.
   | unheard(Fault)
 
+// The bar's samples are missing or can't be trusted, wherever the wire may be.
+pub fn Sighting.is_faulty(self) -> Bool {
+  self is :unheard(:no_samples | :clipped | :bad_coil | :stale)
+}
+
 pub data Survey { front: Sighting, rear: Sighting }
 
 // Each bar has the wire nearer to its center coil than to the others. A fix that's further out may

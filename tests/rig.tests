@@ -1,5 +1,5 @@
 // A driver and a simulated truck in a closed loop.
-import wireguide { Block, Command, Config, Direction, Driver, Frequency, Status }
+import wireguide { Block, Command, Config, Direction, Driver, Frequency, Motion, Status }
 import wireguide/simulator { Truck, Wire, World }
 
 pub const guide = Wire { frequency: 6250.0 }
@@ -28,6 +28,20 @@ pub fn Rig.new(
   selected: Frequency = 6250,
 ) -> Rig {
   Rig { world: World(wires, truck, seed), driver: Driver(selected, config) }
+}
+
+// Stands the worn truck with its axle at `y`, about to drive at the wire at an angle.
+pub fn Rig.at_angle(
+  take wires: List<Wire>,
+  y: F64,
+  angle: F64,
+  direction: Direction = :forward,
+  config: Config = Config {},
+  seed: Int = 1,
+) -> Rig {
+  heading = direction.sign * if y > 0.0 { -angle } else { angle }
+  motion = Motion { direction, speed: 0, steering: 0 }
+  Rig { ..Rig(wires, Truck { ..worn_truck, y, heading, motion }, config, seed), direction }
 }
 
 // Returns a rig whose truck is locked on, and has been speeding up for a second.
