@@ -17,3 +17,6 @@ pub data Motion {
 }
 
 pub fn Motion.micrometers(self) -> u32 { u32(@speed) * (1000 / blocks_per_second) }
+
+// In millimeters. It's negative going backward.
+pub fn Motion.travel(self) -> F64 { @direction.sign * F64(@micrometers()) / 1000.0 }

@@ -1,7 +1,7 @@
 // Keeps an estimate of where the truck is. The wheels move it along, and the coils correct it.
 import ../config { Geometry }
 import ../signal/survey { Sighting, Survey }
-import ./motion { Motion }
+import ./motion { Direction, Motion }
 
 // Both numbers are positive to the truck's left.
 pub data Pose {
@@ -34,13 +34,17 @@ pub fn Track.pose(self, geometry: Geometry) -> Pose {
 
 pub fn Track.worst_offset(self) -> F64 { max(@front.abs(), @rear.abs()) }
 
+pub fn Track.leading(self, direction: Direction) -> F64 {
+  if direction is :forward { @front } else { @rear }
+}
+
 fn Track.slope(self, geometry: Geometry) -> F64 {
   (@front - @rear) / (F64(geometry.front_bar) - F64(geometry.rear_bar))
 }
 
 // Where a block's motion takes the truck, going by its wheels alone.
 pub fn Track.predict(self, motion: Motion, geometry: Geometry) -> Track {
-  travel = motion.direction.sign * F64(motion.micrometers()) / 1000.0
+  travel = motion.travel()
   turn = travel * (F64(motion.steering) / 1000.0).tan() / F64(geometry.wheelbase)
   drift = travel * @slope(geometry)
   Track {
