@@ -110,7 +110,7 @@ pub fn perform(edit driver: Driver, call: Call) -> Command? {
   claim if result is some(command) {
     match command.status {
       :locked => limits.creep_speed <= command.speed_limit <= limits.max_speed
-      :bridging | :coasting => command.speed_limit == limits.creep_speed
+      :aligning | :bridging | :coasting => command.speed_limit == limits.creep_speed
       :approaching => command.speed_limit == limits.creep_speed and command.steering == 0
       :searching | :stopped(_) => command.speed_limit == 0 and command.steering == 0
     }

@@ -10,6 +10,7 @@ pub module
 must not panic
 
 import ./config
+import ./guidance/alignment { Alignment }
 import ./guidance/control
 import ./guidance/lock { Evidence, Lead, Lock }
 import ./guidance/motion
@@ -65,6 +66,7 @@ pub type Driver {
   rear_history: History = History(),
   lock: Lock,
   track: Track? = none,
+  alignment: Alignment? = none,  // Only in an entry.
 }
   claim @lock.rules == @config.lock
   claim @front.pilot_level == @config.pilot_level and @front.min_signal == @config.min_signal
@@ -72,6 +74,7 @@ pub type Driver {
   // Of the blocks that lead to a lock, only the first can be without a prediction to meet.
   claim if @lock.agreed_blocks > 0 and @lock.status is not :stopped(_) { @track is not none }
   claim if @lock.status.is_following() { @track is not none }
+  claim if @lock.status is :aligning { @alignment is not none }
   claim every pub method { @config == old @config }
   // The reference waves are those of the selected frequency, and nothing that the coils hear can
   // retune them.
@@ -165,7 +168,8 @@ pub fn Driver.step_without_samples(edit self, moved: Motion) -> Command {
 }
 
 // Begins an entry, in which the operator may drive toward the wire at creep speed, for up to
-// `max_entry_travel`. Unless the driver is searching, it does nothing.
+// `max_entry_travel`. The driver takes over once the leading bar is over the wire. Unless the
+// driver is searching, this does nothing.
 pub fn Driver.approach(edit self) { @lock.approach() }
 
 // Lets a stopped driver search for the wire again. At any other time it does nothing.
@@ -186,24 +190,45 @@ pub fn Driver.select(edit self, frequency: Frequency) {
   @detector = Detector(frequency)
   if @lock.status is not :stopped(_) { @lock = Lock(@config.lock) }
   @track = none
+  @alignment = none
 }
 
 fn Driver.guide(edit self, sighted: Survey, moved: Motion) -> Command {
   var believed = sighted
+  if edit @alignment is some(aligned) {
+    aligned.advance(moved, @config.geometry)
+    if @lock.status is :aligning { believed = aligned.screen(sighted, moved.direction) }
+  }
+
   if edit @track is some(track) {
-    believed = track.update(sighted, moved, @config.geometry)
+    believed = track.update(believed, moved, @config.geometry)
   } else {
-    @track = Track.start(sighted)
+    @track = Track.start(believed)
   }
 
   evidence = Evidence.of(believed)
   is_fit_to_start =
     believed.is_lined_up(@config.geometry) and believed.matches_strength(@config.wire_strength)
-  @lock.update(evidence, is_fit_to_start, Lead.of(believed), moved.micrometers())
+  @lock.update(evidence, is_fit_to_start, Lead.of(believed, moved, @config), moved.micrometers())
 
   // Only the lock limits how long a track may go uncorrected, so without one it starts again.
   if evidence is not :agreed and not @lock.status.is_following() { @track = none }
+  @alignment = @next_alignment(believed.leading(moved.direction), moved.direction)
   @command(believed, moved.direction)
+}
+
+// An entry goes by both bars while they agree, and otherwise by the leading one. Until the
+// takeover, a gap or a jump in that one's fixes starts it afresh, since they may be of a rail.
+fn Driver.next_alignment(self, leading: Sighting, direction: Direction) -> Alignment? {
+  geometry = @config.geometry
+  if not @status().is_entering() { return none }
+  if @track is some(track) { return Alignment.of_track(track, geometry) }
+  :wire(fix) = leading else return if @status() is :aligning { @alignment } else { none }
+  if @alignment is some(aligned) and not tracker.is_jump(fix, aligned.track.leading(direction)) {
+    return aligned.corrected(fix.offset, direction, geometry)
+  }
+
+  Alignment.of_fix(fix.offset, direction, geometry)
 }
 
 fn Driver.command(self, believed: Survey, direction: Direction) -> Command {
@@ -213,11 +238,17 @@ fn Driver.command(self, believed: Survey, direction: Direction) -> Command {
   stand = Command { steering: 0, speed_limit: 0, status, pose, survey: believed }
   speed_limit = match status {
     :locked => control.locked_speed(@track else return stand, geometry, limits)
-    :bridging | :coasting => limits.creep_speed
+    :aligning | :bridging | :coasting => limits.creep_speed
     :approaching => return Command { ..stand, speed_limit: limits.creep_speed }
     :searching | :stopped(_) => return stand
   }
 
-  steering = control.steering(pose else return stand, direction, geometry, limits)
+  estimate = if status is :aligning {
+    @alignment.map(aligned => aligned.track.pose(geometry))
+  } else {
+    pose
+  }
+
+  steering = control.steering(estimate else return stand, direction, geometry, limits)
   Command { ..stand, speed_limit, steering }
 }

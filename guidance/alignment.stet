@@ -4,8 +4,9 @@
 // truck may have gone any distance by the takeover, or none, and fixed gains can't suit both. So
 // this is a Kalman filter, whose state is the axle's offset and the truck's slope to the wire.
 import ../config { Geometry }
+import ../signal/survey { Survey }
 import ./motion { Direction, Motion }
-import ./tracker { Track }
+import ./tracker { Track, is_jump }
 
 pub type Alignment {
   pub readonly track: Track,
@@ -57,19 +58,37 @@ pub fn Alignment.advance(edit self, motion: Motion, geometry: Geometry) {
   @slope_variance += travel.abs() * slope_drift_variance
 }
 
+// Returns the survey without the leading bar's fix, if that's too far from where it's expected.
+pub fn Alignment.screen(self, survey: Survey, direction: Direction) -> Survey {
+  :wire(fix) = survey.leading(direction) else return survey
+  if not is_jump(fix, @track.leading(direction)) { return survey }
+  match direction {
+    :forward => Survey { ..survey, front: :distorted }
+    :backward => Survey { ..survey, rear: :distorted }
+  }
+}
+
 // Takes in the leading bar's offset.
-pub fn Alignment.correct(edit self, offset: F64, direction: Direction, geometry: Geometry) {
+pub fn Alignment.corrected(
+  self,
+  offset: F64,
+  direction: Direction,
+  geometry: Geometry,
+) -> Alignment {
   bar = leading_bar(direction, geometry)
   with_offset = @offset_variance + bar * @covariance
   with_slope = @covariance + bar * @slope_variance
   surprise_variance = with_offset + bar * with_slope + fix_variance
   weight = (offset - @track.leading(direction)) / surprise_variance
-
-  @track.front += weight * (with_offset + F64(geometry.front_bar) * with_slope)
-  @track.rear += weight * (with_offset + F64(geometry.rear_bar) * with_slope)
-  @offset_variance -= with_offset * with_offset / surprise_variance
-  @covariance -= with_offset * with_slope / surprise_variance
-  @slope_variance -= with_slope * with_slope / surprise_variance
+  Alignment {
+    track: Track {
+      front: @track.front + weight * (with_offset + F64(geometry.front_bar) * with_slope),
+      rear: @track.rear + weight * (with_offset + F64(geometry.rear_bar) * with_slope),
+    },
+    offset_variance: @offset_variance - with_offset * with_offset / surprise_variance,
+    covariance: @covariance - with_offset * with_slope / surprise_variance,
+    slope_variance: @slope_variance - with_slope * with_slope / surprise_variance,
+  }
 }
 
 fn leading_bar(direction: Direction, geometry: Geometry) -> F64 {

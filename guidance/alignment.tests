@@ -9,7 +9,7 @@ fn leading_offset(truck: Truck) -> F64 {
 fn drive_block(edit alignment: Alignment, edit truck: Truck, steering: Int) {
   truck.drive(truck.motion.direction, truck.motion.speed, steering)
   alignment.advance(truck.motion, truck.geometry)
-  alignment.correct(leading_offset(truck), truck.motion.direction, truck.geometry)
+  alignment = alignment.corrected(leading_offset(truck), truck.motion.direction, truck.geometry)
 }
 
 test "one bar gives the heading within 100 mm, at any speed and however the truck is steered" {
@@ -31,7 +31,7 @@ test "a standing truck's fixes move its offset, and not its heading" {
   var alignment = Alignment.of_fix(0.0, direction, Geometry {})
   for _ in 0..50 {
     alignment.advance(Motion { direction, speed: 0, steering: 0 }, Geometry {})
-    alignment.correct(10.0, direction, Geometry {})
+    alignment = alignment.corrected(10.0, direction, Geometry {})
   }
 
   pose = alignment.track.pose(Geometry {})
@@ -41,6 +41,6 @@ test "a standing truck's fixes move its offset, and not its heading" {
 test "a heading from both bars isn't upset by one poor fix" {
   var alignment = Alignment.of_track(Track { front: 0.0, rear: 80.0 }, Geometry {})
   alignment.advance(Motion { direction: :forward, speed: 500, steering: 0 }, Geometry {})
-  alignment.correct(5.0, :forward, Geometry {})
+  alignment = alignment.corrected(5.0, :forward, Geometry {})
   expect (alignment.track.pose(Geometry {}).heading + 50.0).abs() < 2.0
 }

@@ -1,6 +1,7 @@
 // Decides when the truck is locked on, and when it has to stop.
-import ../config { LockRules }
+import ../config { Config, LockRules }
 import ../signal/survey { Survey }
+import ./motion { Direction, Motion }
 
 // What a block says about the selected wire.
 pub type Evidence =
@@ -13,12 +14,13 @@ pub type StopReason = signal_lost | unlocked_too_far | entry_too_far
 pub type Status =
   | searching            // The truck has to stand until the bars have agreed for long enough.
   | approaching          // An entry has begun, and the operator steers toward the wire.
+  | aligning             // The driver has taken over, and steers by the leading bar.
   | locked               // The bars agreed in this very block.
   | bridging             // The truck is crossing a distorted field.
   | coasting             // The signal is lost, but not yet for the allowed number of blocks.
   | stopped(StopReason)  // This lasts until the caller resumes.
 
-pub fn Status.is_entering(self) -> Bool { self is :approaching }
+pub fn Status.is_entering(self) -> Bool { self is :approaching | :aligning }
 
 // The truck has had its first lock, and hasn't been stopped since.
 pub fn Status.is_following(self) -> Bool { self is :locked | :bridging | :coasting }
@@ -39,13 +41,21 @@ pub fn Evidence.of(survey: Survey) -> Evidence {
   }
 }
 
-// What a block says to an entry.
+// What a block says to an entry, which goes by the leading bar.
 pub type Lead =
   | faulty  // It never arrived, or either bar has a clipped sample, a bad coil or a stale one.
-  | sound
+  | unplaced  // The leading bar doesn't place the wire.
+  | placed  // It does, but the block doesn't count toward a takeover.
+  | fit(Direction)  // It counts.
 
-pub fn Lead.of(survey: Survey) -> Lead {
-  if survey.front.is_faulty() or survey.rear.is_faulty() { :faulty } else { :sound }
+pub fn Lead.of(survey: Survey, moved: Motion, config: Config) -> Lead {
+  if survey.front.is_faulty() or survey.rear.is_faulty() { return :faulty }
+  leading = survey.leading(moved.direction)
+  if leading is not :wire(_) { return :unplaced }
+  is_fit = moved.speed <= config.limits.creep_speed
+    and leading.is_lined_up(config.geometry)
+    and leading.matches_strength(config.wire_strength)
+  if is_fit { :fit(moved.direction) } else { :placed }
 }
 
 pub type Lock {
@@ -54,8 +64,11 @@ pub type Lock {
   pub readonly agreed_blocks: u32 = 0,          // In a row, before the first lock.
   pub readonly lost_blocks: u32 = 0,            // In a row, once the truck may move.
   pub readonly unlocked_micrometers: Size = 0,  // Since the last lock, or the start of the entry.
+  pub readonly fit_blocks: u32 = 0,             // In a row and in one direction, while approaching.
+  pub readonly fit_direction: Direction = :forward,
 }
   claim if @status is :searching or @status.is_entering() { @agreed_blocks < @rules.blocks_to_lock }
+  claim if @status is :approaching { @fit_blocks < @rules.blocks_to_lock }
   claim if @status.may_move() { @lost_blocks < @rules.allowed_lost_blocks }
   claim if @status.is_following() { @unlocked_micrometers <= 1000 * @rules.max_unlocked_travel }
   claim if @status.is_entering() { @unlocked_micrometers <= 1000 * @rules.max_entry_travel }
@@ -87,7 +100,7 @@ pub fn Lock.update(
       status: Status = if agreed_blocks == @rules.blocks_to_lock { :locked } else { :searching }
       self = Lock { rules: @rules, status, agreed_blocks }
     }
-    :approaching => @enter(counts_toward_lock, lead, micrometers)
+    :approaching | :aligning => @enter(counts_toward_lock, lead, micrometers)
     :locked | :bridging | :coasting => @follow(evidence, micrometers)
   }
 }
@@ -95,8 +108,16 @@ pub fn Lock.update(
 fn Lock.enter(edit self, counts_toward_lock: Bool, lead: Lead, micrometers: u32) {
   require @status.is_entering()
 
+  is_lost = lead is :faulty or lead is :unplaced and @status is :aligning
+  if @status is :approaching and lead is :fit(direction) {
+    @fit_blocks = if direction == @fit_direction { @fit_blocks + 1 } else { 1 }
+    @fit_direction = direction
+  } else {
+    @fit_blocks = 0
+  }
+
   @agreed_blocks = if counts_toward_lock { @agreed_blocks + 1 } else { 0 }
-  @lost_blocks = if lead is :faulty { @lost_blocks + 1 } else { 0 }
+  @lost_blocks = if is_lost { @lost_blocks + 1 } else { 0 }
   @unlocked_micrometers += micrometers
   if @lost_blocks >= @rules.allowed_lost_blocks {
     @status = :stopped(:signal_lost)
@@ -104,6 +125,8 @@ fn Lock.enter(edit self, counts_toward_lock: Bool, lead: Lead, micrometers: u32)
     self = Lock { rules: @rules, status: :locked }
   } else if @unlocked_micrometers > 1000 * Int(@rules.max_entry_travel) {
     @status = :stopped(:entry_too_far)
+  } else if @fit_blocks == @rules.blocks_to_lock {
+    @status = :aligning
   }
 }
 

@@ -17,12 +17,12 @@ test "the bars agree only if both place a wire with the same current" {
 
 test "the tenth lost block stops the truck, and the signal's return doesn't start it" {
   var lock = Lock(LockRules {})
-  for _ in 0..10 { lock.update(:agreed, true, :sound, 0) }
-  for _ in 0..9 { lock.update(:lost, true, :sound, 0) }
+  for _ in 0..10 { lock.update(:agreed, true, :placed, 0) }
+  for _ in 0..9 { lock.update(:lost, true, :placed, 0) }
   expect lock.status is :coasting
-  lock.update(:lost, true, :sound, 0)
+  lock.update(:lost, true, :placed, 0)
   expect lock.status is :stopped(:signal_lost)
-  for _ in 0..100 { lock.update(:agreed, true, :sound, 0) }
+  for _ in 0..100 { lock.update(:agreed, true, :placed, 0) }
   expect lock.status is :stopped(:signal_lost)
 }
 
@@ -66,7 +66,7 @@ test "every history of seven blocks matches the model" {
     for place in 0..7 {
       evidence = Evidence.all[number / Int(3).pow(place) % 3]
       history.push(evidence)
-      lock.update(evidence, true, :sound, 1000)
+      lock.update(evidence, true, :placed, 1000)
       expect lock.status == model_status(history, rules)
     }
   }

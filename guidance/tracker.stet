@@ -1,6 +1,6 @@
 // Keeps an estimate of where the truck is. The wheels move it along, and the coils correct it.
 import ../config { Geometry }
-import ../signal/survey { Sighting, Survey }
+import ../signal/survey { Fix, Sighting, Survey }
 import ./motion { Direction, Motion }
 
 // Both numbers are positive to the truck's left.
@@ -68,15 +68,17 @@ pub fn Track.update(edit self, survey: Survey, motion: Motion, geometry: Geometr
   // A trailing end that drifts left means that the truck is heading left, but to move that end
   // alone would turn the track to the right. So without a fix at the leading end, only the wheels
   // count.
-  leading = if motion.direction is :forward { front } else { rear }
-  if leading is not :wire(_) { self = predicted }
-  Survey { front, rear }
+  believed = Survey { front, rear }
+  if believed.leading(motion.direction) is not :wire(_) { self = predicted }
+  believed
 }
 
-fn correct(edit offset: F64, sighting: Sighting) -> Sighting {
-  spec is_jump = sighting is :wire(_) and not is_near(sighting, old offset)
+pub fn is_jump(fix: Fix, expected: F64) -> Bool { not ((fix.offset - expected).abs() <= max_jump) }
 
-  claim identical(result, if is_jump { :distorted } else { sighting })
+fn correct(edit offset: F64, sighting: Sighting) -> Sighting {
+  spec is_refused = sighting is :wire(_) and not is_near(sighting, old offset)
+
+  claim identical(result, if is_refused { :distorted } else { sighting })
 
   // Only a fix that's believed moves the track, which ends up closer to it.
   claim if result is not :wire(_) { identical(offset, old offset) }
@@ -85,7 +87,7 @@ fn correct(edit offset: F64, sighting: Sighting) -> Sighting {
   }
 
   if sighting is :wire(fix) {
-    if not ((fix.offset - offset).abs() <= max_jump) { return :distorted }
+    if is_jump(fix, offset) { return :distorted }
     offset += (fix.offset - offset) * correction_gain
   }
 

@@ -1,4 +1,3 @@
-import ../signal/survey { Fix }
 import ../simulator { Truck }
 
 const standing = Motion { direction: :forward, speed: 0, steering: 0 }

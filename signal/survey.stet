@@ -1,5 +1,6 @@
 // Finds the wire under each bar, and tells its own field from one that steel has distorted.
 import ../config { Geometry, Strength }
+import ../guidance/motion { Direction }
 import ./phasor { Phasor }
 import ./receiver { Fault, Field, Reception }
 
@@ -23,23 +24,31 @@ pub fn Sighting.is_faulty(self) -> Bool {
 
 pub data Survey { front: Sighting, rear: Sighting }
 
-// Each bar has the wire nearer to its center coil than to the others. A fix that's further out may
+pub fn Survey.leading(self, direction: Direction) -> Sighting {
+  if direction is :forward { @front } else { @rear }
+}
+
+pub fn Survey.is_lined_up(self, geometry: Geometry) -> Bool {
+  @front.is_lined_up(geometry) and @rear.is_lined_up(geometry)
+}
+
+pub fn Survey.matches_strength(self, known: Strength?) -> Bool {
+  @front.matches_strength(known) and @rear.matches_strength(known)
+}
+
+// The bar has the wire nearer to its center coil than to the others. A fix that's further out may
 // be an image: a motor tone that outweighs the wire in all three coils turns their readings upside
 // down, and they then look like those of a wire on the other side. A wire is never faintest in the
 // center coil, so no image is strongest there.
-pub fn Survey.is_lined_up(self, geometry: Geometry) -> Bool {
-  (:wire(front), :wire(rear)) = (@front, @rear) else return false
-  limit = F64(geometry.coil_spacing) / 2.0
-  front.offset.abs() <= limit and rear.offset.abs() <= limit
+pub fn Sighting.is_lined_up(self, geometry: Geometry) -> Bool {
+  self is :wire(fix) and fix.offset.abs() <= F64(geometry.coil_spacing) / 2.0
 }
 
-// Each bar finds a strength within 10% of the known one, or none is known. A long rail's eddy
-// currents have a wire's frequency and shape, so this may be all that tells it from the wire.
-pub fn Survey.matches_strength(self, known: Strength?) -> Bool {
+// The strength is within 10% of the known one, or none is known. A long rail's eddy currents have
+// a wire's frequency and shape, so this may be all that tells it from the wire.
+pub fn Sighting.matches_strength(self, known: Strength?) -> Bool {
   expected = F64(known else return true)
-  (:wire(front), :wire(rear)) = (@front, @rear) else return false
-  10.0 * (front.strength - expected).abs() <= expected
-    and 10.0 * (rear.strength - expected).abs() <= expected
+  self is :wire(fix) and 10.0 * (fix.strength - expected).abs() <= expected
 }
 
 // The cosine of the largest phase angle between the bars, which is 45 degrees.

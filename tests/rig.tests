@@ -69,6 +69,14 @@ pub fn Rig.run(edit self, blocks: Int) -> List<Command> {
 
 pub fn Rig.offset(self) -> F64 { offset_of(@world.truck) }
 
+// How far the leading bar really is to the left of y = 0.
+pub fn Rig.leading_y(self) -> F64 {
+  geometry = @world.truck.geometry
+  @world.truck.point(
+    F64(if @direction is :forward { geometry.front_bar } else { geometry.rear_bar })
+  ).1
+}
+
 pub fn offset_of(truck: Truck) -> F64 {
   (_, front) = truck.point(F64(truck.geometry.front_bar))
   (_, rear) = truck.point(F64(truck.geometry.rear_bar))
