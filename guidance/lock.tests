@@ -71,3 +71,58 @@ test "every history of seven blocks matches the model" {
     }
   }
 }
+
+type Seen = (Evidence, Lead)
+
+// The same for an entry, up to the block that ends it.
+fn model_entry(history: [Seen], rules: LockRules) -> Status {
+  var status: Status = :approaching, evidence = List<Evidence>(), losses = List<Evidence>()
+  for at, (seen, lead) in history {
+    is_lost = lead is :faulty or status is :aligning and lead is :unplaced
+    losses.push(if is_lost { :lost } else { :agreed })
+    evidence.push(seen)
+    if ends_in_run(evidence, rules.blocks_to_lock, each => each is :agreed) { return :locked }
+    if ends_in_run(losses, rules.allowed_lost_blocks, each => each is :lost) {
+      return :stopped(:signal_lost)
+    }
+
+    if at + 1 > rules.max_entry_travel { return :stopped(:entry_too_far) }
+    latest = history[..at + 1].last_items(rules.blocks_to_lock)
+    if lead is :fit(_) and latest.count(each => each.1 == lead) == rules.blocks_to_lock {
+      status = :aligning
+    }
+  }
+
+  status
+}
+
+const kinds_of_block: [Seen; 7] = [
+  (:agreed, :fit(:forward)),
+  (:agreed, :placed),
+  (:partial, :fit(:forward)),
+  (:lost, :fit(:backward)),
+  (:lost, :placed),
+  (:partial, :unplaced),
+  (:lost, :faulty),
+]
+
+test "every entry of five blocks matches the model" {
+  rules = LockRules {
+    blocks_to_lock: each(1, 2, 3),
+    allowed_lost_blocks: each(1, 2),
+    max_unlocked_travel: 0,
+    max_entry_travel: each(2, 4),
+  }
+
+  for number in 0..Int(7).pow(5) {
+    var lock = Lock(rules), history = List<Seen>()
+    lock.approach()
+    for place in 0..5 {
+      (evidence, lead) = kinds_of_block[number / Int(7).pow(place) % 7]
+      history.push((evidence, lead))
+      lock.update(evidence, true, lead, 1000)
+      expect lock.status == model_entry(history, rules)
+      if not lock.status.is_entering() { break }
+    }
+  }
+}

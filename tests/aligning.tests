@@ -3,27 +3,10 @@ import wireguide { Block, Command, Config, Direction, Motion }
 import wireguide/simulator { Steel, Wire }
 import ./rig { Rig, guide }
 
-// Begins an entry, and returns the first command that isn't approaching.
-fn approach(edit rig: Rig) -> Command {
-  rig.driver.approach()
-  loop {
-    command = rig.step()
-    if command.status is not :approaching { return command }
-    expect command.speed_limit == 500 and command.steering == 0
-  }
-}
-
-// Expects a takeover, and then a lock within 4 m, with the leading bar within 100 mm of the wire.
+// Expects a takeover, and then a lock.
 fn enter(edit rig: Rig) {
-  var command = approach(edit rig), travel = 0.0
-  expect command.status is :aligning
-  while command.status is :aligning {
-    travel += F64(rig.world.truck.motion.speed) / 100.0
-    expect command.speed_limit == 500 and travel < 4000.0 and rig.leading_y().abs() < 100.0
-    command = rig.step()
-  }
-
-  expect command.status is :locked
+  expect rig.approach().status is :aligning
+  rig.align()
 }
 
 test "a truck that's driven at the wire at an angle aligns, locks and settles" {
@@ -84,7 +67,7 @@ test "an entry that knows the wire's strength crosses a rail, and one that doesn
 test "a wire of the wrong strength is only entered if the strength isn't known" {
   weak = Wire { ..guide, strength: 1500.0 }
   var wary = Rig.at_angle([weak], 1000.0, 200.0, config: Config { wire_strength: 2000 })
-  expect approach(edit wary).status is :stopped(:entry_too_far)
+  expect wary.approach().status is :stopped(:entry_too_far)
   var trusting = Rig.at_angle([weak], 1000.0, 200.0)
   enter(edit trusting)
 }
@@ -92,7 +75,7 @@ test "a wire of the wrong strength is only entered if the strength isn't known" 
 // Returns a rig whose driver took over 20 blocks ago, and its last block.
 fn aligning() -> (Rig, Block) {
   var rig = Rig.at_angle([guide], 600.0, 300.0)
-  expect approach(edit rig).status is :aligning
+  expect rig.approach().status is :aligning
   _ = rig.run(19)
   block = rig.world.sample()
   expect rig.step_with(block).status is :aligning
@@ -130,4 +113,42 @@ test "selecting another frequency ends an alignment, and selecting the same one 
   rig.driver.select(7000)
   command = rig.step()
   expect command.status is :searching and command.speed_limit == 0 and command.steering == 0
+}
+
+test "a leading bar that's under 15 mm from where it's expected is believed" {
+  var (rig, _) = aligning()
+  rig.world.truck.y += each(-12.0, 12.0)
+  expect rig.run(10)
+    .all(command => command.status is :aligning and command.survey.front is :wire(_))
+  rig.align()
+}
+
+test "nine lost blocks are ridden out while aligning" {
+  var (rig, _) = aligning()
+  rig.world.wires.clear()
+  expect rig.run(9).all(command => command.status is :aligning and command.steering != 0)
+  rig.world.wires.push(guide)
+  rig.align()
+}
+
+test "an aligning truck that's put straight on the wire is stopped, and not locked" {
+  var (rig, _) = aligning()
+  rig.world.truck.y = -30.0
+  rig.world.truck.heading = 0.0
+  expect rig.run(9).all(command => command.status is :aligning and command.pose is none)
+  expect rig.step().status is :stopped(:signal_lost)
+}
+
+test "a truck can change direction while it aligns, if its other bar places the wire" {
+  var rig = Rig.at_angle([guide], 60.0, 50.0)
+  rig.driver.approach()
+  for _ in 0..10 {
+    _ = rig.driver.step(rig.world.sample(), rig.world.truck.motion)
+  }
+
+  rig.direction = :backward
+  commands = rig.run(20)
+  expect commands.all(command => command.status is :aligning)
+    and commands[1].survey.rear is :wire(_)
+  expect rig.driver.lost_blocks() == 0
 }

@@ -67,6 +67,29 @@ pub fn Rig.run(edit self, blocks: Int) -> List<Command> {
   commands
 }
 
+// Begins an entry, and returns the first command that isn't approaching.
+pub fn Rig.approach(edit self) -> Command {
+  @driver.approach()
+  loop {
+    command = @step()
+    if command.status is not :approaching { return command }
+    expect command.speed_limit == 500 and command.steering == 0
+  }
+}
+
+// Expects a lock within 4 m, with the leading bar within 100 mm of the wire.
+pub fn Rig.align(edit self) {
+  var travel = 0.0
+  while @driver.status() is :aligning {
+    travel += F64(@world.truck.motion.speed) / 100.0
+    expect travel < 4000.0 and @leading_y().abs() < 100.0
+    command = @step()
+    expect command.status is :locked or command.speed_limit == 500
+  }
+
+  expect @driver.status() is :locked
+}
+
 pub fn Rig.offset(self) -> F64 { offset_of(@world.truck) }
 
 // How far the leading bar really is to the left of y = 0.
