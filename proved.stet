@@ -3,11 +3,17 @@
 import ./signal/history { has_stale_coil }
 import ./signal/samples { BarSamples }
 import ./wireguide {
-  Block, Command, Config, Driver, Frequency, Geometry, LockRules, Motion, Sighting, Status, Survey,
+  Block, Command, Config, Direction, Driver, Frequency, Geometry, LockRules, Motion, Sighting,
+  Status, Survey,
 }
 
 // Everything that a caller can do to a driver.
-pub type Call = step(Block, Motion) | step_without_samples(Motion) | resume | select(Frequency)
+pub type Call =
+  | step(Block, Motion)
+  | step_without_samples(Motion)
+  | approach
+  | resume
+  | select(Frequency)
 
 // Both bars place the wire, and neither finds a quarter more current in it than the other.
 spec fn bars_agree(survey: Survey) -> Bool {
@@ -49,11 +55,104 @@ fn is_over_wire(sighting: Sighting) -> Bool { sighting is :wire(_) | :distorted 
 
 spec fn is_under_way(status: Status) -> Bool { status is :locked | :bridging | :coasting }
 
+spec fn is_in_entry(status: Status) -> Bool { status is :approaching | :aligning }
+
+spec fn awaits_lock(status: Status) -> Bool { status is :searching | :approaching | :aligning }
+
+fn begins_entry(before: Status, call: Call) -> Bool { before is :searching and call is :approach }
+
+fn motion_of(call: Call) -> Motion? {
+  match call {
+    :step(_, motion) | :step_without_samples(motion) => motion
+    :approach | :resume | :select(_) => none
+  }
+}
+
+fn leading_bar(survey: Survey, motion: Motion) -> Sighting {
+  match motion.direction {
+    :forward => survey.front
+    :backward => survey.rear
+  }
+}
+
+fn has_fault(survey: Survey) -> Bool {
+  survey.front is :unheard(:no_samples | :clipped | :bad_coil | :stale)
+    or survey.rear is :unheard(:no_samples | :clipped | :bad_coil | :stale)
+}
+
+// Whether a block is lost, which depends on the status before it.
+fn is_lost(before: Status, survey: Survey, motion: Motion) -> Bool {
+  match before {
+    :approaching => has_fault(survey)
+    :aligning => has_fault(survey) or leading_bar(survey, motion) is not :wire(_)
+    else => not has_signal(survey)
+  }
+}
+
+spec fn counts_toward_takeover(survey: Survey, motion: Motion, settings: Config) -> Bool {
+  not has_fault(survey)
+    and motion.speed <= settings.limits.creep_speed
+    and leading_bar(survey, motion) is :wire(fix)
+    and fix.offset.abs() <= F64(settings.geometry.coil_spacing) / 2.0
+    and (if settings.wire_strength is some(known) {
+      10.0 * (fix.strength - F64(known)).abs() <= F64(known)
+    })
+}
+
+// What an entry has counted. The blocks are in a row, and those that count toward a takeover were
+// all in `direction`.
+spec data Entry { agreed: Int, lost: Int, fit: Int, direction: Direction, micrometers: Int }
+
+spec fn entry_of(driver: Driver) -> Entry {
+  Entry {
+    agreed: driver.agreed_blocks(),
+    lost: driver.lost_blocks(),
+    fit: driver.fit_blocks(),
+    direction: driver.fit_direction(),
+    micrometers: driver.unlocked_micrometers(),
+  }
+}
+
+spec fn new_entry() -> Entry {
+  Entry { agreed: 0, lost: 0, fit: 0, direction: :forward, micrometers: 0 }
+}
+
+spec fn count_block(
+  entry: Entry,
+  before: Status,
+  survey: Survey,
+  motion: Motion,
+  settings: Config,
+) -> Entry {
+  is_fit = before is :approaching and counts_toward_takeover(survey, motion, settings)
+  Entry {
+    agreed: if counts_toward_lock(survey, settings) { entry.agreed + 1 } else { 0 },
+    lost: if is_lost(before, survey, motion) { entry.lost + 1 } else { 0 },
+    fit: if not is_fit {
+      0
+    } else if motion.direction == entry.direction {
+      entry.fit + 1
+    } else {
+      1
+    },
+    direction: if is_fit { motion.direction } else { entry.direction },
+    micrometers: entry.micrometers + 1000 * Int(motion.speed) / 100,
+  }
+}
+
+// What a block makes the status of an entry, once it has been counted.
+spec fn status_in_entry(before: Status, entry: Entry, rules: LockRules) -> Status {
+  if entry.agreed >= rules.blocks_to_lock { return :locked }
+  if entry.lost >= rules.allowed_lost_blocks { return :stopped(:signal_lost) }
+  if entry.micrometers > 1000 * rules.max_entry_travel { return :stopped(:entry_too_far) }
+  if entry.fit >= rules.blocks_to_lock { :aligning } else { before }
+}
+
 // How far the wheels say that the truck went. A block lasts a hundredth of a second.
 spec fn micrometers(call: Call) -> Int {
   match call {
     :step(_, motion) | :step_without_samples(motion) => 1000 * Int(motion.speed) / 100
-    :resume | :select(_) => 0
+    :approach | :resume | :select(_) => 0
   }
 }
 
@@ -89,16 +188,31 @@ pub fn perform(edit driver: Driver, call: Call) -> Command? {
       and (if is_under_way(before) and bars_agree(command.survey) { command.status is :locked })
   }
 
-  // Only a lock sets the truck moving, and only `resume` ends a stop.
-  claim if before is :searching and driver.status() is not :searching {
+  // Only a lock or `approach` sets the truck moving, and only `resume` ends a stop.
+  claim if before is :searching and call is not :approach and driver.status() is not :searching {
     result is some(command) and command.status is :locked
   }
 
-  // A standing truck is never set moving by a field of the wrong strength.
+  claim if call is :approach {
+    if before is :searching {
+      driver.status() is :approaching and entry_of(driver) == new_entry()
+    } else {
+      driver.status() == before and entry_of(driver) == entry_of(old driver)
+    }
+  }
+
+  // A field of the wrong strength never gives a first lock or a takeover.
   claim if driver.config.wire_strength is some(known) and result is some(command) {
-    if not is_under_way(before) and command.speed_limit > 0 {
+    if not is_under_way(before) and not is_in_entry(command.status) and command.speed_limit > 0 {
       has_strength(command.survey, F64(known))
     }
+  }
+
+  claim if before is not :aligning and driver.status() is :aligning {
+    before is :approaching
+      and result is some(command)
+      and motion_of(call) is some(motion)
+      and counts_toward_takeover(command.survey, motion, driver.config)
   }
 
   claim if before is :stopped(_) {
@@ -117,13 +231,13 @@ pub fn perform(edit driver: Driver, call: Call) -> Command? {
   }
 
   // A standing truck forgets where it was as soon as the bars don't agree, since it may be moved.
+  // Nor does an entry report a pose without them.
   claim if result is some(command) {
-    (command.pose is none)
-      == (command.status is :searching | :stopped(_) and not bars_agree(command.survey))
+    (command.pose is none) == (not is_under_way(command.status) and not bars_agree(command.survey))
   }
 
   claim if call is :step_without_samples(_) {
-    result is some(command) and not has_signal(command.survey)
+    result is some(command) and not has_signal(command.survey) and has_fault(command.survey)
   }
 
   // What the driver remembers, and what it makes of that. `refuses_stale_blocks` builds on this.
@@ -164,6 +278,21 @@ pub fn perform(edit driver: Driver, call: Call) -> Command? {
       and driver.agreed_blocks() == if is_same_search { (old driver).agreed_blocks() } else { 0 }
   }
 
+  // How an entry counts its blocks. `enters_on_time` builds on this.
+  claim if is_in_entry(before) and result is some(command) and motion_of(call) is some(motion) {
+    counted = count_block(entry_of(old driver), before, command.survey, motion, driver.config)
+    command.status == status_in_entry(before, counted, driver.config.lock)
+      and (if is_in_entry(command.status) { entry_of(driver) == counted })
+  }
+
+  claim if is_in_entry(before) and result is none {
+    if driver.frequency() == (old driver).frequency() {
+      driver.status() == before and entry_of(driver) == entry_of(old driver)
+    } else {
+      driver.status() is :searching
+    }
+  }
+
   // How a moving truck counts its lost blocks and its travel. `stops_on_time` builds on this.
   spec lost = if result is some(command) and not has_signal(command.survey) {
     (old driver).lost_blocks() + 1
@@ -186,6 +315,7 @@ pub fn perform(edit driver: Driver, call: Call) -> Command? {
   match call {
     :step(block, motion) => return driver.step(block, motion)
     :step_without_samples(motion) => return driver.step_without_samples(motion)
+    :approach => driver.approach()
     :resume => driver.resume()
     :select(frequency) => driver.select(frequency)
   }
@@ -194,7 +324,8 @@ pub fn perform(edit driver: Driver, call: Call) -> Command? {
 }
 
 // Looks for a command that lets the truck move after the allowed number of lost blocks. There's
-// none, from any state, whatever else the caller does between the blocks.
+// none, from any state, whatever else the caller does between the blocks, short of beginning a new
+// entry.
 pub fn drives_on_without_signal(edit driver: Driver, calls: [Call]) -> Bool {
   claim not result
 
@@ -203,8 +334,11 @@ pub fn drives_on_without_signal(edit driver: Driver, calls: [Call]) -> Bool {
   for call in calls {
     invariant if driver.status().may_move() { lost_in_a_row <= driver.lost_blocks() }
 
+    before = driver.status()
+    if begins_entry(before, call) { lost_in_a_row = 0 }
     command = perform(edit driver, call) else continue
-    lost_in_a_row = if has_signal(command.survey) { 0 } else { lost_in_a_row + 1 }
+    motion = motion_of(call) else continue
+    lost_in_a_row = if is_lost(before, command.survey, motion) { lost_in_a_row + 1 } else { 0 }
     if lost_in_a_row >= allowed and command.speed_limit > 0 { return true }
   }
 
@@ -213,7 +347,7 @@ pub fn drives_on_without_signal(edit driver: Driver, calls: [Call]) -> Bool {
 
 // With the check on, a bar reports stale samples by exactly the blocks that were handed in before.
 // Such a block never gives lock, and the allowed number of them in a row leaves the truck standing,
-// whatever else the caller does between them.
+// whatever else the caller does between them, short of beginning a new entry.
 pub fn refuses_stale_blocks(
   frequency: Frequency,
   settings: Config,
@@ -231,8 +365,9 @@ pub fn refuses_stale_blocks(
     // No block so far has broken the rule, and the driver remembers just what it was handed.
     invariant is_safe and driver.config == settings
     invariant driver.front_blocks() == fronts and driver.rear_blocks() == rears
-    invariant if is_under_way(driver.status()) { stale_in_a_row <= driver.lost_blocks() }
+    invariant if driver.status().may_move() { stale_in_a_row <= driver.lost_blocks() }
 
+    spec stale_in_a_row = if begins_entry(driver.status(), call) { 0 } else { stale_in_a_row }
     command = perform(edit driver, call) else continue
     :step(block, _) = call else continue
     spec is_front_stale = has_stale_coil(block.front, fronts)
@@ -250,9 +385,9 @@ pub fn refuses_stale_blocks(
   proof_only(is_safe)
 }
 
-// A search ends in a lock on exactly the block that makes `blocks_to_lock` in a row in which the
-// bars agreed, the truck was lined up and the strength was the known one, if there is one. Blocks
-// from before a stop, or on another wire, don't count.
+// A search or an entry ends in a lock on exactly the block that makes `blocks_to_lock` in a row in
+// which the bars agreed, the truck was lined up and the strength was the known one, if there is
+// one. Blocks from before a stop or the start of an entry, or on another wire, don't count.
 pub fn locks_on_time(frequency: Frequency, settings: Config, calls: [Call]) -> ProofOnly<Bool> {
   claim result
 
@@ -262,19 +397,20 @@ pub fn locks_on_time(frequency: Frequency, settings: Config, calls: [Call]) -> P
   for call in calls {
     // No block so far has been early or late, and the driver's count is the true one.
     invariant is_on_time and driver.config == settings
-    invariant in_a_row == if driver.status() is :searching { driver.agreed_blocks() } else { 0 }
+    invariant in_a_row == if awaits_lock(driver.status()) { driver.agreed_blocks() } else { 0 }
 
-    spec was_searching = driver.status() is :searching
+    spec in_a_row = if begins_entry(driver.status(), call) { 0 } else { in_a_row }
+    spec was_waiting = awaits_lock(driver.status())
     spec tuned_to = driver.frequency()
     answer = perform(edit driver, call)
     if answer is some(command) {
-      spec counts = was_searching and counts_toward_lock(command.survey, settings)
+      spec counts = was_waiting and counts_toward_lock(command.survey, settings)
       spec in_a_row = if counts { in_a_row + 1 } else { 0 }
-      spec is_first_lock = was_searching and command.status is :locked
+      spec is_first_lock = was_waiting and command.status is :locked
       spec is_on_time = is_on_time and is_first_lock == (in_a_row >= settings.lock.blocks_to_lock)
     }
 
-    spec starts_again = driver.status() is not :searching or driver.frequency() != tuned_to
+    spec starts_again = not awaits_lock(driver.status()) or driver.frequency() != tuned_to
     spec in_a_row = if starts_again { 0 } else { in_a_row }
   }
 
@@ -308,7 +444,7 @@ pub fn stops_on_time(frequency: Frequency, settings: Config, calls: [Call]) -> P
 }
 
 // From any state, no command lets the truck move once it has gone more than `max_unlocked_travel`
-// since the last one that reported a lock.
+// since the last one that reported a lock, except in an entry, which has its own limit.
 pub fn never_drives_far_unlocked(edit driver: Driver, calls: [Call]) -> ProofOnly<Bool> {
   claim result
 
@@ -322,7 +458,75 @@ pub fn never_drives_far_unlocked(edit driver: Driver, calls: [Call]) -> ProofOnl
 
     command = perform(edit driver, call) else continue
     spec since_lock = if command.status is :locked { 0 } else { since_lock + micrometers(call) }
-    spec is_safe = is_safe and (if since_lock > allowed { command.speed_limit == 0 })
+    spec is_safe = is_safe
+      and (if since_lock > allowed and not is_in_entry(command.status) { command.speed_limit == 0 })
+  }
+
+  proof_only(is_safe)
+}
+
+// In an entry, the takeover, the lock and each stop come on exactly the block that the counts say,
+// and those begin at the call.
+pub fn enters_on_time(frequency: Frequency, settings: Config, calls: [Call]) -> ProofOnly<Bool> {
+  claim result
+
+  var driver = Driver(frequency, settings)
+  spec var is_on_time = true
+  spec var entry = new_entry()
+  for call in calls {
+    // No block so far has been early or late, and the driver's counts are the true ones.
+    invariant is_on_time and driver.config == settings
+    invariant if is_in_entry(driver.status()) { entry_of(driver) == entry }
+
+    spec before = driver.status()
+    spec entry = if begins_entry(before, call) { new_entry() } else { entry }
+    command = perform(edit driver, call) else continue
+    motion = motion_of(call) else continue
+    spec entry = count_block(entry, before, command.survey, motion, settings)
+    spec is_on_time = is_on_time
+      and (if is_in_entry(before) {
+        command.status == status_in_entry(before, entry, settings.lock)
+      })
+  }
+
+  proof_only(is_on_time)
+}
+
+// Unless it has locked on this wire since its last stop, the truck may only move if the caller has
+// asked for an entry since then, at creep speed at most, and within the distance from that call.
+pub fn only_creeps_before_lock(
+  frequency: Frequency,
+  settings: Config,
+  calls: [Call],
+) -> ProofOnly<Bool> {
+  claim result
+
+  var driver = Driver(frequency, settings)
+  spec var is_safe = true
+  spec var has_locked = false
+  spec var has_asked = false
+  spec var since_asked = 0
+  for call in calls {
+    // No command so far has broken the rule, and a truck that may move has a reason to.
+    invariant is_safe and driver.config == settings
+    invariant has_locked == is_under_way(driver.status())
+    invariant if not has_locked { has_asked == is_in_entry(driver.status()) }
+    invariant if is_in_entry(driver.status()) { since_asked == driver.unlocked_micrometers() }
+
+    spec is_request = begins_entry(driver.status(), call)
+    spec tuned_to = driver.frequency()
+    answer = perform(edit driver, call)
+    spec starts_again = driver.status() is :stopped(_) or driver.frequency() != tuned_to
+    spec has_locked = not starts_again and (has_locked or driver.status() is :locked)
+    spec has_asked = not starts_again and (has_asked or is_request)
+    spec since_asked = if is_request { 0 } else { since_asked + micrometers(call) }
+    command = answer else continue
+    spec is_safe = is_safe
+      and (if command.speed_limit > 0 and not has_locked {
+        has_asked
+          and command.speed_limit <= settings.limits.creep_speed
+          and since_asked <= 1000 * settings.lock.max_entry_travel
+      })
   }
 
   proof_only(is_safe)

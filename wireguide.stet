@@ -101,8 +101,12 @@ pub fn Driver.status(self) -> Status { @lock.status }
 // How many blocks in a row have been lost since the truck was allowed to move, up to its stop.
 pub fn Driver.lost_blocks(self) -> u32 { @lock.lost_blocks }
 
-// These four are for the claims in proved.stet.
+// These six are for the claims in proved.stet.
 pub spec fn Driver.agreed_blocks(self) -> Int { @lock.agreed_blocks }
+
+pub spec fn Driver.fit_blocks(self) -> Int { @lock.fit_blocks }
+
+pub spec fn Driver.fit_direction(self) -> Direction { @lock.fit_direction }
 
 pub spec fn Driver.unlocked_micrometers(self) -> Int {
   claim if @status().is_following() { result <= 1000 * @config.lock.max_unlocked_travel }
@@ -128,22 +132,42 @@ pub fn Driver.step(edit self, block: Block, moved: Motion) -> Command {
     )
   }
 
-  // A bar doesn't report it if any of its samples is clipped.
+  // An entry goes by one bar, so that holds of each by itself too.
   claim if result.survey.front is :wire(_) {
-    not any coil in block.front { has_clipped_sample(coil) }
+    would_hear(old @front, @frequency(), block.front) is :heard(_)
   }
 
   claim if result.survey.rear is :wire(_) {
+    would_hear(old @rear, @frequency(), block.rear) is :heard(_)
+  }
+
+  // A bar with a clipped sample reports that, and not the wire.
+  claim if result.survey.front is not :unheard(:clipped) {
+    not any coil in block.front { has_clipped_sample(coil) }
+  }
+
+  claim if result.survey.rear is not :unheard(:clipped) {
     not any coil in block.rear { has_clipped_sample(coil) }
   }
 
-  // Nor does a bar report it anywhere but where the truck's motion predicts.
+  // Nor does a bar report the wire anywhere but where the truck's motion predicts.
   claim if old @track is some(track) {
     predicted = track.predict(moved, @config.geometry)
     (if result.survey.front is :wire(_) { tracker.is_near(result.survey.front, predicted.front) })
       and (if result.survey.rear is :wire(_) {
         tracker.is_near(result.survey.rear, predicted.rear)
       })
+  }
+
+  // While aligning, the leading bar has such a prediction to meet even if the bars don't agree.
+  spec leading = result.survey.leading(moved.direction)
+
+  claim if (old self).status() is :aligning and leading is :wire(_) {
+    old @alignment is some(aligned)
+      and tracker.is_near(
+        leading,
+        aligned.track.predict(moved, @config.geometry).leading(moved.direction),
+      )
   }
 
   is_front_stale = @config.refuse_stale_samples and @front_history.add(block.front)
@@ -194,6 +218,10 @@ pub fn Driver.select(edit self, frequency: Frequency) {
 }
 
 fn Driver.guide(edit self, sighted: Survey, moved: Motion) -> Command {
+  // A fix may be refused, but a bar's fault is always passed on.
+  claim tracker.is_kept_or_refused(sighted.front, result.survey.front)
+  claim tracker.is_kept_or_refused(sighted.rear, result.survey.rear)
+
   var believed = sighted
   if edit @alignment is some(aligned) {
     aligned.advance(moved, @config.geometry)
@@ -213,22 +241,15 @@ fn Driver.guide(edit self, sighted: Survey, moved: Motion) -> Command {
 
   // Only the lock limits how long a track may go uncorrected, so without one it starts again.
   if evidence is not :agreed and not @lock.status.is_following() { @track = none }
-  @alignment = @next_alignment(believed.leading(moved.direction), moved.direction)
-  @command(believed, moved.direction)
-}
-
-// An entry goes by both bars while they agree, and otherwise by the leading one. Until the
-// takeover, a gap or a jump in that one's fixes starts it afresh, since they may be of a rail.
-fn Driver.next_alignment(self, leading: Sighting, direction: Direction) -> Alignment? {
-  geometry = @config.geometry
-  if not @status().is_entering() { return none }
-  if @track is some(track) { return Alignment.of_track(track, geometry) }
-  :wire(fix) = leading else return if @status() is :aligning { @alignment } else { none }
-  if @alignment is some(aligned) and not tracker.is_jump(fix, aligned.track.leading(direction)) {
-    return aligned.corrected(fix.offset, direction, geometry)
+  @alignment = if @lock.status.is_entering() {
+    // Until the takeover, a gap in the fixes starts it afresh, since they may have been of a rail.
+    fallback = if @lock.status is :aligning { @alignment } else { none }
+    alignment.renewed(@alignment, @track, believed, moved.direction, @config.geometry) else fallback
+  } else {
+    none
   }
 
-  Alignment.of_fix(fix.offset, direction, geometry)
+  @command(believed, moved.direction)
 }
 
 fn Driver.command(self, believed: Survey, direction: Direction) -> Command {

@@ -27,13 +27,13 @@ const offset_drift_variance = fix_variance / 56.0
 const slope_drift_variance = 0.004 * 0.004 / 1000.0
 
 // Starts from the leading bar's offset alone.
-pub fn Alignment.of_fix(offset: F64, direction: Direction, geometry: Geometry) -> Alignment {
+fn Alignment.of_fix(offset: F64, direction: Direction, geometry: Geometry) -> Alignment {
   track = Track { front: offset, rear: offset }
   Alignment.around(track, leading_bar(direction, geometry), unknown_slope_variance)
 }
 
 // Starts from both bars' offsets, which give the heading too.
-pub fn Alignment.of_track(track: Track, geometry: Geometry) -> Alignment {
+fn Alignment.of_track(track: Track, geometry: Geometry) -> Alignment {
   (front, rear) = (F64(geometry.front_bar), F64(geometry.rear_bar))
   Alignment.around(track, (front + rear) / 2.0, 2.0 * fix_variance / (front - rear).powi(2))
 }
@@ -68,13 +68,26 @@ pub fn Alignment.screen(self, survey: Survey, direction: Direction) -> Survey {
   }
 }
 
-// Takes in the leading bar's offset.
-pub fn Alignment.corrected(
-  self,
-  offset: F64,
+// Goes by the track, which there is while the bars agree, and otherwise by the leading bar. A jump
+// in its fixes starts afresh. Returns none if it has no fix.
+pub fn renewed(
+  previous: Alignment?,
+  track: Track?,
+  survey: Survey,
   direction: Direction,
   geometry: Geometry,
-) -> Alignment {
+) -> Alignment? {
+  if track is some(agreed) { return Alignment.of_track(agreed, geometry) }
+  :wire(fix) = survey.leading(direction) else return none
+  if previous is some(alignment) and not is_jump(fix, alignment.track.leading(direction)) {
+    return alignment.corrected(fix.offset, direction, geometry)
+  }
+
+  Alignment.of_fix(fix.offset, direction, geometry)
+}
+
+// Takes in the leading bar's offset.
+fn Alignment.corrected(self, offset: F64, direction: Direction, geometry: Geometry) -> Alignment {
   bar = leading_bar(direction, geometry)
   with_offset = @offset_variance + bar * @covariance
   with_slope = @covariance + bar * @slope_variance

@@ -58,6 +58,10 @@ pub spec fn is_near(sighting: Sighting, offset: F64) -> Bool {
   sighting is :wire(fix) and (fix.offset - offset).abs() <= 15.0
 }
 
+pub spec fn is_kept_or_refused(sighted: Sighting, believed: Sighting) -> Bool {
+  identical(believed, sighted) or sighted is :wire(_) and believed is :distorted
+}
+
 // Moves the track on by a block. Returns the survey without the fixes that it didn't believe.
 pub fn Track.update(edit self, survey: Survey, motion: Motion, geometry: Geometry) -> Survey {
   predicted = @predict(motion, geometry)
