@@ -1,7 +1,13 @@
 # Notes
 
 ## Open questions
-None.
+- **Should an entry ignore a trailing bar that hears another current?** A rail or a return wire
+  under it puts the bars out of phase, and then neither places the wire, as in a search. So with the
+  ticket's rail 300 mm from the wire, a truck at 200 mrad crosses the rail and the wire, and is
+  stopped for its distance. It's left so, since the leading bar could be the one that's on the rail.
+- **Does steel's 35 mm limit apply before a lock?** I took it to be about a truck that's following
+  the wire. Of 4,000 entries near a strip, the worst with a known strength had its leading bar 86 mm
+  from the wire after the takeover, where a clean floor gives up to 50 mm.
 
 ## Rules that must always hold
 1. The truck reports lock only when its front and rear coils agree on the wire that I selected.
@@ -13,10 +19,10 @@ None.
 5. The truck is never told to steer or drive beyond the limits that I set, and it only gets more
    than creep speed while it's locked.
 6. Steel, motor noise and unequal coils don't steer the truck into the racks. The hard limit for
-   how far steel pulls it off the wire is 35 mm.
+   how far steel pulls a truck that's following the wire is 35 mm.
 7. No block of samples can crash or hang the driver, or make it allocate.
 8. A block with a stale coil never gives lock, and the allowed number of them in a row always stops
-   a moving truck, unless I've turned the check off.
+   a moving truck, unless I've turned the check off. An entry counts them from its call.
 9. If I give the wire's strength, the driver never takes over or gets a first lock on a field that's
    more than 10% from it.
 

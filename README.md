@@ -33,20 +33,68 @@ build the demo: `stet build demo/main.stet -o tmp/demo && tmp/demo`.
 | `Driver(frequency, config)` | Starts searching for a wire of 500 to 20,000 Hz. The `Config` is optional, and config.stet has its defaults. |
 | `step(block, motion)` | Takes a block, with the truck's direction, speed and wheel angle, and returns a `Command`. |
 | `step_without_samples(motion)` | Counts a block that didn't arrive as lost. The driver has no clock, so call this, and don't repeat an old block. |
-| `select(frequency)` | Changes to another wire, which needs a new lock. |
+| `approach()` | Begins an entry, if the driver is searching. |
+| `select(frequency)` | Changes to another wire, which ends any entry and needs a new lock. |
 | `resume()` | Starts a new search after a stop. |
 
 A `Command` also has the truck's offset and heading, what each end of the truck heard, and a status:
 
-| Status | Meaning, with the default settings | Speed limit |
-|-|-|-|
-| `searching` | The ends haven't yet agreed on the wire, within 50 mm of it and at any known strength, for 10 blocks in a row. | 0 |
-| `locked` | They agreed in this block. | 500 to 2,500 mm/s, by the offset |
-| `bridging` | Both hear the wire, but steel or a jolt keeps them from agreeing. | 500 mm/s |
-| `coasting` | The signal has been lost for fewer than 10 blocks. | 500 mm/s |
-| `stopped` | It was lost for 10 blocks, or the truck went over 1 m without a lock. | 0 |
+| Status | Meaning, with the default settings | Speed limit | Who steers |
+|-|-|-|-|
+| `searching` | The ends haven't yet agreed on the wire, within 50 mm of it and at any known strength, for 10 blocks in a row. | 0 | Nobody |
+| `approaching` | You've begun an entry, and the driver hasn't taken over. | 500 mm/s | The operator |
+| `aligning` | The driver has taken over, and is bringing the truck into line. | 500 mm/s | The driver |
+| `locked` | The ends agreed in this block. | 500 to 2,500 mm/s, by the offset | The driver |
+| `bridging` | Both hear the wire, but steel or a jolt keeps them from agreeing. | 500 mm/s | The driver |
+| `coasting` | The signal has been lost for fewer than 10 blocks since a lock. | 500 mm/s | The driver |
+| `stopped` | 10 blocks in a row were lost (`signal_lost`), the truck went over 1 m past its last lock (`unlocked_too_far`), or an entry went over 10 m (`entry_too_far`). | 0 | Nobody |
 
-Lengths are in millimeters and angles in milliradians. Left is positive.
+Where the driver doesn't steer, the command's steering is 0. Lengths are in millimeters and angles
+in milliradians. Left is positive.
+
+### Driving in at an angle
+
+An entry is the one way to move before a lock. Call `approach`, and let the operator drive at the
+wire until the driver takes over.
+
+```stet
+import local/wireguide { Driver }
+import local/wireguide/simulator { Truck, Wire, World }
+
+fn main() {
+  var world = World([Wire { frequency: 6250.0 }], Truck { y: 600.0, heading: -300.0 })
+  var driver = Driver(6250)
+  driver.approach()
+  for _ in 0..1000 {
+    before = driver.status()
+    command = driver.step(world.sample(), world.truck.motion)
+    operators_steering = 0
+    steering = if command.status is :approaching { operators_steering } else { command.steering }
+    world.truck.drive(:forward, command.speed_limit, steering)
+    if command.status != before {
+      Console.print("{command.status} at {(world.truck.x / 1000.0).to_fixed(1)} m")
+    }
+  }
+}
+```
+
+That prints `aligning at 0.7 m` and `locked at 3.5 m`. The leading bar is the front one going
+forward, and the rear one going backward. With the default settings:
+- **The takeover** comes on the tenth block in a row, in one direction and at creep speed or less,
+  in which the leading bar places the wire within 50 mm, and at any known strength.
+- **A lock** comes by the usual rule, with or without a takeover. Until then, there's only a pose
+  when the bars agree.
+- **A block is lost** if it never arrives, or if either bar has a clipped sample, a bad coil or a
+  stale one. After the takeover, it's also lost unless the leading bar places the wire within 15 mm
+  of where it's expected. Nothing is bridged, and the tenth lost block in a row stops the truck.
+- **The distance** since the call, in both directions added up, is limited to `max_entry_travel` in
+  `LockRules`, which is 10 m. After a stop, call `resume` and then `approach` to try again.
+
+It has these limits:
+- **Come in at up to 300 mrad forward, or 200 mrad backward.** A steeper angle may end in a stop.
+- **Without a known strength, the driver may take over on a rail,** and then lock on it.
+- A rail or a return wire under the trailing bar can put the bars out of phase, so that neither
+  places the wire. That prevents a takeover, or stops a truck that's aligning.
 
 ### The wire's strength
 
@@ -59,8 +107,9 @@ second. `command.survey.front` and `command.survey.rear` are then `:wire(fix)`. 
 
 A block then counts toward a first lock only if both bars' strengths are within 10% of it,
 inclusive, and any other block starts the count again. The pose and the strengths are still
-reported. That holds for every search, on whichever wire is selected, and has no effect once the
-truck may move. **A rail that reads within that 10% can still be taken for the wire.**
+reported. That holds for every search and entry, on whichever wire is selected, and has no effect
+after a lock. A takeover asks the same of the leading bar. **A rail that reads within that 10% can
+still be taken for the wire.**
 
 ### Frozen samples
 
@@ -83,7 +132,8 @@ The truck has a bar of three coils at each end. A block is 480 16-bit samples of
    feed equally to all six. That also finds a dead coil.
 3. **The survey** drops what's out of phase with the wire, which is steel's eddy currents. Three
    coils then give the wire's offset, depth and current. A wrong depth means magnetized steel.
-4. **Tracking** blends the offsets with the wheels' motion, and refuses sudden jumps.
+4. **Tracking** blends the offsets with the wheels' motion, and refuses sudden jumps. In an entry,
+   it learns the heading from how the leading bar's offset changes as the truck moves.
 5. **The lock** sets the status, and **control** the steering and the speed.
 
 The first three are in signal/, and the rest in guidance/. A block takes about 1.3 µs on a Xeon with
@@ -115,18 +165,27 @@ For all samples, settings and orders of calls (proved.stet and wireguide.stet):
     bar has at least your `min_signal`.
 - **The first lock** comes on exactly the block that makes `blocks_to_lock` in a row in which the
   bars agreed, and each placed the wire within half a coil spacing (50 mm by default). If you gave
-  `wire_strength`, each also has to report a strength within 10% of it, so nothing else starts the
-  truck. Blocks from before a stop or a change of wire don't count.
-- **Stops.** A moving truck is stopped on exactly the block that makes `allowed_lost_blocks` in a
-  row with no usable signal, or that takes it more than `max_unlocked_travel` past its last lock.
-  Until then, every block in which the bars agree is locked.
+  `wire_strength`, each also has to report a strength within 10% of it, so nothing else gives a
+  first lock. Blocks from before a stop, a change of wire or the start of an entry don't count.
+- **Stops.** After a lock, the truck is stopped on exactly the block that makes
+  `allowed_lost_blocks` in a row with no usable signal, or that takes it more than
+  `max_unlocked_travel` past its last lock. Until then, every block in which the bars agree is
+  locked.
+- **Entries.** The takeover, the lock and both stops come on exactly the blocks that the rules above
+  give, going by what the bars report. So a takeover needs the leading bar to report a strength
+  within 10% of any known one. While aligning, that bar never reports the wire more than 15 mm from
+  where the driver expects it, and the status never goes back to approaching.
 - **Stale samples.** With the check on, a bar with a stale coil reports stale samples, a clipped
   sample or a bad coil, and no other bar reports stale samples. Such a block never gives lock, and
-  after `allowed_lost_blocks` of them in a row the speed limit is 0. With it off, none is reported.
-- **Standing.** The speed limit is 0 until a lock, and after a stop until `resume` and a new lock. A
-  standing truck forgets its pose in any block where the bars don't agree.
-- **Frequency.** Only `select` changes it, and a lock never carries over. A lock needs both bars'
-  samples to pass the receiver's checks with that frequency's own reference waves.
+  after `allowed_lost_blocks` of them in a row the speed limit is 0. A new entry starts that count
+  again. With the check off, none is reported.
+- **Standing.** Before a lock, the speed limit is 0 except in an entry that you asked for. There
+  it's creep speed, until the wheels report more than `max_entry_travel`. After a stop, it's 0 until
+  `resume`, and then a new lock or entry. A truck that's standing or entering has no pose in any
+  block where the bars don't agree.
+- **Frequency.** Only `select` changes it, and neither a lock nor an entry carries over. A lock
+  needs both bars' samples to pass the receiver's checks with that frequency's own reference waves,
+  and a takeover needs the leading bar's to.
 - **Limits.** Steering and speed stay within your limits, and only a locked truck gets more than
   creep speed.
 - **Crashes.** The driver never panics. `step` and `step_without_samples` always finish and never
@@ -135,11 +194,11 @@ For all samples, settings and orders of calls (proved.stet and wireguide.stet):
 ### Where the proofs stop
 
 They're about what the bars report, what the wheels say and what the driver commands. They don't say
-that a report is true of the floor, or that a good wire is ever reported. So a stop is proved to come
-on time once a bar reports the signal lost, and that it does report it is only tested, except for
-clipped and stale samples. The formulas for the reference waves, the balancing, the checks for
-interference, the offset, the strength, the prediction and the steering aren't proved right. The
-truck needs further distance to brake after a stop is commanded.
+that a report is true of the floor, or that a good wire is ever reported. So a stop is proved to
+come on time once a bar reports the signal lost, and that it does report it is only tested, except
+for clipped and stale samples. The formulas for the reference waves, the balancing, the checks for
+interference, the offset, the strength, the prediction, an entry's heading and the steering aren't
+proved right. The truck needs further distance to brake after a stop is commanded.
 
 The ranges of `Frequency`, `Config` and `Motion` are checked where your program makes those values,
 at run time unless it proves them.
@@ -152,7 +211,8 @@ All of this is against the simulator, and mostly with the default settings:
   five times as strong. Without noise, it doesn't hear a lone wire that's 30 Hz or more away.
 - At five frequencies across that range, a tone 400 Hz away is 70 dB down.
 - Motor noise on or near the selected frequency gives no false lock and doesn't pull the truck
-  aside, wherever it starts. The simulator's motor reaches all the coils alike.
+  aside, wherever it starts. Nor does it give a takeover away from the wire. The simulator's motor
+  reaches all the coils alike.
 - An end that's 250 mm or more from the wire, or has none under it, counts as a lost signal, even
   with motor noise on the selected frequency.
 - At every 50 Hz, the simulator's default truck locks and drives with the default driver.
@@ -168,8 +228,13 @@ And at 6250 Hz:
   that's 11% or more. The loud one stands over two long rails, 250 and 300 mm from the wire.
 - A steel strip that the truck drives onto pulls it less than 30 mm off, whether it crosses or
   stops, if the strip is at most 3 m long or more than 80 mm from the wire. Any other pulls it less
-  than 35 mm. One exception is known: a fully magnetized strip that's about 850 mm long and 46 mm
-  from the wire reaches 30.02 mm, and a little more with other noise (NOTES.md).
+  than 35 mm, which is the hard limit. One exception to the 30 mm is known: a fully magnetized strip
+  that's about 850 mm long and 46 mm from the wire reaches 30.02 mm, or 31.4 mm with other noise.
+- Driven straight at the wire at up to 300 mrad forward or 200 mrad backward, the loud truck locks
+  within 4 m of the takeover, and its leading bar stays within 100 mm of the wire.
+- An entry doesn't take over on a wire that's 30 Hz or more away. With `wire_strength` set, it
+  crosses a long rail, and a steel strip doesn't take an aligning truck's leading bar 150 mm from
+  the wire, though it often ends the entry in a stop.
 - A wire on the pilot tone's frequency pulls the truck less than 30 mm.
 - After a knock of up to 140 mm at either end, and until it locks again, the truck is steered at
   most 15 mm further off than it would have rolled.

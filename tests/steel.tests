@@ -59,8 +59,9 @@ test "the worst strips that are known pull the truck less than 33 mm" {
   expect rig.worst_offset < 33.0
 }
 
-// This one misses the 30 mm that's checked below, as do a few that are almost the same (NOTES.md).
-// It draws the front bar aside, and the truck then has to brake on that heading.
+// This one misses the 30 mm that's checked below, as do a few that are almost the same, but the
+// hard limit is 35 mm. It draws the front bar aside, and the truck then has to brake on that
+// heading.
 test "the worst short strip that's known pulls the truck less than 30.1 mm" {
   strip = Steel { x: 0.0, y: 46.0, length: 848.0, eddy_share: 0.24, magnetic_share: 1.0 }
   (rig, statuses) = cross(strip, :forward)
