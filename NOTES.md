@@ -1,30 +1,33 @@
 # Notes
 
 ## Open questions
-- **Should an entry ignore a trailing bar that hears another current?** A rail or a return wire
-  under it puts the bars out of phase, and then neither places the wire, as in a search. So with the
-  ticket's rail 300 mm from the wire, a truck at 200 mrad crosses the rail and the wire, and is
-  stopped for its distance. It's left so, since the leading bar could be the one that's on the rail.
-- **Does steel's 35 mm limit apply before a lock?** I took it to be about a truck that's following
-  the wire. Of 4,000 entries near a strip, the worst with a known strength had its leading bar 86 mm
-  from the wire after the takeover, where a clean floor gives up to 50 mm.
+- **Should selecting a wire put off the stop of a truck that's already coasting?** The ticket on
+  changing wires gives the new one the full allowance of lost blocks, counted from the selection.
+  After four lost blocks, that would make fourteen in a row, and selecting again and again would
+  put the stop off until the 1 m limit. Rules 2 and 8 and SPEC.md forbid that, and the ticket
+  doesn't lift them. So the count carries on, and that truck's new wire gets six blocks. From a
+  locked or bridging truck, it gets all ten. If you want the count to restart, those rules need an
+  exception.
 
 ## Rules that must always hold
 1. The truck reports lock only when its front and rear coils agree on the wire that I selected.
-2. If the allowed number of blocks in a row are lost, the truck is told to stop, in an entry too.
+   After a change of wire, the old one never counts, however strong.
+2. If the allowed number of blocks in a row are lost, the truck is told to stop, in an entry or a
+   change of wire too.
 3. The driver never takes over on, locks on or follows another frequency, however strong, unless I
    select it. Sites have no other wire within 25 Hz of the selected one.
 4. Before a lock, the truck is only allowed to move in an entry that I asked for, at creep speed at
    most, and no further than the distance that I set. After a stop, it stands until I resume it.
+   A truck that's under way has had its lock, and carries on through a change of wire.
 5. The truck is never told to steer or drive beyond the limits that I set, and it only gets more
    than creep speed while it's locked.
 6. Steel, motor noise and unequal coils don't steer the truck into the racks. The hard limit for
-   how far steel pulls a truck that's following the wire is 35 mm.
+   how far steel pulls a truck is 35 mm, which only applies after a lock.
 7. No block of samples can crash or hang the driver, or make it allocate.
 8. A block with a stale coil never gives lock, and the allowed number of them in a row always stops
    a moving truck, unless I've turned the check off. An entry counts them from its call.
 9. If I give the wire's strength, the driver never takes over or gets a first lock on a field that's
-   more than 10% from it.
+   more than 10% from it. That includes a new wire's first lock, in a change of wire.
 
 ## Other rules
 - The bars agree when each places the wire where the truck's motion predicts (within 15 mm), their
@@ -53,3 +56,8 @@
   `distorted`, so that block doesn't count toward a lock. Through lost blocks, the truck steers by
   its wheels.
 - A block that goes past the entry's distance stops the truck even if it would have been a takeover.
+- Selecting another frequency under way makes the status `coasting` at once, before the next block.
+- Until the new wire's first lock, the truck steers by its wheels alone. The bars still report what
+  they hear, but a field that doesn't give that lock never moves the estimate.
+- Going back to the old frequency is a change of wire like any other, even with no block between,
+  so that wire has to meet any known strength again.
