@@ -201,19 +201,27 @@ pub fn Driver.resume(edit self) {
   if @status() is :stopped(_) { @lock = Lock(@config.lock) }
 }
 
-// Changes to another wire, and starts a search for it, which ends any entry. A stopped driver
-// stays stopped. Selecting the current frequency does nothing.
+// Changes to another wire. A truck that's under way keeps its estimate, and coasts until the bars
+// agree on that wire. A stopped driver stays stopped, and any other starts a search, which ends an
+// entry. Selecting the current frequency does nothing.
 pub fn Driver.select(edit self, frequency: Frequency) {
   claim @frequency() == frequency
 
   // A lock on one wire is never carried over to another.
-  claim if frequency != (old self).frequency() { @status() is :searching | :stopped(_) }
+  claim if frequency != (old self).frequency() {
+    if (old self).status().is_following() {
+      @status() is :coasting and identical(@track, old @track)
+    } else {
+      @status() is :searching | :stopped(_)
+    }
+  }
+
   claim if frequency == (old self).frequency() { identical(self, old self) }
 
   if frequency == @frequency() { return }
   @detector = Detector(frequency)
-  if @lock.status is not :stopped(_) { @lock = Lock(@config.lock) }
-  @track = none
+  @lock.change_wire()
+  if not @lock.status.is_following() { @track = none }
   @alignment = none
 }
 
@@ -228,6 +236,7 @@ fn Driver.guide(edit self, sighted: Survey, moved: Motion) -> Command {
     if @lock.status is :aligning { believed = aligned.screen(sighted, moved.direction) }
   }
 
+  last_track = @track
   if edit @track is some(track) {
     believed = track.update(believed, moved, @config.geometry)
   } else {
@@ -235,9 +244,17 @@ fn Driver.guide(edit self, sighted: Survey, moved: Motion) -> Command {
   }
 
   evidence = Evidence.of(believed)
-  is_fit_to_start =
-    believed.is_lined_up(@config.geometry) and believed.matches_strength(@config.wire_strength)
+
+  // In a change of wire, the track vouches for where the wire is, so it may be further out.
+  is_fit_to_start = (@lock.is_changing_wire or believed.is_lined_up(@config.geometry))
+    and believed.matches_strength(@config.wire_strength)
   @lock.update(evidence, is_fit_to_start, Lead.of(believed, moved, @config), moved.micrometers())
+
+  // A new wire doesn't move the track before its lock, or a field that's refused could steer the
+  // truck, and draw the track to within 15 mm of itself.
+  if @lock.is_changing_wire {
+    @track = last_track.map(track => track.predict(moved, @config.geometry))
+  }
 
   // Only the lock limits how long a track may go uncorrected, so without one it starts again.
   if evidence is not :agreed and not @lock.status.is_following() { @track = none }

@@ -17,7 +17,7 @@ pub type Status =
   | aligning             // The driver has taken over, and steers by the leading bar.
   | locked               // The bars agreed in this very block.
   | bridging             // The truck is crossing a distorted field.
-  | coasting             // The signal is lost, but not yet for the allowed number of blocks.
+  | coasting             // The selected wire is lost, but not yet for the allowed number of blocks.
   | stopped(StopReason)  // This lasts until the caller resumes.
 
 pub fn Status.is_entering(self) -> Bool { self is :approaching | :aligning }
@@ -66,7 +66,9 @@ pub type Lock {
   pub readonly unlocked_micrometers: Size = 0,  // Since the last lock, or the start of the entry.
   pub readonly fit_blocks: u32 = 0,             // In a row and in one direction, while approaching.
   pub readonly fit_direction: Direction = :forward,
+  pub readonly is_changing_wire: Bool = false,  // Under way, and not yet locked on the new wire.
 }
+  claim if @is_changing_wire { @status is :coasting }
   claim if @status is :searching or @status.is_entering() { @agreed_blocks < @rules.blocks_to_lock }
   claim if @status is :approaching { @fit_blocks < @rules.blocks_to_lock }
   claim if @status.may_move() { @lost_blocks < @rules.allowed_lost_blocks }
@@ -79,8 +81,21 @@ pub fn Lock.approach(edit self) {
   if @status is :searching { self = Lock { rules: @rules, status: :approaching } }
 }
 
-// Takes in one block, during which the truck traveled so many micrometers. To get a lock, it has
-// to be fit to start: lined up, on a wire of the right strength. It needn't be to keep one.
+// A truck that's under way coasts until it locks on the new wire. Its counts carry on, or a caller
+// that kept selecting would keep it from being stopped.
+pub fn Lock.change_wire(edit self) {
+  match @status {
+    :stopped(_) => {}
+    :searching | :approaching | :aligning => self = Lock(@rules)
+    :locked | :bridging | :coasting => {
+      @status = :coasting
+      @is_changing_wire = true
+    }
+  }
+}
+
+// Takes in one block, during which the truck traveled so many micrometers. To get its first lock on
+// a wire, it has to be fit to start. It needn't be to keep one.
 pub fn Lock.update(
   edit self,
   evidence: Evidence,
@@ -90,7 +105,9 @@ pub fn Lock.update(
 ) {
   claim if @status is :locked { evidence is :agreed }
   claim if old @status is :stopped(_) { @status == old @status }
-  claim if (old @status).is_following() and evidence is :agreed { @status is :locked }
+  claim if (old @status).is_following() and evidence is :agreed {
+    (@status is :locked) == (is_fit_to_start or not old @is_changing_wire)
+  }
 
   counts_toward_lock = evidence is :agreed and is_fit_to_start
   match @status {
@@ -101,6 +118,7 @@ pub fn Lock.update(
       self = Lock { rules: @rules, status, agreed_blocks }
     }
     :approaching | :aligning => @enter(counts_toward_lock, lead, micrometers)
+    :coasting if @is_changing_wire and not counts_toward_lock => @follow(:lost, micrometers)
     :locked | :bridging | :coasting => @follow(evidence, micrometers)
   }
 }
@@ -146,4 +164,6 @@ fn Lock.follow(edit self, evidence: Evidence, micrometers: u32) {
       :lost => :coasting
     }
   }
+
+  if @status is not :coasting { @is_changing_wire = false }
 }

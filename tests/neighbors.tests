@@ -1,6 +1,6 @@
 import wireguide { Config, Geometry }
 import wireguide/simulator { Truck, Wire }
-import ./rig { Rig, guide, worn_truck }
+import ./rig { Rig, guide, stops_on_last, worn_truck }
 
 const loud_neighbor = Wire { frequency: 6650.0, y: 60.0, strength: 16_000.0 }
 
@@ -52,9 +52,11 @@ test "there's no lock across two wires of the selected frequency that are out of
   expect rig.run(10)[9].status is :locked
 }
 
-test "selecting the neighbor halts the truck, and then moves it over" {
+test "selecting a neighbor in another slot stops the truck, and resuming moves it over" {
   var rig = Rig.under_way([guide, Wire { ..loud_neighbor, y: 45.0 }])
   rig.driver.select(6650)
+  expect stops_on_last(rig.run(10).map(command => command.status))
+  rig.driver.resume()
   expect rig.run(9).all(command => command.status is :searching and command.speed_limit == 0)
   expect rig.run(1000).all(command => command.status is :locked)
   expect (rig.world.truck.y - 45.0).abs() < 3.0

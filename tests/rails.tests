@@ -1,7 +1,7 @@
 // A long rail's eddy currents make it a second, weaker wire of the selected frequency.
 import wireguide { Command, Config }
 import wireguide/simulator { Steel, Truck, Wire }
-import ./rig { Rig, guide, worn_truck }
+import ./rig { Rig, guide, stops_on_last, worn_truck }
 
 const knows_strength = Config { wire_strength: 2000 }
 
@@ -79,6 +79,8 @@ test "a wire that weakens keeps its lock, but doesn't get a new one after a stop
 test "the known strength applies to a newly selected wire too" {
   var rig = Rig.under_way([guide, Wire { frequency: 7000.0, strength: 3000.0 }], knows_strength)
   rig.driver.select(7000)
+  expect stops_on_last(rig.run(10).map(command => command.status))
+  rig.driver.resume()
   expect rig.run(100).all(stands)
   rig.world.wires[1].strength = 2000.0
   expect locks_on_tenth(edit rig)
