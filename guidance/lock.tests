@@ -126,3 +126,51 @@ test "every entry of five blocks matches the model" {
     }
   }
 }
+
+// What can happen to a truck that's under way. The bars agree in both `fit` and `unfit` blocks.
+type Event = fit | unfit | partial | lost | change_wire
+
+// What the blocks count as. After a change of wire, all are lost until one is fit.
+fn model_evidence(events: [Event]) -> List<Evidence> {
+  var history = List<Evidence>()
+  for at, event in events {
+    latest = events[..at].last_where(earlier => earlier is :fit | :change_wire)
+    is_changing = latest is some(earlier) and earlier is :change_wire
+    match event {
+      :change_wire => {}
+      :fit => history.push(:agreed)
+      :unfit if not is_changing => history.push(:agreed)
+      :partial if not is_changing => history.push(:partial)
+      else => history.push(:lost)
+    }
+  }
+
+  history
+}
+
+test "every six blocks and changes of wire after a lock match the model" {
+  rules = LockRules {
+    blocks_to_lock: 2,
+    allowed_lost_blocks: each(1, 3),
+    max_unlocked_travel: each(0, 2, 4),
+  }
+
+  for number in 0..Int(5).pow(6) {
+    var lock = Lock(rules), events: List<Event> = [:fit, :fit]
+    for _ in events { lock.update(:agreed, true, :placed, 1000) }
+    for place in 0..6 {
+      event = Event.all[number / Int(5).pow(place) % 5]
+      events.push(event)
+      match event {
+        :fit | :unfit => lock.update(:agreed, event is :fit, :placed, 1000)
+        :partial => lock.update(:partial, true, :placed, 1000)
+        :lost => lock.update(:lost, true, :placed, 1000)
+        :change_wire => lock.change_wire()
+      }
+
+      expected = model_status(model_evidence(events), rules)
+      is_coasting = event is :change_wire and expected is not :stopped(_)
+      expect lock.status == if is_coasting { :coasting } else { expected }
+    }
+  }
+}

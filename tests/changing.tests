@@ -1,7 +1,7 @@
 // Selecting another wire while the truck is under way.
-import wireguide { Command, Config, Direction }
-import wireguide/simulator { Wire }
-import ./rig { Rig, guide }
+import wireguide { Command, Config, Direction, LockRules }
+import wireguide/simulator { Steel, Truck, Wire }
+import ./rig { Rig, guide, worn_truck }
 
 const next_wire = Wire { frequency: 7000.0 }
 const knows_strength = Config { wire_strength: 2000 }
@@ -131,5 +131,112 @@ test "selecting another wire in every block doesn't put off a stop" {
     rig.driver.select(7000 + 500 * block)
     command = rig.step()
     expect if block < 10 { coasts(command) } else { is_stopped(command) }
+  }
+}
+
+test "the old wire never counts, however strong or close in frequency" {
+  quiet = Truck { ..worn_truck, motor_whine: 0.0 }
+  var rig = Rig([guide], quiet)
+  expect rig.run(20)[19].status is :locked
+  rig.world.wires[0].strength = each(2000.0, 8000.0, 20_000.0, 60_000.0)
+  rig.driver.select(each(3125, 6220, 6280, 6350, 6650, 7000, 12_500, 18_750))
+  expect stops_on_tenth(edit rig)
+}
+
+test "a new wire locks beside an old one that's eight times as strong" {
+  var rig = at_full_speed([Wire { ..guide, strength: 16_000.0 }, next_wire])
+  rig.driver.select(7000)
+  expect rig.run(100).all(command => command.status is :locked)
+}
+
+test "the 50 mm rule doesn't apply to a change of wire" {
+  var rig = Rig([guide, next_wire])
+  rig.slide_to(each(-70.0, 70.0))
+  rig.driver.select(7000)
+  expect rig.step().status is :locked
+}
+
+test "a new wire that only one end can place isn't bridged" {
+  var rig = Rig([guide, next_wire])
+  rig.slide_to(0.0)
+  rig.world.steel.push(Steel { x: each(1200.0, -400.0), y: 100.0, magnetic_share: -0.5 })
+  expect rig.run(20).all(command => command.status is :bridging)
+  rig.driver.select(7000)
+  expect stops_on_tenth(edit rig)
+}
+
+test "a change of wire doesn't start the unlocked distance again" {
+  var rig = Rig([guide], config: Config { lock: LockRules { max_unlocked_travel: 100 } })
+  rig.slide_to(0.0)
+
+  // The wheels report 5 mm a block, while the front bar stays over a plate.
+  rig.world.steel.push(Steel { x: 1200.0, y: 100.0, magnetic_share: -0.5 })
+  rig.world.truck.motion.speed = 500
+  moved = rig.world.truck.motion
+  for _ in 0..15 {
+    expect rig.driver.step(rig.world.sample(), moved).status is :bridging
+  }
+
+  rig.driver.select(7000)
+  for _ in 0..5 { expect coasts(rig.driver.step(rig.world.sample(), moved)) }
+  expect rig.driver.step(rig.world.sample(), moved).status is :stopped(:unlocked_too_far)
+}
+
+test "a field that's refused doesn't move the estimate or steer the truck" {
+  var rig = at_full_speed([guide], knows_strength)
+  rig.driver.select(7000)
+  var without = copy rig
+  rig.world.wires.push(Wire { ..next_wire, y: 10.0, strength: 1500.0 })
+  for _ in 0..9 {
+    (command, expected) = (rig.step(), without.step())
+    expect command.survey.front is :wire(_) and command.survey.rear is :wire(_)
+    expect coasts(command) and command.pose == expected.pose
+    expect command.steering == expected.steering
+  }
+}
+
+test "a truck that's turning toward the wire goes on steering through a change" {
+  var rig = Rig([guide], Truck { ..worn_truck, y: 40.0 })
+  _ = rig.run(60)
+  var unchanged = copy rig
+  rig.driver.select(7000)
+  for _ in 0..9 {
+    truck = copy rig.world.truck
+    (command, expected) = (rig.step(), unchanged.step())
+    expect command.pose is some(pose) and (pose.offset - truck.y).abs() < 2.0
+    expect expected.steering < -30 and (command.steering - expected.steering).abs() < 5
+  }
+}
+
+test "going back to the old wire needs the known strength again" {
+  var rig = at_full_speed([guide], knows_strength)
+  rig.world.wires[0].strength = 1500.0
+  expect rig.step().status is :locked
+  rig.driver.select(7000)
+  rig.driver.select(6250)
+  expect rig.run(5).all(coasts)
+  rig.world.wires = [guide]
+  expect rig.step().status is :locked
+}
+
+data AnyField {
+  known: u32 where 500 <= it <= 10_000,
+  percent: Int where 50 <= it <= 200,  // The new wire's real strength, against the known one.
+}
+
+// This goes by the field's real strength, which a quiet truck reads to well within 1%.
+test "a new wire locks if it's within 10% of the known strength, and not otherwise" (
+  field: AnyField,
+) {
+  quiet = Truck { ..worn_truck, motor_whine: 0.0, noise: 1.0 }
+  old_wire = Wire { ..guide, strength: F64(field.known) }
+  for percent in [field.percent, 89, 91, 109, 111] {
+    new_wire = Wire { ..next_wire, strength: F64(field.known) * F64(percent) / 100.0 }
+    var rig = Rig([old_wire], quiet, Config { wire_strength: field.known })
+    expect rig.run(10)[9].status is :locked
+    rig.world.wires = [new_wire]  // The strongest two would clip the samples together.
+    rig.driver.select(7000)
+    has_locked = rig.run(12).any(command => command.status is :locked)
+    if (percent - 100).abs() != 10 { expect has_locked == ((percent - 100).abs() < 10) }
   }
 }

@@ -37,7 +37,14 @@ test "any frequency can be selected from any other" (first: Frequency, second: F
   expect is_locked_at(rig.run(10)[9], 30.0)
   rig.world = World(crowded_aisle(second), quiet_truck)
   rig.driver.select(second)
-  expect is_locked_at(rig.run(10)[9], 30.0)
+  expect rig.run(10).all(command => is_locked_at(command, 30.0))
+
+  // A driver that's still searching needs its ten blocks.
+  rig.driver = Driver(first)
+  rig.world = World(crowded_aisle(second), quiet_truck)
+  rig.driver.select(second)
+  expect rig.run(9).all(command => command.status is :searching)
+  expect is_locked_at(rig.step(), 30.0)
 }
 
 test "at any frequency, the wire may be 10 Hz out" (selected: Frequency) {

@@ -3,7 +3,7 @@ import math { tau }
 import wireguide { Config, Direction, Frequency, Geometry, Sighting }
 import wireguide/simulator { Truck, Wire, World }
 import ../signal/detector { Detector }
-import ./rig { Rig, worn_truck }
+import ./rig { Rig, guide, worn_truck }
 
 // The worn truck's loudest tones: its switching frequency, and harmonics that sampling folds back.
 table Tone | frequency: Frequency | counts: F64 {
@@ -86,6 +86,27 @@ type Offset = Int where -400 <= it <= 400
 test "no motor tone fools a truck anywhere" (wire: AnyWire, y: Offset) {
   var rig = wire.rig(y)
   _ = run_unfooled(edit rig, 150)
+}
+
+// A change of wire does without the 50 mm rule, which is what keeps a search from locking on an
+// image.
+test "no motor tone fools a truck that changes to a wire on it, however far off it stands" (
+  wire: AnyWire,
+) {
+  for aside in [-140, -90, -45, 0, 45, 90, 140] {
+    var rig = Rig([guide])
+    rig.slide_to(F64(aside))
+    tuned = wire.rig(0)
+    rig.world.wires.push(tuned.world.wires[0])
+    rig.driver.select(tuned.driver.frequency())
+
+    // A fix may be 15 mm from the estimate, which the slide leaves up to 1 mm behind the truck.
+    if rig.run(10).first_where(command => command.status is :locked) is some(first_lock) {
+      for bar in [first_lock.survey.front, first_lock.survey.rear] {
+        expect bar is :wire(fix) and (fix.offset - F64(aside)).abs() < 16.0
+      }
+    }
+  }
 }
 
 data AnyBar {

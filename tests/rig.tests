@@ -67,6 +67,21 @@ pub fn Rig.run(edit self, blocks: Int) -> List<Command> {
   commands
 }
 
+// Locks a standing truck, and then slides it sideways to `y`, slowly enough to keep the lock.
+// It's quiet meanwhile, since noise keeps a bar from placing a wire that's near the end of its
+// reach.
+pub fn Rig.slide_to(edit self, y: F64) {
+  truck = copy @world.truck
+  @world.truck = Truck { ..truck, motor_whine: 0.0, noise: 1.0 }
+  for block in -10..=130 {
+    @world.truck.y = y * F64(block.clamp(0, 110)) / 110.0
+    _ = @driver.step(@world.sample(), @world.truck.motion)
+  }
+
+  expect @driver.status() is :locked
+  @world.truck = Truck { ..truck, y }
+}
+
 // Begins an entry, and returns the first command that isn't approaching.
 pub fn Rig.approach(edit self) -> Command {
   @driver.approach()
