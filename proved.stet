@@ -39,10 +39,13 @@ spec fn has_strength(survey: Survey, known: F64) -> Bool {
     and 10.0 * (rear.strength - known).abs() <= known
 }
 
-spec fn counts_toward_lock(survey: Survey, settings: Config) -> Bool {
+spec fn agrees_at_known_strength(survey: Survey, settings: Config) -> Bool {
   bars_agree(survey)
-    and is_lined_up(survey, settings.geometry)
     and (if settings.wire_strength is some(known) { has_strength(survey, F64(known)) })
+}
+
+spec fn counts_toward_lock(survey: Survey, settings: Config) -> Bool {
+  agrees_at_known_strength(survey, settings) and is_lined_up(survey, settings.geometry)
 }
 
 fn has_signal(survey: Survey) -> Bool {
@@ -165,28 +168,45 @@ spec fn reports_staleness(sighting: Sighting, is_stale: Bool) -> Bool {
   }
 }
 
-// What a block makes the status of a moving truck, given how many in a row have now been lost, and
-// how many micrometers it has gone since the bars last agreed.
-spec fn status_under_way(survey: Survey, lost: Int, travel: Int, rules: LockRules) -> Status {
+// What a block makes the status of a truck that's under way, unless it stops it.
+spec fn verdict_on(survey: Survey, is_changing_wire: Bool, settings: Config) -> Status {
+  if is_changing_wire {
+    return if agrees_at_known_strength(survey, settings) { :locked } else { :coasting }
+  }
+
+  if bars_agree(survey) { :locked } else if has_signal(survey) { :bridging } else { :coasting }
+}
+
+// The same with the stops, given how many blocks in a row have now been lost, and how many
+// micrometers the truck has gone since its last lock.
+spec fn status_under_way(verdict: Status, lost: Int, travel: Int, rules: LockRules) -> Status {
   if lost >= rules.allowed_lost_blocks { return :stopped(:signal_lost) }
   if travel > 1000 * rules.max_unlocked_travel { return :stopped(:unlocked_too_far) }
-  if bars_agree(survey) { :locked } else if has_signal(survey) { :bridging } else { :coasting }
+  verdict
 }
 
 pub fn perform(edit driver: Driver, call: Call) -> Command? {
   spec before = (old driver).status()
   spec limits = (old driver).config.limits
+  spec was_changing = (old driver).is_changing_wire()
+  spec is_retuned = call is :select(selected) and selected != (old driver).frequency()
 
   claim driver.config == (old driver).config
   claim driver.frequency()
     == if call is :select(chosen) { chosen } else { (old driver).frequency() }
 
-  // Lock is declared only when the bars agree, and is kept for as long as they do.
+  // Lock is declared only when the bars agree, and is kept for as long as they do on one wire.
   claim if result is some(command) {
     command.status == driver.status()
       and (if command.status is :locked { bars_agree(command.survey) })
-      and (if is_under_way(before) and bars_agree(command.survey) { command.status is :locked })
+      and (if is_under_way(before) and not was_changing and bars_agree(command.survey) {
+        command.status is :locked
+      })
   }
+
+  // A change of wire begins with a selection under way, and lasts until a lock or a stop.
+  claim driver.is_changing_wire()
+    == if is_retuned { is_under_way(before) } else { was_changing and driver.status() is :coasting }
 
   // Only a lock or `approach` sets the truck moving, and only `resume` ends a stop.
   claim if before is :searching and call is not :approach and driver.status() is not :searching {
@@ -294,22 +314,21 @@ pub fn perform(edit driver: Driver, call: Call) -> Command? {
   }
 
   // How a moving truck counts its lost blocks and its travel. `stops_on_time` builds on this.
-  spec lost = if result is some(command) and not has_signal(command.survey) {
-    (old driver).lost_blocks() + 1
-  } else {
-    0
-  }
-
-  spec travel = if result is some(command) and not bars_agree(command.survey) {
-    (old driver).unlocked_micrometers() + micrometers(call)
-  } else {
-    0
-  }
-
   claim if is_under_way(before) and result is some(command) {
-    command.status == status_under_way(command.survey, lost, travel, driver.config.lock)
+    verdict = verdict_on(command.survey, was_changing, driver.config)
+    lost = if verdict is :coasting { (old driver).lost_blocks() + 1 } else { 0 }
+    so_far = (old driver).unlocked_micrometers()
+    travel = if verdict is :locked { 0 } else { so_far + micrometers(call) }
+    command.status == status_under_way(verdict, lost, travel, driver.config.lock)
       and driver.lost_blocks() == lost
       and driver.unlocked_micrometers() == travel
+  }
+
+  // No other call halts it or starts its counts again.
+  claim if is_under_way(before) and result is none {
+    driver.status() == (if is_retuned { :coasting } else { before })
+      and driver.lost_blocks() == (old driver).lost_blocks()
+      and driver.unlocked_micrometers() == (old driver).unlocked_micrometers()
   }
 
   match call {
@@ -419,6 +438,8 @@ pub fn locks_on_time(frequency: Frequency, settings: Config, calls: [Call]) -> P
 
 // Once the truck is under way, it's stopped on exactly the block that makes `allowed_lost_blocks`
 // in a row without a signal, or that takes it more than `max_unlocked_travel` past its last lock.
+// From a change of wire, every block is without one until the bars agree at any known strength, and
+// that block is locked.
 pub fn stops_on_time(frequency: Frequency, settings: Config, calls: [Call]) -> ProofOnly<Bool> {
   claim result
 
@@ -426,18 +447,25 @@ pub fn stops_on_time(frequency: Frequency, settings: Config, calls: [Call]) -> P
   spec var is_on_time = true
   spec var lost_in_a_row = 0
   spec var since_lock = 0
+  spec var is_changing = false
   for call in calls {
     invariant is_on_time and driver.config == settings
+    invariant is_changing == driver.is_changing_wire()
     invariant if is_under_way(driver.status()) {
       lost_in_a_row == driver.lost_blocks() and since_lock == driver.unlocked_micrometers()
     }
 
     spec before = driver.status()
-    command = perform(edit driver, call) else continue
-    spec lost_in_a_row = if has_signal(command.survey) { 0 } else { lost_in_a_row + 1 }
-    spec since_lock = if bars_agree(command.survey) { 0 } else { since_lock + micrometers(call) }
-    spec expected = status_under_way(command.survey, lost_in_a_row, since_lock, settings.lock)
+    spec tuned_to = driver.frequency()
+    answer = perform(edit driver, call)
+    spec is_changing = is_changing or is_under_way(before) and driver.frequency() != tuned_to
+    command = answer else continue
+    spec verdict = verdict_on(command.survey, is_changing, settings)
+    spec lost_in_a_row = if verdict is :coasting { lost_in_a_row + 1 } else { 0 }
+    spec since_lock = if verdict is :locked { 0 } else { since_lock + micrometers(call) }
+    spec expected = status_under_way(verdict, lost_in_a_row, since_lock, settings.lock)
     spec is_on_time = is_on_time and (if is_under_way(before) { command.status == expected })
+    spec is_changing = is_changing and expected is :coasting
   }
 
   proof_only(is_on_time)
@@ -492,8 +520,8 @@ pub fn enters_on_time(frequency: Frequency, settings: Config, calls: [Call]) -> 
   proof_only(is_on_time)
 }
 
-// Unless it has locked on this wire since its last stop, the truck may only move if the caller has
-// asked for an entry since then, at creep speed at most, and within the distance from that call.
+// Unless it has locked since its last stop, the truck may only move if the caller has asked for an
+// entry on this wire since then, at creep speed at most, and within the distance from that call.
 pub fn only_creeps_before_lock(
   frequency: Frequency,
   settings: Config,
@@ -516,8 +544,9 @@ pub fn only_creeps_before_lock(
     spec is_request = begins_entry(driver.status(), call)
     spec tuned_to = driver.frequency()
     answer = perform(edit driver, call)
-    spec starts_again = driver.status() is :stopped(_) or driver.frequency() != tuned_to
-    spec has_locked = not starts_again and (has_locked or driver.status() is :locked)
+    spec is_stopped = driver.status() is :stopped(_)
+    spec starts_again = is_stopped or driver.frequency() != tuned_to
+    spec has_locked = not is_stopped and (has_locked or driver.status() is :locked)
     spec has_asked = not starts_again and (has_asked or is_request)
     spec since_asked = if is_request { 0 } else { since_asked + micrometers(call) }
     command = answer else continue
@@ -527,6 +556,49 @@ pub fn only_creeps_before_lock(
           and command.speed_limit <= settings.limits.creep_speed
           and since_asked <= 1000 * settings.lock.max_entry_travel
       })
+  }
+
+  proof_only(is_safe)
+}
+
+// From any state, once another wire is selected, the truck isn't locked or bridging and gets no
+// more than creep speed until both bars have agreed on that wire, at any known strength. If they
+// haven't within `allowed_lost_blocks`, it stands, short of an entry. That holds however often the
+// caller selects.
+pub fn never_trusts_an_unheard_wire(
+  edit driver: Driver,
+  frequency: Frequency,
+  calls: [Call],
+) -> ProofOnly<Bool> {
+  require frequency != driver.frequency()
+  claim result
+
+  spec settings = driver.config
+  _ = perform(edit driver, :select(frequency))
+  spec var is_safe = driver.status() is not :locked | :bridging
+  spec var has_agreed = false
+  spec var blocks_waited = 0
+  for call in calls {
+    // No call so far has broken the rule, and the driver hasn't counted too few blocks.
+    invariant is_safe and driver.config == settings
+    invariant if has_agreed { blocks_waited == 0 }
+    invariant if not has_agreed and is_under_way(driver.status()) {
+      driver.is_changing_wire() and blocks_waited <= driver.lost_blocks()
+    }
+
+    spec tuned_to = driver.frequency()
+    answer = perform(edit driver, call)
+    spec has_agreed = has_agreed and driver.frequency() == tuned_to
+    if answer is some(command) {
+      spec has_agreed = has_agreed or agrees_at_known_strength(command.survey, settings)
+      spec blocks_waited = if has_agreed { 0 } else { blocks_waited + 1 }
+      spec is_overdue = blocks_waited >= settings.lock.allowed_lost_blocks
+      spec is_safe = is_safe
+        and (has_agreed or command.speed_limit <= settings.limits.creep_speed)
+        and (if is_overdue and not is_in_entry(command.status) { command.speed_limit == 0 })
+    }
+
+    spec is_safe = is_safe and (has_agreed or driver.status() is not :locked | :bridging)
   }
 
   proof_only(is_safe)

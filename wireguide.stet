@@ -101,12 +101,14 @@ pub fn Driver.status(self) -> Status { @lock.status }
 // How many blocks in a row have been lost since the truck was allowed to move, up to its stop.
 pub fn Driver.lost_blocks(self) -> u32 { @lock.lost_blocks }
 
-// These six are for the claims in proved.stet.
+// These seven are for the claims in proved.stet.
 pub spec fn Driver.agreed_blocks(self) -> Int { @lock.agreed_blocks }
 
 pub spec fn Driver.fit_blocks(self) -> Int { @lock.fit_blocks }
 
 pub spec fn Driver.fit_direction(self) -> Direction { @lock.fit_direction }
+
+pub spec fn Driver.is_changing_wire(self) -> Bool { @lock.is_changing_wire }
 
 pub spec fn Driver.unlocked_micrometers(self) -> Int {
   claim if @status().is_following() { result <= 1000 * @config.lock.max_unlocked_travel }
@@ -229,6 +231,13 @@ fn Driver.guide(edit self, sighted: Survey, moved: Motion) -> Command {
   // A fix may be refused, but a bar's fault is always passed on.
   claim tracker.is_kept_or_refused(sighted.front, result.survey.front)
   claim tracker.is_kept_or_refused(sighted.rear, result.survey.rear)
+
+  // Until a new wire's first lock, only the wheels move the estimate.
+  claim if @lock.is_changing_wire {
+    old @track is some(before)
+      and @track is some(after)
+      and identical(after, before.predict(moved, @config.geometry))
+  }
 
   var believed = sighted
   if edit @alignment is some(aligned) {
