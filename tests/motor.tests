@@ -88,14 +88,18 @@ test "no motor tone fools a truck anywhere" (wire: AnyWire, y: Offset) {
   _ = run_unfooled(edit rig, 150)
 }
 
+type WithinReach = Int where -140 <= it <= 140
+
 // A change of wire does without the 50 mm rule, which is what keeps a search from locking on an
 // image.
 test "no motor tone fools a truck that changes to a wire on it, however far off it stands" (
-  wire: AnyWire,
+  wires: [AnyWire; 7],
+  aside: WithinReach,
 ) {
-  for aside in [-140, -90, -45, 0, 45, 90, 140] {
-    var rig = Rig([guide])
-    rig.slide_to(F64(aside))
+  var standing = Rig([guide])
+  standing.slide_to(F64(aside))
+  for wire in wires {
+    var rig = copy standing
     tuned = wire.rig(0)
     rig.world.wires.push(tuned.world.wires[0])
     rig.driver.select(tuned.driver.frequency())
