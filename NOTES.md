@@ -8,6 +8,11 @@
   doesn't lift them. So the count carries on, and that truck's new wire gets six blocks. From a
   locked or bridging truck, it gets all ten. If you want the count to restart, those rules need an
   exception.
+- **What should be done about steel's 35 mm at 7000 Hz?** The limit had only been tried at 6250 Hz.
+  Of 1,600 runs over strips like the worst known one, the worn truck passed 35 mm in 14 at 7000 Hz,
+  in 6 with a change to it, and in none at 6250 Hz. The worst was 36.2 mm either way, as over a
+  strip 9.5 m long at y = -53.8 mm, with eddy and magnetic shares of 0.033 and -0.376. The driver
+  did the same before it could change wires, so it's left as it is, though it breaks rule 6.
 
 ## Rules that must always hold
 1. The truck reports lock only when its front and rear coils agree on the wire that I selected.

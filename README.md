@@ -34,7 +34,7 @@ build the demo: `stet build demo/main.stet -o tmp/demo && tmp/demo`.
 | `step(block, motion)` | Takes a block, with the truck's direction, speed and wheel angle, and returns a `Command`. |
 | `step_without_samples(motion)` | Counts a block that didn't arrive as lost. The driver has no clock, so call this, and don't repeat an old block. |
 | `approach()` | Begins an entry, if the driver is searching. |
-| `select(frequency)` | Changes to another wire, which ends any entry and needs a new lock. |
+| `select(frequency)` | Changes to another wire. A truck that's under way carries on. Otherwise it ends any entry, and needs a new search. |
 | `resume()` | Starts a new search after a stop. |
 
 A `Command` also has the truck's offset and heading, what each end of the truck heard, and a status:
@@ -46,7 +46,7 @@ A `Command` also has the truck's offset and heading, what each end of the truck 
 | `aligning` | The driver has taken over, and is bringing the truck into line. | 500 mm/s | The driver |
 | `locked` | The ends agreed in this block. | 500 to 2,500 mm/s, by the offset | The driver |
 | `bridging` | Both hear the wire, but steel or a jolt keeps them from agreeing. | 500 mm/s | The driver |
-| `coasting` | The signal has been lost for fewer than 10 blocks since a lock. | 500 mm/s | The driver |
+| `coasting` | The signal has been lost for fewer than 10 blocks since a lock, or a newly selected wire hasn't locked yet. | 500 mm/s | The driver |
 | `stopped` | 10 blocks in a row were lost (`signal_lost`), the truck went over 1 m past its last lock (`unlocked_too_far`), or an entry went over 10 m (`entry_too_far`). | 0 | Nobody |
 
 Where the driver doesn't steer, the command's steering is 0. Lengths are in millimeters and angles
@@ -96,6 +96,26 @@ It has these limits:
 - A rail or a return wire under the trailing bar can put the bars out of phase, so that neither
   places the wire. That prevents a takeover, or stops a truck that's aligning.
 
+### Changing wires
+
+Where two zones' wires share a slot, call `select` as the truck passes. If it's under way (locked,
+bridging or coasting), the driver keeps its estimate, and goes on steering and reporting the pose.
+With the default settings:
+- **The lock** comes in the first block in which the bars agree on the new wire. Each has to place
+  it within 15 mm of where the estimate expects, and within 10% of any known strength. The 50 mm
+  rule doesn't apply. If that's the next block, the truck doesn't slow down.
+- **Until then,** every block is lost and coasting, and the truck steers by its wheels at creep
+  speed. Nothing is bridged, and the old wire doesn't count.
+- **The stop** comes on the tenth lost block in a row, or 1 m past the last lock. So from a locked
+  or bridging truck, the new wire gets ten blocks. **If the truck was already coasting, the blocks
+  that it had lost still count,** so selecting never puts off a stop.
+
+It has this limit: **both wires have to lie together under the whole truck** when you select, or it
+stops and you have to `resume`. Steel that would only be bridged can stop it there too.
+
+A driver that's searching or in an entry starts a new search, and one that's stopped stays stopped.
+Selecting the current frequency does nothing.
+
 ### The wire's strength
 
 **Set `wire_strength` at every site.** Eddy currents make a long steel rail a second wire of the
@@ -107,9 +127,9 @@ second. `command.survey.front` and `command.survey.rear` are then `:wire(fix)`. 
 
 A block then counts toward a first lock only if both bars' strengths are within 10% of it,
 inclusive, and any other block starts the count again. The pose and the strengths are still
-reported. That holds for every search and entry, on whichever wire is selected, and has no effect
-after a lock. A takeover asks the same of the leading bar. **A rail that reads within that 10% can
-still be taken for the wire.**
+reported. That holds for every search, entry and change of wire, on whichever wire is selected, and
+has no effect once that wire has locked. A takeover asks the same of the leading bar. **A rail that
+reads within that 10% can still be taken for the wire.**
 
 ### Frozen samples
 
@@ -163,14 +183,20 @@ For all samples, settings and orders of calls (proved.stet and wireguide.stet):
   - their currents are within 25% of each other;
   - no sample is clipped, each coil's pilot tone is from half to twice your `pilot_level`, and each
     bar has at least your `min_signal`.
-- **The first lock** comes on exactly the block that makes `blocks_to_lock` in a row in which the
-  bars agreed, and each placed the wire within half a coil spacing (50 mm by default). If you gave
-  `wire_strength`, each also has to report a strength within 10% of it, so nothing else gives a
-  first lock. Blocks from before a stop, a change of wire or the start of an entry don't count.
+- **The first lock** of a search or an entry comes on exactly the block that makes `blocks_to_lock`
+  in a row in which the bars agreed, and each placed the wire within half a coil spacing (50 mm by
+  default). If you gave `wire_strength`, each also has to report a strength within 10% of it, so
+  nothing else gives a first lock. Blocks from before a stop, a change of wire or the start of an
+  entry don't count.
 - **Stops.** After a lock, the truck is stopped on exactly the block that makes
   `allowed_lost_blocks` in a row with no usable signal, or that takes it more than
   `max_unlocked_travel` past its last lock. Until then, every block in which the bars agree is
-  locked.
+  locked, except as a change of wire requires.
+- **Changes of wire.** Selecting another wire under way keeps the estimate and both of those counts.
+  The first block in which the bars agree, and report a strength within 10% of any known one, is
+  locked. Each block before it has no usable signal, and is coasting unless it stops the truck. A
+  coasting one has a pose, which only the wheels have moved. However often you select, the truck
+  stands after `allowed_lost_blocks` without that agreement, unless you begin an entry.
 - **Entries.** The takeover, the lock and both stops come on exactly the blocks that the rules above
   give, going by what the bars report. So a takeover needs the leading bar to report a strength
   within 10% of any known one. While aligning, that bar never reports the wire more than 15 mm from
@@ -215,6 +241,8 @@ All of this is against the simulator, and mostly with the default settings:
   reaches all the coils alike.
 - An end that's 250 mm or more from the wire, or has none under it, counts as a lost signal, even
   with motor noise on the selected frequency.
+- A change of wire to a frequency near a motor tone doesn't lock on a false position, with the truck
+  up to 140 mm from the wire.
 - At every 50 Hz, the simulator's default truck locks and drives with the default driver.
 - A truck with unequal coils and a loud motor, started on the wire at every 50 Hz, never strays
   4 mm. It keeps its lock wherever the motor's tones are 400 Hz away (test/motor_sweep.stet).
@@ -226,10 +254,16 @@ And at 6250 Hz:
   noise, or with one bar over a neighbor or the return wire.
 - With `wire_strength` set, a quiet truck starts on a field that's really 9% from it, and not on one
   that's 11% or more. The loud one stands over two long rails, 250 and 300 mm from the wire.
+- The loud truck changes to a 7000 Hz wire in the same slot at full speed, in either direction, and
+  stays within 4 mm. An old wire up to 30 times as strong gives no lock, even if it's 30 Hz away.
+  With `wire_strength` set, a quiet truck locks on a new wire that's really 9% from it, and not on
+  one that's 11% or more.
 - A steel strip that the truck drives onto pulls it less than 30 mm off, whether it crosses or
   stops, if the strip is at most 3 m long or more than 80 mm from the wire. Any other pulls it less
-  than 35 mm, which is the hard limit. One exception to the 30 mm is known: a fully magnetized strip
-  that's about 850 mm long and 46 mm from the wire reaches 30.02 mm, or 31.4 mm with other noise.
+  than 35 mm, which is the hard limit after a lock. One exception to the 30 mm is known: a fully
+  magnetized strip that's about 850 mm long and 46 mm from the wire reaches 30.02 mm, or 31.4 mm
+  with other noise. **At 7000 Hz, the worst long strips pull the loud truck 36.2 mm,** with or
+  without a change of wire, which is over the limit (see NOTES.md).
 - Driven straight at the wire at up to 300 mrad forward or 200 mrad backward, the loud truck locks
   within 4 m of the takeover, and its leading bar stays within 100 mm of the wire.
 - An entry doesn't take over on a wire that's 30 Hz or more away. With `wire_strength` set, it
