@@ -175,7 +175,8 @@ as 4200 and 6350 Hz).
 
 ## What's proved
 
-For all samples, settings and orders of calls (proved.stet and wireguide.stet):
+These hold for all samples, settings and orders of calls (proved.stet and wireguide.stet). **They go
+by what the bars and the wheels report,** which may not be true of the floor.
 - **Agreement.** Lock is reported only in a block where both bars report a wire, and:
   - each places it within 15 mm of where the truck's motion predicts. The first block of a run of
     agreement may have no prediction, so with `blocks_to_lock: 1` a first lock needn't meet one;
@@ -185,22 +186,21 @@ For all samples, settings and orders of calls (proved.stet and wireguide.stet):
     bar has at least your `min_signal`.
 - **The first lock** of a search or an entry comes on exactly the block that makes `blocks_to_lock`
   in a row in which the bars agreed, and each placed the wire within half a coil spacing (50 mm by
-  default). If you gave `wire_strength`, each also has to report a strength within 10% of it, so
-  nothing else gives a first lock. Blocks from before a stop, a change of wire or the start of an
-  entry don't count.
-- **Stops.** After a lock, the truck is stopped on exactly the block that makes
-  `allowed_lost_blocks` in a row with no usable signal, or that takes it more than
-  `max_unlocked_travel` past its last lock. Until then, every block in which the bars agree is
-  locked, except as a change of wire requires.
-- **Changes of wire.** Selecting another wire under way keeps the estimate and both of those counts.
-  The first block in which the bars agree, and report a strength within 10% of any known one, is
-  locked. Each block before it has no usable signal, and is coasting unless it stops the truck. A
-  coasting one has a pose, which only the wheels have moved. However often you select, the truck
-  stands after `allowed_lost_blocks` without that agreement, unless you begin an entry.
-- **Entries.** The takeover, the lock and both stops come on exactly the blocks that the rules above
-  give, going by what the bars report. So a takeover needs the leading bar to report a strength
-  within 10% of any known one. While aligning, that bar never reports the wire more than 15 mm from
-  where the driver expects it, and the status never goes back to approaching.
+  default). If you gave `wire_strength`, each also has to report a strength within 10% of it. Blocks
+  from before a stop, the selection of another wire or the start of an entry don't count.
+- **Stops.** After a lock, a block is lost unless one bar places the wire, and the other places it
+  too or reports it `distorted`. The truck is stopped on exactly the block that makes
+  `allowed_lost_blocks` lost in a row, or that takes it more than `max_unlocked_travel` past its
+  last lock. Until then, every block in which the bars agree is locked, except in a change of wire.
+- **Changes of wire.** Selecting another wire under way keeps the estimate, the count of lost blocks
+  and the distance since the last lock. The new lock comes in the first block in which the bars
+  agree, and report a strength within 10% of any known one. Each block before it is lost, and unless
+  it stops the truck, it's coasting and only the wheels move the estimate. Selecting again never
+  puts off the stop.
+- **Entries.** The takeover, the lock and both stops come on exactly the blocks that "Driving in at
+  an angle" gives. So a takeover needs the leading bar to report a strength within 10% of any known
+  one. While aligning, that bar never reports the wire more than 15 mm from where the driver expects
+  it, and the status never goes back to approaching.
 - **Stale samples.** With the check on, a bar with a stale coil reports stale samples, a clipped
   sample or a bad coil, and no other bar reports stale samples. Such a block never gives lock, and
   after `allowed_lost_blocks` of them in a row the speed limit is 0. A new entry starts that count
@@ -209,9 +209,9 @@ For all samples, settings and orders of calls (proved.stet and wireguide.stet):
   it's creep speed, until the wheels report more than `max_entry_travel`. After a stop, it's 0 until
   `resume`, and then a new lock or entry. A truck that's standing or entering has no pose in any
   block where the bars don't agree.
-- **Frequency.** Only `select` changes it, and neither a lock nor an entry carries over. A lock
-  needs both bars' samples to pass the receiver's checks with that frequency's own reference waves,
-  and a takeover needs the leading bar's to.
+- **Frequency.** Only `select` changes it. A change ends any entry, and the truck isn't locked again
+  until the bars agree afresh. A lock needs both bars' samples to pass the checks for the selected
+  frequency, and a takeover needs the leading bar's to.
 - **Limits.** Steering and speed stay within your limits, and only a locked truck gets more than
   creep speed.
 - **Crashes.** The driver never panics. `step` and `step_without_samples` always finish and never
@@ -219,12 +219,17 @@ For all samples, settings and orders of calls (proved.stet and wireguide.stet):
 
 ### Where the proofs stop
 
-They're about what the bars report, what the wheels say and what the driver commands. They don't say
-that a report is true of the floor, or that a good wire is ever reported. So a stop is proved to
-come on time once a bar reports the signal lost, and that it does report it is only tested, except
-for clipped and stale samples. The formulas for the reference waves, the balancing, the checks for
-interference, the offset, the strength, the prediction, an entry's heading and the steering aren't
-proved right. The truck needs further distance to brake after a stop is commanded.
+**It isn't proved that a bar's report is true.** Telling the selected wire from another, measuring
+its strength and seeing through steel are only tested, and REVIEWS.md has a case where each fails:
+- A change of wire locks on one block's report. With a loud motor, that can be of a wire that's 15%
+  or more from the known strength, or of an old wire that's 30 Hz from the selected frequency.
+- A long steel strip can pull a truck 60 mm off the wire while it's locked.
+
+Nor is it proved that a good wire is ever reported, or that a lost one is reported lost, unless the
+samples are clipped, stale or missing. The formulas aren't proved right: those for the reference
+waves, the balancing, the checks for interference, the offset, the strength, the prediction and an
+entry's heading, and those that turn the estimate into the pose and the steering. The truck needs
+further distance to brake after a stop is commanded.
 
 The ranges of `Frequency`, `Config` and `Motion` are checked where your program makes those values,
 at run time unless it proves them.
