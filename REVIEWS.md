@@ -58,3 +58,57 @@ truck is locked and at full speed.
   had a magnetic share of -0.5 and lay 100 mm aside, and the truck was bridging it.
 - **A cycle of nine frozen blocks is driven on.** The truck stayed locked at full speed, and was
   37 mm off after 15 m.
+
+## 2027-01-08, second review, of 2af136b
+
+I looked where the review above didn't, and its three bugs are still open. I searched over pairs and
+rows of strips, and over one strip that's crossed slowly, reversed on, started on or resumed on. I
+tried live neighbors from 26 to 300 Hz away, a return wire alongside, and wires on the pilot tone. I
+also ran some 4,700 entries with other speeds, strengths, frequencies and settings, and took the
+wire from under one end with eight geometries. I found three more bugs, and none in the stops.
+
+The cases use the same rig, truck, settings and wire as above.
+
+### Bugs
+
+**4. Two short, mild strips pull a truck 88 mm off the wire.**
+- Input: drive forward toward `Steel { x: 7000.0, y: 100.0, length: 1700.0, magnetic_share: 0.3 }`
+  and `Steel { x: 7300.0, y: -70.0, length: 2500.0, magnetic_share: -0.3 }`.
+- Right: less than 35 mm. Rule 6 in NOTES.md sets that limit for steel, and not just for one strip.
+  Alone, these two pull it 13 and 18 mm.
+- Seen: it's still locked at 32 mm, and comes to rest 88.3 mm off, stopped for `unlocked_too_far`.
+  It's 86.7 to 88.8 mm on seeds 1 to 10. `wire_strength` makes no difference.
+- Stronger ones reach 77 to 107 mm on those seeds, and it's locked at up to 55 mm:
+  `Steel { x: 7000.0, y: -100.0, length: 2000.0, eddy_share: 0.5, magnetic_share: 0.55 }` and
+  `Steel { x: 7800.0, y: 50.0, length: 3000.0, magnetic_share: -0.6 }`. Each alone is under 9 mm.
+- It happens backward too. Of 4,000 random pairs, up to 3 m long, within 150 mm of the wire and with
+  magnetic shares up to 0.6 either way, 30 reached 35 mm. The steel tests draw one strip at a time.
+
+**5. A locked truck follows a stronger wire that's 26 to 30 Hz away, with no `select`.**
+- Input: after 600 blocks, add a 6280 Hz wire of strength 8000 in the same slot, and leave the
+  6250 Hz wire live. Before each block, set the new wire's `y` to 2 mm for each meter that the truck
+  has gone since, so that the two slowly part.
+- Right: stay on the 6250 Hz wire, or stop. SPEC.md and rule 3 say that a stronger frequency is
+  never followed, and only excuse 25 Hz. README.md says that a wire closer than 400 Hz stops the
+  truck, and only shifts the offset if it's faint. This one is four times as strong.
+- Seen: the truck goes with the 6280 Hz wire for 27 m before it stops. It reports `locked` while
+  it's 43 mm from the selected wire and 11 mm from the other. At 6276 Hz and 16,000, it goes for
+  42 m, and is locked at 75 mm from the selected wire and 9 mm from the other.
+- Unlike bug 3, this needs no change of wire. The quiet `Truck {}` does the same, and
+  `wire_strength` makes no difference. The worst that I found was 26 mm at 35 and 40 Hz away.
+
+**6. A wire on the pilot tone pulls the truck 43 mm.**
+- Input: the quiet `Truck {}`, and a second wire,
+  `Wire { frequency: 21_000.0, y: 58.0, strength: 4780.0, phase: 2150.0 }`. Drive forward.
+- Right: less than 30 mm, as README.md says of a wire on that frequency.
+- Seen: it's locked at 33.5 mm with a speed limit of 2500, and then stops for a lost signal, 42.9 mm
+  off. With y = 60, a strength of 4300 and a phase of 1950, it reaches 32.6 mm and stays locked at
+  full speed. The worn truck's worst was 30.9 mm. README.md does advise against such a wire, and the
+  test only tries it in phase with the pilot tone, or opposite.
+
+### Known gap, for the owner to decide
+- **Over steel, an entry can get its lock 73 mm from the wire,** though the bars report 50 mm or
+  less. That's `Rig.at_angle([guide], 230.0, 60.0)` with `wire_strength: 2000`, toward
+  `Steel { x: 4000.0, y: 33.0, length: 6300.0, eddy_share: 0.95, magnetic_share: -0.65 }`. Without
+  the strip, it locks at 48 mm. The truck gets no further off, and is soon stopped, so I haven't
+  counted it against the 35 mm that applies after a lock.
