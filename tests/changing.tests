@@ -1,22 +1,9 @@
 // Selecting another wire while the truck is under way.
 import wireguide { Command, Config, Direction, LockRules }
 import wireguide/simulator { Steel, Truck, Wire }
-import ./rig { Rig, guide, worn_truck }
+import ./rig { Rig, guide, knows_strength, worn_truck }
 
 const next_wire = Wire { frequency: 7000.0 }
-const knows_strength = Config { wire_strength: 2000 }
-
-// Has the worn truck follow the 6250 Hz wire for 600 blocks.
-fn at_full_speed(
-  take wires: List<Wire>,
-  config: Config = Config {},
-  direction: Direction = :forward,
-) -> Rig {
-  var rig = Rig { ..Rig(wires, config: config), direction }
-  _ = rig.run(600)
-  expect rig.driver.status() is :locked and rig.world.truck.motion.speed == 2500
-  rig
-}
 
 fn coasts(command: Command) -> Bool {
   command.status is :coasting and command.speed_limit == 500 and command.pose is not none
@@ -29,7 +16,7 @@ fn is_stopped(command: Command) -> Bool {
 fn stops_on_tenth(edit rig: Rig) -> Bool { rig.run(9).all(coasts) and is_stopped(rig.step()) }
 
 test "the truck carries on at full speed onto a wire in the same slot" {
-  var rig = at_full_speed([guide, next_wire], direction: each(Direction.all))
+  var rig = Rig.at_full_speed([guide, next_wire], direction: each(Direction.all))
   rig.driver.select(7000)
   is_old_wire_cut = each(false, true)
   if is_old_wire_cut { rig.world.wires = [next_wire] }
@@ -38,7 +25,7 @@ test "the truck carries on at full speed onto a wire in the same slot" {
 }
 
 test "without the new wire, the tenth block stops the truck, though the old one is live" {
-  var rig = at_full_speed([guide])
+  var rig = Rig.at_full_speed([guide])
   rig.driver.select(7000)
   expect rig.driver.status() is :coasting
   expect stops_on_tenth(edit rig)
@@ -48,7 +35,7 @@ test "without the new wire, the tenth block stops the truck, though the old one 
 }
 
 test "a new wire that's switched on late locks in its first block" {
-  var rig = at_full_speed([guide])
+  var rig = Rig.at_full_speed([guide])
   rig.driver.select(7000)
   expect rig.run(each(5, 9)).all(coasts)
   rig.world.wires.push(next_wire)
@@ -56,7 +43,7 @@ test "a new wire that's switched on late locks in its first block" {
 }
 
 test "a new wire that's 8 mm aside locks at once, and the truck moves over" {
-  var rig = at_full_speed([guide, Wire { ..next_wire, y: 8.0 }])
+  var rig = Rig.at_full_speed([guide, Wire { ..next_wire, y: 8.0 }])
   rig.driver.select(7000)
   expect rig.step().status is :locked
   _ = rig.run(600)
@@ -64,24 +51,24 @@ test "a new wire that's 8 mm aside locks at once, and the truck moves over" {
 }
 
 test "a new wire that's 40 mm aside gives no lock" {
-  var rig = at_full_speed([guide, Wire { ..next_wire, y: 40.0 }])
+  var rig = Rig.at_full_speed([guide, Wire { ..next_wire, y: 40.0 }])
   rig.driver.select(7000)
   expect stops_on_tenth(edit rig)
 }
 
 test "a weak new wire only locks if the strength isn't known" {
   weak = Wire { ..next_wire, strength: 1500.0 }
-  var knowing = at_full_speed([guide, weak], knows_strength)
+  var knowing = Rig.at_full_speed([guide, weak], knows_strength)
   knowing.driver.select(7000)
   expect stops_on_tenth(edit knowing)
 
-  var unknowing = at_full_speed([guide, weak])
+  var unknowing = Rig.at_full_speed([guide, weak])
   unknowing.driver.select(7000)
   expect unknowing.step().status is :locked
 }
 
 test "a new wire that fades after its first lock stays locked" {
-  var rig = at_full_speed([guide, next_wire], knows_strength)
+  var rig = Rig.at_full_speed([guide, next_wire], knows_strength)
   rig.driver.select(7000)
   expect rig.run(100).all(command => command.status is :locked)
   rig.world.wires[1].strength = 1500.0
@@ -89,7 +76,7 @@ test "a new wire that fades after its first lock stays locked" {
 }
 
 test "selecting the current frequency changes nothing" {
-  var rig = at_full_speed([guide, next_wire])
+  var rig = Rig.at_full_speed([guide, next_wire])
   var untouched = copy rig
   rig.driver.select(6250)
   expect rig.driver.status() is :locked and rig.run(100) == untouched.run(100)
@@ -104,7 +91,7 @@ test "a driver that's aligning searches for the new wire" {
 }
 
 test "a driver that's stopped stays stopped" {
-  var rig = at_full_speed([guide, next_wire])
+  var rig = Rig.at_full_speed([guide, next_wire])
   rig.world.wires = [next_wire]
   expect stops_on_tenth(edit rig)
   rig.driver.select(7000)
@@ -112,7 +99,7 @@ test "a driver that's stopped stays stopped" {
 }
 
 test "blocks that were lost before the selection still count toward the stop" {
-  var rig = at_full_speed([guide])
+  var rig = Rig.at_full_speed([guide])
   rig.world.wires.clear()
   lost = each(1, 4, 9)
   expect rig.run(lost).all(coasts)
@@ -126,7 +113,7 @@ test "blocks that were lost before the selection still count toward the stop" {
 }
 
 test "selecting another wire in every block doesn't put off a stop" {
-  var rig = at_full_speed([guide])
+  var rig = Rig.at_full_speed([guide])
   for block in 1..=10 {
     rig.driver.select(7000 + 500 * block)
     command = rig.step()
@@ -144,7 +131,7 @@ test "the old wire never counts, however strong or close in frequency" {
 }
 
 test "a new wire locks beside an old one that's eight times as strong" {
-  var rig = at_full_speed([Wire { ..guide, strength: 16_000.0 }, next_wire])
+  var rig = Rig.at_full_speed([Wire { ..guide, strength: 16_000.0 }, next_wire])
   rig.driver.select(7000)
   expect rig.run(100).all(command => command.status is :locked)
 }
@@ -183,7 +170,7 @@ test "a change of wire doesn't start the unlocked distance again" {
 }
 
 test "a field that's refused doesn't move the estimate or steer the truck" {
-  var rig = at_full_speed([guide], knows_strength)
+  var rig = Rig.at_full_speed([guide], knows_strength)
   rig.driver.select(7000)
   var without = copy rig
   rig.world.wires.push(Wire { ..next_wire, y: 10.0, strength: 1500.0 })
@@ -209,7 +196,7 @@ test "a truck that's turning toward the wire goes on steering through a change" 
 }
 
 test "going back to the old wire needs the known strength again" {
-  var rig = at_full_speed([guide], knows_strength)
+  var rig = Rig.at_full_speed([guide], knows_strength)
   rig.world.wires[0].strength = 1500.0
   expect rig.step().status is :locked
   rig.driver.select(7000)

@@ -1,9 +1,7 @@
 // A long rail's eddy currents make it a second, weaker wire of the selected frequency.
 import wireguide { Command, Config }
 import wireguide/simulator { Steel, Truck, Wire }
-import ./rig { Rig, guide, stops_on_last, worn_truck }
-
-const knows_strength = Config { wire_strength: 2000 }
+import ./rig { Rig, guide, knows_strength, stops_on_last, worn_truck }
 
 // Stands the truck right over the middle of a 60 m rail.
 fn over_rail(y: F64, eddy_share: F64, config: Config) -> Rig {

@@ -3,6 +3,7 @@ import wireguide { Block, Command, Config, Direction, Driver, Frequency, Motion,
 import wireguide/simulator { Truck, Wire, World }
 
 pub const guide = Wire { frequency: 6250.0 }
+pub const knows_strength = Config { wire_strength: 2000 }
 
 // A truck with unequal coils, a loud motor and a wheel that isn't quite straight.
 pub const worn_truck = Truck {
@@ -49,6 +50,19 @@ pub fn Rig.under_way(take wires: List<Wire>, config: Config = Config {}) -> Rig 
   var rig = Rig(wires, config: config)
   _ = rig.run(110)
   expect rig.driver.status() is :locked and rig.world.truck.motion.speed >= 1000
+  rig
+}
+
+// Has the worn truck follow the selected wire for 600 blocks.
+pub fn Rig.at_full_speed(
+  take wires: List<Wire>,
+  config: Config = Config {},
+  direction: Direction = :forward,
+  selected: Frequency = 6250,
+) -> Rig {
+  var rig = Rig { ..Rig(wires, config: config, selected: selected), direction }
+  _ = rig.run(600)
+  expect rig.driver.status() is :locked and rig.world.truck.motion.speed == 2500
   rig
 }
 

@@ -2,20 +2,28 @@ import wireguide { Direction, Status }
 import wireguide/simulator { Steel }
 import ./rig { Rig, guide }
 
-// Drives over a strip that begins 4 m away, until the truck is 4 m past it or has come to a stop.
-// Returns the rig, and each change of status.
-fn cross(strip: Steel, direction: Direction) -> (Rig, List<Status>) {
-  var rig = Rig([guide]), statuses = List<Status>()
-  rig.direction = direction
-  rig.world.steel.push(Steel { ..strip, x: direction.sign * (4000.0 + strip.length / 2.0) })
-  for _ in 0..3000 {
+// Drives until the truck is 4 m past all of the strips, or has come to a stop. Returns each change
+// of status.
+fn drive_over(edit rig: Rig, strips: [Steel]) -> List<Status> {
+  var statuses = List<Status>()
+  rig.world.steel.extend(strips)
+  for _ in 0..20_000 {
     status = rig.step().status
     statuses.push(status)
-    if rig.world.truck.x.abs() > 8000.0 + strip.length { break }
+    travel = rig.world.truck.x.abs()
+    if strips.all(strip => travel > strip.x.abs() + strip.length / 2.0 + 4000.0) { break }
     if status is :stopped(_) and rig.world.truck.motion.speed == 0 { break }
   }
 
   statuses.dedup()
+  statuses
+}
+
+// Drives over a strip that begins 4 m away. Returns the rig, and each change of status.
+fn cross(strip: Steel, direction: Direction) -> (Rig, List<Status>) {
+  var rig = Rig { ..Rig([guide]), direction }
+  ahead = Steel { ..strip, x: direction.sign * (4000.0 + strip.length / 2.0) }
+  statuses = drive_over(edit rig, [ahead])
   (rig, statuses)
 }
 
