@@ -76,6 +76,29 @@ test "the worst short strip that's known pulls the truck less than 30.1 mm" {
   expect statuses.last() == :stopped(:unlocked_too_far) and rig.worst_offset < 30.1
 }
 
+test "two mild strips that overlap pull the truck less than 45 mm" {
+  var rig = Rig([guide])
+  left = Steel { x: 7000.0, y: 100.0, length: 1700.0, magnetic_share: 0.3 }
+  right = Steel { x: 7300.0, y: -70.0, length: 2500.0, magnetic_share: -0.3 }
+  expect drive_over(edit rig, [left, right]).has(:bridging)
+  expect rig.worst_offset < 45.0
+}
+
+test "two stronger ones pull it less than 60 mm" {
+  var rig = Rig([guide])
+  right = Steel { x: 7000.0, y: -100.0, length: 2000.0, eddy_share: 0.5, magnetic_share: 0.55 }
+  left = Steel { x: 7800.0, y: 50.0, length: 3000.0, magnetic_share: -0.6 }
+  expect drive_over(edit rig, [right, left]).has(:bridging)
+  expect rig.worst_offset < 60.0
+}
+
+test "a short strip that's met at full speed pulls it less than 30 mm" {
+  var rig = Rig([guide])
+  strip = Steel { x: 5187.0, y: 45.0, length: 1187.0, eddy_share: 0.7, magnetic_share: 0.98 }
+  expect drive_over(edit rig, [strip]).has(:bridging)
+  expect rig.worst_offset < 30.0
+}
+
 data AnyStrip {
   y: Int where -300 <= it <= 300,
   length: Int where 50 <= it <= 10_000,
