@@ -250,6 +250,13 @@ pub fn perform(edit driver: Driver, call: Call) -> Command? {
     }
   }
 
+  // Over steel, a fast truck only turns while its leading bar places the wire.
+  claim if result is some(command) and motion_of(call) is some(motion) {
+    if command.status is :bridging and command.steering != 0 {
+      leading_bar(command.survey, motion) is :wire(_) or motion.speed <= 3 * limits.creep_speed
+    }
+  }
+
   // A standing truck forgets where it was as soon as the bars don't agree, since it may be moved.
   // Nor does an entry report a pose without them.
   claim if result is some(command) {

@@ -1,4 +1,4 @@
-import wireguide { Direction, Status }
+import wireguide { Config, Direction, Limits, Motion, Status }
 import wireguide/simulator { Steel }
 import ./rig { Rig, guide }
 
@@ -121,4 +121,40 @@ test "no strip pulls either end of the truck 30 mm off the wire, or 35 mm if it'
   (rig, statuses) = cross(strip, direction)
   limit = if drawn.length <= 3000 or drawn.y.abs() > 80 { 30.0 } else { 35.0 }
   expect statuses.has(:locked) and rig.worst_offset < limit
+}
+
+// Puts a plate under one bar of a truck that's under way, 30 mm to the left of the wire and
+// parallel to it. Returns the next block's steering.
+fn steering_over_plate(is_at_front: Bool, moved: Motion, config: Config = Config {}) -> Int {
+  var rig = Rig([guide], config: config)
+  rig.slide_to(30.0)
+  x = if is_at_front { 1200.0 } else { -400.0 }
+  rig.world.steel.push(Steel { x, y: 100.0, magnetic_share: -0.5 })
+  command = rig.driver.step(rig.world.sample(), moved)
+  over_plate = if is_at_front { command.survey.front } else { command.survey.rear }
+  expect command.status is :bridging and over_plate is :distorted
+  expect command.speed_limit == config.limits.creep_speed
+  command.steering
+}
+
+test "above 1500 mm/s, a bridging truck only steers if its front bar places the wire" {
+  fast = Motion { direction: :forward, speed: 1501, steering: 0 }
+  slow = Motion { ..fast, speed: 1500 }
+  expect steering_over_plate(true, fast) == 0 and steering_over_plate(true, slow) < 0
+  expect steering_over_plate(false, fast) < 0 and steering_over_plate(false, slow) < 0
+}
+
+type CreepSpeed = u16 where it <= 2500
+
+test "either way, a bridging truck steers for the wire unless it's fast and blind at its lead" (
+  creep_speed: CreepSpeed,
+  direction: Direction,
+) {
+  config = Config { limits: Limits { creep_speed } }
+  slow = Motion { direction, speed: 3 * creep_speed, steering: 0 }
+  fast = Motion { ..slow, speed: slow.speed + 1 }
+  does_front_lead = direction is :forward
+  expect steering_over_plate(does_front_lead, fast, config) == 0
+  expect steering_over_plate(does_front_lead, slow, config) < 0
+  expect steering_over_plate(not does_front_lead, fast, config) < 0
 }
