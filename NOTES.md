@@ -27,7 +27,8 @@
 5. The truck is never told to steer or drive beyond the limits that I set, and it only gets more
    than creep speed while it's locked.
 6. Steel, motor noise and unequal coils don't steer the truck into the racks. The hard limit for
-   how far steel pulls a truck is 35 mm, which only applies after a lock.
+   how far steel pulls a truck is 35 mm, which only applies after a lock, and to one strip at a
+   time.
 7. No block of samples can crash or hang the driver, or make it allocate.
 8. A block with a stale coil never gives lock, and the allowed number of them in a row always stops
    a moving truck, unless I've turned the check off. An entry counts them from its call.
@@ -48,8 +49,8 @@
 - A signal under 50 counts is never taken for a wire, even if `min_signal` is lower.
 - The wire's frequency may be 10 Hz from the selected one.
 - Any block that isn't lost starts the count of lost blocks again.
-- While the leading end can't place the wire, the truck steers by its wheels alone. If the trailing
-  end then drifts 15 mm from where they put it, the signal is lost.
+- While the leading end can't place the wire, only the wheels move the estimate. If the trailing end
+  then drifts 15 mm from where they put it, the signal is lost.
 - A searching or stopped truck is told to steer straight. If it's moved by more than 15 mm at once,
   it loses one block and then finds the wire afresh.
 - `select` doesn't end a stop. Selecting the current frequency does nothing, and nor does resuming a

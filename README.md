@@ -49,8 +49,10 @@ A `Command` also has the truck's offset and heading, what each end of the truck 
 | `coasting` | The signal has been lost for fewer than 10 blocks since a lock, or a newly selected wire hasn't locked yet. | 500 mm/s | The driver |
 | `stopped` | 10 blocks in a row were lost (`signal_lost`), the truck went over 1 m past its last lock (`unlocked_too_far`), or an entry went over 10 m (`entry_too_far`). | 0 | Nobody |
 
-Where the driver doesn't steer, the command's steering is 0. Lengths are in millimeters and angles
-in milliradians. Left is positive.
+Where the driver doesn't steer, the command's steering is 0. It's also 0 in a bridging block if the
+leading bar doesn't place the wire and the wheels report more than three times creep speed. The
+leading bar is the front one going forward, and the rear one going backward. Lengths are in
+millimeters and angles in milliradians. Left is positive.
 
 ### Driving in at an angle
 
@@ -78,8 +80,7 @@ fn main() {
 }
 ```
 
-That prints `aligning at 0.7 m` and `locked at 3.5 m`. The leading bar is the front one going
-forward, and the rear one going backward. With the default settings:
+That prints `aligning at 0.7 m` and `locked at 3.5 m`. With the default settings:
 - **The takeover** comes on the tenth block in a row, in one direction and at creep speed or less,
   in which the leading bar places the wire within 50 mm, and at any known strength.
 - **A lock** comes by the usual rule, with or without a takeover. Until then, there's only a pose
@@ -131,6 +132,22 @@ reported. That holds for every search, entry and change of wire, on whichever wi
 has no effect once that wire has locked. A takeover asks the same of the leading bar. **A rail that
 reads within that 10% can still be taken for the wire.**
 
+### Steel
+
+Steel that moves the field without changing its shape can't be told from a bend in the wire, and the
+truck follows it. A pull is the furthest that either bar gets from the wire, until the truck has
+passed or come to rest. **The limit is 35 mm, after a lock and for one strip at a time.** These are
+the worst pulls that were found for a truck with unequal coils and a loud motor, each by searching
+over 10,000 runs or more. There may be worse.
+
+| Steel | With `wire_strength` | Without it |
+|-|-|-|
+| One strip, up to 3 m long | 30 mm | 30 mm |
+| Two that overlap, each up to 3 m long | **115 mm** | **115 mm** |
+
+**Keep strips from overlapping along the aisle.** Two that are each harmless can take the truck into
+the racks.
+
 ### Frozen samples
 
 A coil is stale if all of its samples equal that coil's in any of the eight blocks that you handed
@@ -163,9 +180,6 @@ KB, most of which is its last eight blocks.
 Wires that share an aisle should be at least 400 Hz apart. A closer one is interference: it stops
 the truck, or shifts the measured offset if it's faint. So is a tone within 400 Hz of the pilot.
 **A wire within 25 Hz counts as the selected one,** and the truck follows it if it's much stronger.
-
-Steel that moves the field without changing its shape can't be told from a bend in the wire, and the
-truck follows it.
 
 **Choose a frequency that's 400 Hz from your motors' tones,** including the harmonics that sampling
 folds back. On or near one, the truck may never lock, or may keep dropping its lock. The simulator's
@@ -213,7 +227,8 @@ by what the bars and the wheels report,** which may not be true of the floor.
   until the bars agree afresh. A lock needs both bars' samples to pass the checks for the selected
   frequency, and a takeover needs the leading bar's to.
 - **Limits.** Steering and speed stay within your limits, and only a locked truck gets more than
-  creep speed.
+  creep speed. A bridging truck is told to steer straight if its leading bar doesn't place the wire
+  and it's going at more than three times creep speed.
 - **Crashes.** The driver never panics. `step` and `step_without_samples` always finish and never
   allocate. The vector code's sums are exact, so none wraps.
 

@@ -275,10 +275,10 @@ fn Driver.guide(edit self, sighted: Survey, moved: Motion) -> Command {
     none
   }
 
-  @command(believed, moved.direction)
+  @command(believed, moved)
 }
 
-fn Driver.command(self, believed: Survey, direction: Direction) -> Command {
+fn Driver.command(self, believed: Survey, moved: Motion) -> Command {
   Config { geometry, limits, .. } = @config
   status = @status()
   pose = @track.map(track => track.pose(geometry))
@@ -290,12 +290,16 @@ fn Driver.command(self, believed: Survey, direction: Direction) -> Command {
     :searching | :stopped(_) => return stand
   }
 
+  if status is :bridging and control.is_too_fast_to_steer(believed, moved, limits) {
+    return Command { ..stand, speed_limit }
+  }
+
   estimate = if status is :aligning {
     @alignment.map(aligned => aligned.track.pose(geometry))
   } else {
     pose
   }
 
-  steering = control.steering(estimate else return stand, direction, geometry, limits)
+  steering = control.steering(estimate else return stand, moved.direction, geometry, limits)
   Command { ..stand, speed_limit, steering }
 }

@@ -1,6 +1,7 @@
 // Turns the truck's position into a steering angle and a speed limit.
 import ../config { Geometry, Limits }
-import ./motion { Direction, SteeringAngle }
+import ../signal/survey { Survey }
+import ./motion { Direction, Motion, SteeringAngle }
 import ./tracker { Pose, Track }
 
 // Steers along a critically damped path to the wire. The path is the same at any speed.
@@ -17,6 +18,12 @@ pub fn steering(
   curvature = -(pose.offset / distance + 2.0 * sideways_rate) / distance
   angle = 1000.0 * (curvature * F64(geometry.wheelbase)).atan()
   angle.round().to_int_clamped(-limits.max_steering, limits.max_steering)
+}
+
+// Steel may have bent the estimate before it hid the wire from the leading bar, and nothing
+// corrects it then. A fast truck that steered by it would turn a long way before it had slowed.
+pub fn is_too_fast_to_steer(survey: Survey, moved: Motion, limits: Limits) -> Bool {
+  survey.leading(moved.direction) is not :wire(_) and moved.speed > 3 * Int(limits.creep_speed)
 }
 
 // As fractions of a bar's reach.

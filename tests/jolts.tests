@@ -39,12 +39,21 @@ test "until it has the wire again, no jolted truck is steered further off than i
 
   // This one goes at the same speed, with its wheel held where it was.
   var unsteered = copy rig.world.truck, worst_unsteered = rig.offset()
+
+  // So does this one, but its wheel is straightened in the blocks where a fast truck's has to be.
+  var straightened = copy rig.world.truck, worst_straightened = rig.offset()
   for _ in 0..300 {
+    is_fast = rig.world.truck.motion.speed > 1500
     command = rig.step()
     if command.status is :locked { break }
     unsteered.drive(direction, command.speed_limit, unsteered.motion.steering)
     worst_unsteered = max(worst_unsteered, offset_of(unsteered))
-    expect leading_offset(rig.world.truck, direction) < worst_unsteered + 5.0
+
+    is_blind = command.status is :bridging and command.survey.leading(direction) is not :wire(_)
+    wheel = if is_fast and is_blind { 0 } else { straightened.motion.steering }
+    straightened.drive(direction, command.speed_limit, wheel)
+    worst_straightened = max(worst_straightened, offset_of(straightened))
+    expect leading_offset(rig.world.truck, direction) < worst_straightened + 5.0
 
     // Steering toward the wire swings the trailing end out, so that has more room.
     expect rig.offset() < worst_unsteered + 15.0

@@ -1,6 +1,6 @@
 import wireguide { Config, Direction, Limits, Motion, Status }
 import wireguide/simulator { Steel }
-import ./rig { Rig, guide }
+import ./rig { Rig, guide, knows_strength }
 
 // Drives until the truck is 4 m past all of the strips, or has come to a stop. Returns each change
 // of status.
@@ -67,13 +67,20 @@ test "the worst strips that are known pull the truck less than 33 mm" {
   expect rig.worst_offset < 33.0
 }
 
-// This one misses the 30 mm that's checked below, as do a few that are almost the same, but the
-// hard limit is 35 mm. It draws the front bar aside, and the truck then has to brake on that
-// heading.
-test "the worst short strip that's known pulls the truck less than 30.1 mm" {
+// It draws the front bar aside, and then hides the wire from it.
+test "the truck crosses a short, fully magnetized strip less than 17 mm off" {
   strip = Steel { x: 0.0, y: 46.0, length: 848.0, eddy_share: 0.24, magnetic_share: 1.0 }
   (rig, statuses) = cross(strip, :forward)
-  expect statuses.last() == :stopped(:unlocked_too_far) and rig.worst_offset < 30.1
+  expect statuses.last() == :locked and rig.worst_offset < 17.0
+}
+
+// This one just misses the 30 mm that's checked below, but the hard limit is 35 mm. It's too long
+// to cross, and the truck has to brake on the heading that it's been given.
+test "the worst short strip that's known pulls the truck less than 30.1 mm" {
+  var rig = Rig([guide])
+  strip = Steel { x: 5224.0, y: 43.0, length: 1123.0, eddy_share: 0.54, magnetic_share: 1.0 }
+  expect drive_over(edit rig, [strip]).last() == :stopped(:unlocked_too_far)
+  expect rig.worst_offset < 30.1
 }
 
 test "two mild strips that overlap pull the truck less than 45 mm" {
@@ -90,6 +97,15 @@ test "two stronger ones pull it less than 60 mm" {
   left = Steel { x: 7800.0, y: 50.0, length: 3000.0, magnetic_share: -0.6 }
   expect drive_over(edit rig, [right, left]).has(:bridging)
   expect rig.worst_offset < 60.0
+}
+
+// This is the limit that README.md warns of.
+test "the worst pair that's known pulls it 115 mm" {
+  var rig = Rig([guide], config: each(Config {}, knows_strength))
+  right = Steel { x: 7107.0, y: -53.0, length: 2960.0, eddy_share: 0.32, magnetic_share: -0.57 }
+  left = Steel { x: 6645.0, y: 84.0, length: 2983.0, eddy_share: 0.08, magnetic_share: 0.48 }
+  expect drive_over(edit rig, [right, left]).last() == :stopped(:signal_lost)
+  expect rig.worst_offset.round() == 115.0
 }
 
 test "a short strip that's met at full speed pulls it less than 30 mm" {
