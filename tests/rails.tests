@@ -74,6 +74,23 @@ test "a wire that weakens keeps its lock, but doesn't get a new one after a stop
   expect locks_on_tenth(edit rig)
 }
 
+test "a wire that fades by 15% stays locked, and so does any if the strength isn't known" {
+  (config, strength) = each((knows_strength, 1700.0), (Config {}, 1300.0))
+  var rig = Rig.at_full_speed([guide], config)
+  rig.world.wires[0].strength = strength
+  expect rig.run(600).all(command => command.status is :locked)
+}
+
+test "a wire that fades by 35% from the known strength is bridged for a meter" {
+  var rig = Rig.at_full_speed([guide], knows_strength), micrometers = 0
+  rig.world.wires[0].strength = 1300.0
+  while micrometers <= 1_000_000 {
+    micrometers += 10 * Int(rig.world.truck.motion.speed)
+    status = rig.step().status
+    expect status == if micrometers <= 1_000_000 { :bridging } else { :stopped(:unlocked_too_far) }
+  }
+}
+
 test "the known strength applies to a newly selected wire too" {
   var rig = Rig.under_way([guide, Wire { frequency: 7000.0, strength: 3000.0 }], knows_strength)
   rig.driver.select(7000)

@@ -1,5 +1,5 @@
 import wireguide { Config, Direction, Limits, Motion, Status }
-import wireguide/simulator { Steel }
+import wireguide/simulator { Steel, Wire }
 import ./rig { Rig, guide, knows_strength }
 
 // Drives until the truck is 4 m past all of the strips, or has come to a stop. Returns each change
@@ -113,6 +113,32 @@ test "a short strip that's met at full speed pulls it less than 30 mm" {
   strip = Steel { x: 5187.0, y: 45.0, length: 1187.0, eddy_share: 0.7, magnetic_share: 0.98 }
   expect drive_over(edit rig, [strip]).has(:bridging)
   expect rig.worst_offset < 30.0
+}
+
+test "a truck that knows the wire's strength is stopped before a long strip pulls it 35 mm" {
+  (strip, selected, seed) = each(
+    (
+      Steel { x: 39_000.0, y: -52.0, length: 35_000.0, eddy_share: 0.97, magnetic_share: -0.82 },
+      6250,
+      1,
+    ),
+    (
+      Steel { x: -32_000.0, y: -21.0, length: 28_000.0, eddy_share: 0.31, magnetic_share: -0.78 },
+      6250,
+      1,
+    ),
+    (
+      Steel { x: 8750.0, y: -51.0, length: 9500.0, eddy_share: 0.042, magnetic_share: -0.384 },
+      14_000,
+      177,
+    ),
+  )
+
+  wire = Wire { frequency: F64(selected) }
+  var rig = Rig([wire], config: knows_strength, seed: seed, selected: selected)
+  if strip.x < 0.0 { rig.direction = :backward }
+  statuses = drive_over(edit rig, [strip])
+  expect rig.worst_offset < 35.0 and statuses.last() == :stopped(:unlocked_too_far)
 }
 
 data AnyStrip {
