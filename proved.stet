@@ -39,6 +39,15 @@ spec fn has_strength(survey: Survey, known: F64) -> Bool {
     and 10.0 * (rear.strength - known).abs() <= known
 }
 
+// Both bars find any known strength, to within a quarter of it.
+spec fn is_near_known_strength(survey: Survey, settings: Config) -> Bool {
+  known = settings.wire_strength else return true
+  survey.front is :wire(front)
+    and survey.rear is :wire(rear)
+    and 4.0 * (front.strength - F64(known)).abs() <= F64(known)
+    and 4.0 * (rear.strength - F64(known)).abs() <= F64(known)
+}
+
 spec fn agrees_at_known_strength(survey: Survey, settings: Config) -> Bool {
   bars_agree(survey)
     and (if settings.wire_strength is some(known) { has_strength(survey, F64(known)) })
@@ -226,6 +235,11 @@ pub fn perform(edit driver: Driver, call: Call) -> Command? {
     if not is_under_way(before) and not is_in_entry(command.status) and command.speed_limit > 0 {
       has_strength(command.survey, F64(known))
     }
+  }
+
+  // No block at all is locked on a field that's more than a quarter out.
+  claim if result is some(command) and command.status is :locked {
+    is_near_known_strength(command.survey, driver.config)
   }
 
   claim if before is not :aligning and driver.status() is :aligning {

@@ -1,6 +1,6 @@
 // A long rail's eddy currents make it a second, weaker wire of the selected frequency.
-import wireguide { Command, Config }
-import wireguide/simulator { Steel, Truck, Wire }
+import wireguide { Block, Command, Config }
+import wireguide/simulator { Steel, Truck, Wire, World }
 import ./rig { Rig, guide, knows_strength, stops_on_last, worn_truck }
 
 // Stands the truck right over the middle of a 60 m rail.
@@ -117,5 +117,27 @@ test "a truck starts on a field within 10% of the known strength, and on no othe
     var rig = Rig([wire], truck, Config { wire_strength: field.known })
     has_started = rig.run(12).any(command => command.speed_limit > 0)
     if (percent - 100).abs() != 10 { expect has_started == ((percent - 100).abs() < 10) }
+  }
+}
+
+test "a truck keeps its lock while the field under each bar is within 25% of the known strength" (
+  field: AnyField,
+) {
+  truck = Truck { ..worn_truck, y: F64(field.y), motor_whine: 0.0, noise: 1.0 }
+  wire = Wire { ..guide, strength: F64(field.known) }
+  var locked = Rig([wire], truck, Config { wire_strength: field.known })
+  expect locks_on_tenth(edit locked)
+  for front in [field.percent, 74, 76, 124, 126] {
+    for rear in [front - 2, front, front + 2] {
+      var rig = copy locked
+      var ahead = World([Wire { ..wire, strength: wire.strength * F64(front) / 100.0 }], truck)
+      var behind = World([Wire { ..wire, strength: wire.strength * F64(rear) / 100.0 }], truck)
+      block = Block { front: ahead.sample().front, rear: behind.sample().rear }
+      status = rig.step_with(block).status
+      error = max((front - 100).abs(), (rear - 100).abs())
+      if error != 25 {
+        expect status == if error < 25 { :locked } else { :bridging }
+      }
+    }
   }
 }
