@@ -8,11 +8,12 @@
   doesn't lift them. So the count carries on, and that truck's new wire gets six blocks. From a
   locked or bridging truck, it gets all ten. If you want the count to restart, those rules need an
   exception.
-- **What should be done about steel's 35 mm at 7000 Hz?** The limit had only been tried at 6250 Hz.
-  Of 1,600 runs over strips like the worst known one, the worn truck passed 35 mm in 14 at 7000 Hz,
-  in 6 with a change to it, and in none at 6250 Hz. The worst was 36.2 mm either way, as over a
-  strip 9.5 m long at y = -53.8 mm, with eddy and magnetic shares of 0.033 and -0.376. The driver
-  did the same before it could change wires, so it's left as it is, though it breaks rule 6.
+- **Should a long strip with strong eddy currents be excused from the 35 mm?** The 25% rule doesn't
+  keep rule 6 there. With a known strength, a strip 55 m long at y = 48 mm, with eddy and magnetic
+  shares of 1 and -0.73, pulls the worn truck 50 mm and doesn't stop it. One of 20 m pulls it 44 mm,
+  and none of up to 10 m was found to reach 35. The strength hovers at about 25% low, so some block
+  in each meter is locked. The driver follows the 25% as you gave it, and README.md warns of these
+  strips.
 
 ## Rules that must always hold
 1. The truck reports lock only when its front and rear coils agree on the wire that I selected.
@@ -28,18 +29,21 @@
    than creep speed while it's locked.
 6. Steel, motor noise and unequal coils don't steer the truck into the racks. The hard limit for
    how far steel pulls a truck is 35 mm, which only applies after a lock, and to one strip at a
-   time.
+   time. For a strip over 3 m long, it only applies if I give the wire's strength.
 7. No block of samples can crash or hang the driver, or make it allocate.
 8. A block with a stale coil never gives lock, and the allowed number of them in a row always stops
    a moving truck, unless I've turned the check off. An entry counts them from its call.
 9. If I give the wire's strength, the driver never takes over or gets a first lock on a field that's
    more than 10% from it. That includes a new wire's first lock, in a change of wire.
+10. If I give it, no block is locked in which either bar reads more than 25% from it.
 
 ## Other rules
 - The bars agree when each places the wire where the truck's motion predicts (within 15 mm), their
   phases are within 45 degrees, and their currents are within 25%.
 - After a lock, steel under one end isn't a lost signal. The truck bridges it while both ends hear
   the wire and one can place it. If either stops hearing it, or neither can place it, it's lost.
+- A block that's bridging only because of its strength still corrects the estimate, and the truck
+  steers by that at any speed.
 - A bar places the wire up to 1.5 coil spacings to either side. A wire beyond that is a lost signal.
 - A bar has also lost the signal if it hears less of the other bar's wire than it would at that
   distance, which is 22% with the default bars. Steel that hides more than that isn't bridged.

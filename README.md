@@ -44,8 +44,8 @@ A `Command` also has the truck's offset and heading, what each end of the truck 
 | `searching` | The ends haven't yet agreed on the wire, within 50 mm of it and at any known strength, for 10 blocks in a row. | 0 | Nobody |
 | `approaching` | You've begun an entry, and the driver hasn't taken over. | 500 mm/s | The operator |
 | `aligning` | The driver has taken over, and is bringing the truck into line. | 500 mm/s | The driver |
-| `locked` | The ends agreed in this block. | 500 to 2,500 mm/s, by the offset | The driver |
-| `bridging` | Both hear the wire, but steel or a jolt keeps them from agreeing. | 500 mm/s | The driver |
+| `locked` | The ends agreed in this block, within 25% of any known strength. | 500 to 2,500 mm/s, by the offset | The driver |
+| `bridging` | Both hear the wire, but steel or a jolt keeps them from agreeing, or they're further from that strength. | 500 mm/s | The driver |
 | `coasting` | The signal has been lost for fewer than 10 blocks since a lock, or a newly selected wire hasn't locked yet. | 500 mm/s | The driver |
 | `stopped` | 10 blocks in a row were lost (`signal_lost`), the truck went over 1 m past its last lock (`unlocked_too_far`), or an entry went over 10 m (`entry_too_far`). | 0 | Nobody |
 
@@ -128,25 +128,36 @@ second. `command.survey.front` and `command.survey.rear` are then `:wire(fix)`. 
 
 A block then counts toward a first lock only if both bars' strengths are within 10% of it,
 inclusive, and any other block starts the count again. The pose and the strengths are still
-reported. That holds for every search, entry and change of wire, on whichever wire is selected, and
-has no effect once that wire has locked. A takeover asks the same of the leading bar. **A rail that
-reads within that 10% can still be taken for the wire.**
+reported. That holds for every search, entry and change of wire, on whichever wire is selected. A
+takeover asks the same of the leading bar. **A rail that reads within that 10% can still be taken
+for the wire.**
+
+After a wire's first lock, a block that would be locked is bridging instead if either bar's strength
+is more than 25% from the known one. A meter of that stops the truck.
 
 ### Steel
 
 Steel that moves the field without changing its shape can't be told from a bend in the wire, and the
 truck follows it. A pull is the furthest that either bar gets from the wire, until the truck has
-passed or come to rest. **The limit is 35 mm, after a lock and for one strip at a time.** These are
-the worst pulls that were found for a truck with unequal coils and a loud motor, each by searching
-over 10,000 runs or more. There may be worse.
+passed or come to rest. **The limit is 35 mm, after a lock and for one strip at a time. For a
+strip over 3 m long, it also needs `wire_strength`.** These are the worst pulls that were found for
+a truck with unequal coils and a loud motor, each by searching over thousands of runs at 6250 Hz.
+The first two rows were searched at 7000 and 14,000 Hz too. There may be worse.
 
 | Steel | With `wire_strength` | Without it |
 |-|-|-|
 | One strip, up to 3 m long | 30 mm | 30 mm |
+| One strip, 3 to 10 m long | 31 mm | 32 mm |
+| One strip, 10 to 60 m long | **50 mm** | **66 mm** |
 | Two that overlap, each up to 3 m long | **115 mm** | **115 mm** |
 
 **Keep strips from overlapping along the aisle.** Two that are each harmless can take the truck into
 the racks.
+
+**One kind of strip breaks the limit even with `wire_strength`** (see NOTES.md). It's over 10 m long
+and about 50 mm from the wire, and has eddy currents almost as strong as the wire's own current.
+While its magnetization moves the field, they hold the strength near enough to 25% that some block
+in each meter is locked.
 
 ### Frozen samples
 
@@ -205,7 +216,9 @@ by what the bars and the wheels report,** which may not be true of the floor.
 - **Stops.** After a lock, a block is lost unless one bar places the wire, and the other places it
   too or reports it `distorted`. The truck is stopped on exactly the block that makes
   `allowed_lost_blocks` lost in a row, or that takes it more than `max_unlocked_travel` past its
-  last lock. Until then, every block in which the bars agree is locked, except in a change of wire.
+  last lock. Until then, every block in which the bars agree, within 25% of any known strength, is
+  locked, except in a change of wire.
+- **A known strength.** No block is locked in which either bar reports more than 25% from it.
 - **Changes of wire.** Selecting another wire under way keeps the estimate, the count of lost blocks
   and the distance since the last lock. The new lock comes in the first block in which the bars
   agree, and report a strength within 10% of any known one. Each block before it is lost, and unless

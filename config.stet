@@ -54,6 +54,7 @@ pub data Config {
   // off only if your samples are computed and have no noise.
   refuse_stale_samples: Bool = true,
   // If this is given, a first lock needs both bars to find a strength within 10% of it, which keeps
-  // the truck from starting on a rail. It applies to whichever wire is selected.
+  // the truck from starting on a rail, and any later lock needs 25%, which keeps it from following
+  // a long strip. It applies to whichever wire is selected.
   wire_strength: Strength? = none,
 }

@@ -57,6 +57,10 @@ spec fn counts_toward_lock(survey: Survey, settings: Config) -> Bool {
   agrees_at_known_strength(survey, settings) and is_lined_up(survey, settings.geometry)
 }
 
+spec fn keeps_lock(survey: Survey, settings: Config) -> Bool {
+  bars_agree(survey) and is_near_known_strength(survey, settings)
+}
+
 fn has_signal(survey: Survey) -> Bool {
   is_over_wire(survey.front)
     and is_over_wire(survey.rear)
@@ -183,7 +187,8 @@ spec fn verdict_on(survey: Survey, is_changing_wire: Bool, settings: Config) -> 
     return if agrees_at_known_strength(survey, settings) { :locked } else { :coasting }
   }
 
-  if bars_agree(survey) { :locked } else if has_signal(survey) { :bridging } else { :coasting }
+  if keeps_lock(survey, settings) { return :locked }
+  if has_signal(survey) { :bridging } else { :coasting }
 }
 
 // The same with the stops, given how many blocks in a row have now been lost, and how many
@@ -204,13 +209,16 @@ pub fn perform(edit driver: Driver, call: Call) -> Command? {
   claim driver.frequency()
     == if call is :select(chosen) { chosen } else { (old driver).frequency() }
 
-  // Lock is declared only when the bars agree, and is kept for as long as they do on one wire.
+  // Lock is declared only when the bars agree, and is kept for as long as they do on one wire,
+  // near any known strength.
   claim if result is some(command) {
     command.status == driver.status()
       and (if command.status is :locked { bars_agree(command.survey) })
-      and (if is_under_way(before) and not was_changing and bars_agree(command.survey) {
-        command.status is :locked
-      })
+      and (if is_under_way(before)
+          and not was_changing
+          and keeps_lock(command.survey, driver.config) {
+            command.status is :locked
+          })
   }
 
   // A change of wire begins with a selection under way, and lasts until a lock or a stop.

@@ -253,11 +253,8 @@ fn Driver.guide(edit self, sighted: Survey, moved: Motion) -> Command {
   }
 
   evidence = Evidence.of(believed)
-
-  // In a change of wire, the track vouches for where the wire is, so it may be further out.
-  is_fit_to_start = (@lock.is_changing_wire or believed.is_lined_up(@config.geometry))
-    and believed.matches_strength(@config.wire_strength)
-  @lock.update(evidence, is_fit_to_start, Lead.of(believed, moved, @config), moved.micrometers())
+  is_fit_to_lock = @is_fit_to_lock(believed)
+  @lock.update(evidence, is_fit_to_lock, Lead.of(believed, moved, @config), moved.micrometers())
 
   // A new wire doesn't move the track before its lock, or a field that's refused could steer the
   // truck, and draw the track to within 15 mm of itself.
@@ -276,6 +273,19 @@ fn Driver.guide(edit self, sighted: Survey, moved: Motion) -> Command {
   }
 
   @command(believed, moved)
+}
+
+// What a lock needs besides the bars' agreement. It takes more to get one than to keep it.
+fn Driver.is_fit_to_lock(self, believed: Survey) -> Bool {
+  known = @config.wire_strength
+  if @lock.is_changing_wire {
+    // The track vouches for where the wire is, so it may be further out.
+    believed.matches_strength(known)
+  } else if @lock.status.is_following() {
+    believed.roughly_matches_strength(known)
+  } else {
+    believed.is_lined_up(@config.geometry) and believed.matches_strength(known)
+  }
 }
 
 fn Driver.command(self, believed: Survey, moved: Motion) -> Command {

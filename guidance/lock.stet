@@ -49,6 +49,11 @@ pub type Lead =
   | fit(Direction)  // It counts.
 
 pub fn Lead.of(survey: Survey, moved: Motion, config: Config) -> Lead {
+  claim if result is :fit(_) and config.wire_strength is some(known) {
+    survey.leading(moved.direction) is :wire(fix)
+      and 10.0 * (fix.strength - F64(known)).abs() <= F64(known)
+  }
+
   if survey.front.is_faulty() or survey.rear.is_faulty() { return :faulty }
   leading = survey.leading(moved.direction)
   if leading is not :wire(_) { return :unplaced }
@@ -94,22 +99,22 @@ pub fn Lock.change_wire(edit self) {
   }
 }
 
-// Takes in one block, during which the truck traveled so many micrometers. To get its first lock on
-// a wire, it has to be fit to start. It needn't be to keep one.
+// Takes in one block, during which the truck traveled so many micrometers. If the bars agree but it
+// isn't fit to lock, it doesn't count toward a wire's first lock, and after that it's bridged.
 pub fn Lock.update(
   edit self,
   evidence: Evidence,
-  is_fit_to_start: Bool,
+  is_fit_to_lock: Bool,
   lead: Lead,
   micrometers: u32,
 ) {
   claim if @status is :locked { evidence is :agreed }
   claim if old @status is :stopped(_) { @status == old @status }
   claim if (old @status).is_following() and evidence is :agreed {
-    (@status is :locked) == (is_fit_to_start or not old @is_changing_wire)
+    (@status is :locked) == is_fit_to_lock
   }
 
-  counts_toward_lock = evidence is :agreed and is_fit_to_start
+  counts_toward_lock = evidence is :agreed and is_fit_to_lock
   match @status {
     :stopped(_) => {}
     :searching => {
@@ -119,7 +124,10 @@ pub fn Lock.update(
     }
     :approaching | :aligning => @enter(counts_toward_lock, lead, micrometers)
     :coasting if @is_changing_wire and not counts_toward_lock => @follow(:lost, micrometers)
-    :locked | :bridging | :coasting => @follow(evidence, micrometers)
+    :locked | :bridging | :coasting => {
+      is_refused = evidence is :agreed and not is_fit_to_lock
+      @follow(if is_refused { :partial } else { evidence }, micrometers)
+    }
   }
 }
 

@@ -139,8 +139,7 @@ fn model_evidence(events: [Event]) -> List<Evidence> {
     match event {
       :change_wire => {}
       :fit => history.push(:agreed)
-      :unfit if not is_changing => history.push(:agreed)
-      :partial if not is_changing => history.push(:partial)
+      :unfit | :partial if not is_changing => history.push(:partial)
       else => history.push(:lost)
     }
   }

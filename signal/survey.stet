@@ -36,6 +36,10 @@ pub fn Survey.matches_strength(self, known: Strength?) -> Bool {
   @front.matches_strength(known) and @rear.matches_strength(known)
 }
 
+pub fn Survey.roughly_matches_strength(self, known: Strength?) -> Bool {
+  @front.roughly_matches_strength(known) and @rear.roughly_matches_strength(known)
+}
+
 // The bar has the wire nearer to its center coil than to the others. A fix that's further out may
 // be an image: a motor tone that outweighs the wire in all three coils turns their readings upside
 // down, and they then look like those of a wire on the other side. A wire is never faintest in the
@@ -47,8 +51,17 @@ pub fn Sighting.is_lined_up(self, geometry: Geometry) -> Bool {
 // The strength is within 10% of the known one, or none is known. A long rail's eddy currents have
 // a wire's frequency and shape, so this may be all that tells it from the wire.
 pub fn Sighting.matches_strength(self, known: Strength?) -> Bool {
+  claim if result { @roughly_matches_strength(known) }
+
   expected = F64(known else return true)
   self is :wire(fix) and 10.0 * (fix.strength - expected).abs() <= expected
+}
+
+// The same, to within 25%. A long strip can move the field and keep its shape, but not its
+// strength.
+fn Sighting.roughly_matches_strength(self, known: Strength?) -> Bool {
+  expected = F64(known else return true)
+  self is :wire(fix) and 4.0 * (fix.strength - expected).abs() <= expected
 }
 
 // The cosine of the largest phase angle between the bars, which is 45 degrees.

@@ -71,7 +71,7 @@ test "a new wire that fades after its first lock stays locked" {
   var rig = Rig.at_full_speed([guide, next_wire], knows_strength)
   rig.driver.select(7000)
   expect rig.run(100).all(command => command.status is :locked)
-  rig.world.wires[1].strength = 1500.0
+  rig.world.wires[1].strength = 1700.0
   expect rig.run(500).all(command => command.status is :locked)
 }
 
@@ -197,7 +197,7 @@ test "a truck that's turning toward the wire goes on steering through a change" 
 
 test "going back to the old wire needs the known strength again" {
   var rig = Rig.at_full_speed([guide], knows_strength)
-  rig.world.wires[0].strength = 1500.0
+  rig.world.wires[0].strength = 1700.0
   expect rig.step().status is :locked
   rig.driver.select(7000)
   rig.driver.select(6250)

@@ -56,7 +56,7 @@ test "one block of another strength starts the count again" {
 }
 
 test "a wire that weakens keeps its lock, but doesn't get a new one after a stop" {
-  weakened = Wire { ..guide, strength: 1500.0 }
+  weakened = Wire { ..guide, strength: 1700.0 }
   var rig = Rig.under_way([guide], knows_strength)
   rig.world.wires = [weakened]
   expect rig.run(100).all(command => command.status is :locked)

@@ -49,9 +49,8 @@ test "a rail that's too long to bridge stops the truck" {
   expect rig.worst_offset < 15.0
 }
 
-// These are the worst of some 60,000 that were tried. Each bends the field for meters, but changes
-// its shape too little to be noticed.
-test "the worst strips that are known pull the truck less than 33 mm" {
+// Each bends the field for meters, but changes its shape too little to be noticed.
+test "two of the worst strips under 10 m long pull the truck less than 33 mm" {
   (strip, direction) = each(
     (
       Steel { x: 0.0, y: -50.0, length: 9485.0, eddy_share: 0.04, magnetic_share: -0.35 },
@@ -139,6 +138,17 @@ test "a truck that knows the wire's strength is stopped before a long strip pull
   if strip.x < 0.0 { rig.direction = :backward }
   statuses = drive_over(edit rig, [strip])
   expect rig.worst_offset < 35.0 and statuses.last() == :stopped(:unlocked_too_far)
+}
+
+// These are the limits that README.md gives. Strong eddy currents make up for the strength that the
+// magnetization takes away, so over the first, some block in each meter is within 25%.
+test "the worst long strips that are known pull it 50 mm with a known strength, and 66 mm without" {
+  var knowing = Rig([guide], config: knows_strength), unknowing = Rig([guide])
+  left = Steel { x: 46_550.0, y: 48.0, length: 55_433.0, eddy_share: 1.0, magnetic_share: -0.73 }
+  right = Steel { x: 41_835.0, y: -53.0, length: 52_919.0, eddy_share: 1.0, magnetic_share: -0.86 }
+  expect drive_over(edit knowing, [left]).last() == :locked
+  expect drive_over(edit unknowing, [right]).last() == :stopped(:signal_lost)
+  expect knowing.worst_offset.round() == 50.0 and unknowing.worst_offset.round() == 66.0
 }
 
 data AnyStrip {
