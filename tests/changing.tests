@@ -130,6 +130,12 @@ test "the old wire never counts, however strong or close in frequency" {
   expect stops_on_tenth(edit rig)
 }
 
+test "an old wire that's 30 Hz from the selected frequency isn't followed for 100 blocks" {
+  var rig = Rig.at_full_speed([Wire { frequency: 3500.0 }], selected: 3500)
+  rig.driver.select(3530)
+  expect rig.run(100)[99].status is :stopped(:signal_lost)
+}
+
 test "a new wire locks beside an old one that's eight times as strong" {
   var rig = Rig.at_full_speed([Wire { ..guide, strength: 16_000.0 }, next_wire])
   rig.driver.select(7000)

@@ -20,6 +20,20 @@ test "when the selected wire dies, a stronger one in the same slot doesn't take 
   expect rig.driver.frequency() == 6250
 }
 
+test "a stronger wire 30 Hz away stops the truck before it can lead it off" {
+  var rig = Rig.at_full_speed([guide])
+  start = copy rig.world.truck.x
+  rig.world.wires.push(Wire { frequency: 6280.0, strength: 8000.0 })
+  for _ in 0..100 {
+    rig.world.wires[1].y = 0.002 * (rig.world.truck.x - start)
+    _ = rig.step()
+  }
+
+  expect rig.driver.status() is :stopped(:signal_lost)
+  _ = rig.run(125)
+  expect rig.world.truck.motion.speed == 0 and rig.worst_offset < 10.0
+}
+
 test "there's no lock with one bar over the selected wire and the other over its neighbor" {
   // The front bar is at y = 300, and the rear one at y = -100.
   truck = Truck { ..worn_truck, heading: 252.7 }

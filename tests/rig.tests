@@ -69,7 +69,16 @@ pub fn Rig.at_full_speed(
 pub fn Rig.step(edit self) -> Command { @step_with(@world.sample()) }
 
 pub fn Rig.step_with(edit self, block: Block) -> Command {
-  command = @driver.step(block, @world.truck.motion)
+  @obey(@driver.step(block, @world.truck.motion))
+}
+
+// The block is recorded, but never reaches the driver.
+pub fn Rig.step_without_samples(edit self) -> Command {
+  _ = @world.sample()
+  @obey(@driver.step_without_samples(@world.truck.motion))
+}
+
+fn Rig.obey(edit self, command: Command) -> Command {
   @world.truck.drive(@direction, command.speed_limit, command.steering)
   @worst_offset = max(@worst_offset, @offset())
   command

@@ -131,6 +131,31 @@ test "shorter dropouts are ridden out" {
   }
 }
 
+// Runs so many blocks, of which only the last of each `cycle` arrives.
+fn run_with_gaps(edit rig: Rig, cycle: Int, blocks: Size) -> List<Status> {
+  List.filled_by(blocks, at => {
+    command = if (at + 1) % cycle == 0 { rig.step() } else { rig.step_without_samples() }
+    command.status
+  })
+}
+
+test "the 48th block stops a truck that only gets one in five, and does again after a new lock" {
+  var rig = Rig.at_full_speed([guide])
+  for _ in 0..2 {
+    statuses = run_with_gaps(edit rig, 5, 48)
+    expect statuses[..47].all(status => status is :coasting | :locked)
+    expect statuses[47] is :stopped(:signal_lost)
+    rig.driver.resume()
+    expect rig.run(9).all(command => command.status is :searching)
+    expect rig.step().status is :locked
+  }
+}
+
+test "a truck that gets every other block keeps going" {
+  var rig = Rig.at_full_speed([guide])
+  expect run_with_gaps(edit rig, 2, 1000).all(status => status is :coasting | :locked)
+}
+
 test "a stop lasts until it's resumed, and then the lock has to be earned again" {
   var rig = Rig.under_way([guide])
   rig.world.wires.clear()
