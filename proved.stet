@@ -522,6 +522,28 @@ pub fn never_drives_far_unlocked(edit driver: Driver, calls: [Call]) -> ProofOnl
   proof_only(is_safe)
 }
 
+// From any state, a truck can't stay under way until it has lost three times `allowed_lost_blocks`
+// more blocks than it has kept, in whatever order, and whatever the caller selects meanwhile.
+pub fn never_keeps_losing(edit driver: Driver, calls: [Call]) -> ProofOnly<Bool> {
+  claim result
+
+  spec limit = 3 * driver.config.lock.allowed_lost_blocks
+  spec var is_safe = true
+  spec var lost_less_kept = 0
+  for call in calls {
+    invariant is_safe and 3 * driver.config.lock.allowed_lost_blocks == limit
+
+    spec was_under_way = is_under_way(driver.status())
+    command = perform(edit driver, call) else continue
+    spec is_kept = has_signal(command.survey) and command.status is not :coasting
+    spec change = if is_kept { -1 } else { 1 }
+    spec lost_less_kept = if was_under_way { lost_less_kept + change } else { 0 }
+    spec is_safe = is_safe and (if lost_less_kept >= limit { command.speed_limit == 0 })
+  }
+
+  proof_only(is_safe)
+}
+
 // In an entry, the takeover, the lock and each stop come on exactly the block that the counts say,
 // and those begin at the call.
 pub fn enters_on_time(frequency: Frequency, settings: Config, calls: [Call]) -> ProofOnly<Bool> {

@@ -1,3 +1,4 @@
+import random
 import ../signal/survey { Fix, Sighting }
 
 fn wire(strength: F64) -> Sighting { :wire(Fix { offset: 0.0, strength }) }
@@ -28,11 +29,18 @@ test "the tenth lost block stops the truck, and the signal's return doesn't star
 
 // Works out the status from the whole history, with no counters. Each block is 1 mm of travel.
 fn model_status(history: [Evidence], rules: LockRules) -> Status {
-  var has_locked = false
+  var first_lock: Size? = none
   for size in 1..=history.size {
     so_far = history[..size]
-    if ends_in_run(so_far, rules.blocks_to_lock, seen => seen is :agreed) { has_locked = true }
-    if not has_locked { continue }
+    if first_lock is none and ends_in_run(so_far, rules.blocks_to_lock, seen => seen is :agreed) {
+      first_lock = size
+    }
+
+    start = first_lock else continue
+    if ends_in_net_loss(so_far[start..], 3 * rules.allowed_lost_blocks) {
+      return :stopped(:signal_lost)
+    }
+
     if ends_in_run(so_far, rules.allowed_lost_blocks, seen => seen is :lost) {
       return :stopped(:signal_lost)
     }
@@ -42,7 +50,7 @@ fn model_status(history: [Evidence], rules: LockRules) -> Status {
     }
   }
 
-  if not has_locked { return :searching }
+  if first_lock is none { return :searching }
   match history[history.size - 1] {
     :agreed => :locked
     :partial => :bridging
@@ -52,6 +60,16 @@ fn model_status(history: [Evidence], rules: LockRules) -> Status {
 
 fn ends_in_run(history: [Evidence], size: Size, matches: fn(Evidence) -> Bool) -> Bool {
   history.size >= size and history.last_items(size).all(seen => matches(seen))
+}
+
+// In some stretch at the end, so many more blocks were lost than weren't.
+fn ends_in_net_loss(history: [Evidence], loss: Int) -> Bool {
+  for size in 1..=history.size {
+    lost = history.last_items(size).count(seen => seen is :lost)
+    if lost - (size - lost) >= loss { return true }
+  }
+
+  false
 }
 
 test "every history of seven blocks matches the model" {
@@ -130,6 +148,15 @@ test "every entry of five blocks matches the model" {
 // What can happen to a truck that's under way. The bars agree in both `fit` and `unfit` blocks.
 type Event = fit | unfit | partial | lost | change_wire
 
+fn Lock.undergo(edit self, event: Event) {
+  match event {
+    :fit | :unfit => @update(:agreed, event is :fit, :placed, 1000)
+    :partial => @update(:partial, true, :placed, 1000)
+    :lost => @update(:lost, true, :placed, 1000)
+    :change_wire => @change_wire()
+  }
+}
+
 // What the blocks count as. After a change of wire, all are lost until one is fit.
 fn model_evidence(events: [Event]) -> List<Evidence> {
   var history = List<Evidence>()
@@ -160,16 +187,29 @@ test "every six blocks and changes of wire after a lock match the model" {
     for place in 0..6 {
       event = Event.all[number / Int(5).pow(place) % 5]
       events.push(event)
-      match event {
-        :fit | :unfit => lock.update(:agreed, event is :fit, :placed, 1000)
-        :partial => lock.update(:partial, true, :placed, 1000)
-        :lost => lock.update(:lost, true, :placed, 1000)
-        :change_wire => lock.change_wire()
-      }
-
+      lock.undergo(event)
       expected = model_status(model_evidence(events), rules)
       is_coasting = event is :change_wire and expected is not :stopped(_)
       expect lock.status == if is_coasting { :coasting } else { expected }
+    }
+  }
+}
+
+test "dropouts that are each too short for a stop add up as in the model" (seed: u32) {
+  var rng = random.new(seed), events: List<Event> = [:fit]
+  rules = LockRules { blocks_to_lock: 1, allowed_lost_blocks: u32(3 + rng.below(6)) }
+  while events.size < 100 {
+    if rng.below(2) == 0 { events.push(:change_wire) }
+    events.grow_by(Int(rules.allowed_lost_blocks) - 1 - rng.below(2), :lost)
+    events.push(:fit)
+    if rng.below(4) == 0 { events.grow_by(rng.below(8), Event.all[rng.below(3)]) }
+  }
+
+  var lock = Lock(rules)
+  for at, event in events {
+    lock.undergo(event)
+    if event is not :change_wire {
+      expect lock.status == model_status(model_evidence(events[..at + 1]), rules)
     }
   }
 }
