@@ -1,13 +1,6 @@
 # Notes
 
 ## Open questions
-- **Should selecting a wire put off the stop of a truck that's already coasting?** The ticket on
-  changing wires gives the new one the full allowance of lost blocks, counted from the selection.
-  After four lost blocks, that would make fourteen in a row, and selecting again and again would
-  put the stop off until the 1 m limit. Rules 2 and 8 and SPEC.md forbid that, and the ticket
-  doesn't lift them. So the count carries on, and that truck's new wire gets six blocks. From a
-  locked or bridging truck, it gets all ten. If you want the count to restart, those rules need an
-  exception.
 - **Should a long strip with strong eddy currents be excused from the 35 mm?** The 25% rule doesn't
   keep rule 6 there. With a known strength, a strip 55 m long at y = 48 mm, with eddy and magnetic
   shares of 1 and -0.73, pulls the worn truck 50 mm and doesn't stop it. One of 20 m pulls it 44 mm,
@@ -19,9 +12,9 @@
 1. The truck reports lock only when its front and rear coils agree on the wire that I selected.
    After a change of wire, the old one never counts, however strong.
 2. If the allowed number of blocks in a row are lost, the truck is told to stop, in an entry or a
-   change of wire too.
+   change of wire too. Selecting never puts off that stop, or the one for distance.
 3. The driver never takes over on, locks on or follows another frequency, however strong, unless I
-   select it. Sites have no other wire within 25 Hz of the selected one.
+   select it. Sites have no other wire within 50 Hz of the selected one.
 4. Before a lock, the truck is only allowed to move in an entry that I asked for, at creep speed at
    most, and no further than the distance that I set. After a stop, it stands until I resume it.
    A truck that's under way has had its lock, and carries on through a change of wire.
@@ -36,6 +29,8 @@
 9. If I give the wire's strength, the driver never takes over or gets a first lock on a field that's
    more than 10% from it. That includes a new wire's first lock, in a change of wire.
 10. If I give it, no block is locked in which either bar reads more than 25% from it.
+11. A truck under way that keeps losing more blocks than it keeps is stopped, whatever I select
+    meanwhile.
 
 ## Other rules
 - The bars agree when each places the wire where the truck's motion predicts (within 15 mm), their
@@ -52,7 +47,8 @@
   nothing about its coils' gains from that block.
 - A signal under 50 counts is never taken for a wire, even if `min_signal` is lower.
 - The wire's frequency may be 10 Hz from the selected one.
-- Any block that isn't lost starts the count of lost blocks again.
+- Any block that isn't lost starts the count of lost blocks in a row again.
+- If one block stops the truck both for a lost signal and for distance, the reason is the signal.
 - While the leading end can't place the wire, only the wheels move the estimate. If the trailing end
   then drifts 15 mm from where they put it, the signal is lost.
 - A searching or stopped truck is told to steer straight. If it's moved by more than 15 mm at once,

@@ -47,12 +47,16 @@ A `Command` also has the truck's offset and heading, what each end of the truck 
 | `locked` | The ends agreed in this block, within 25% of any known strength. | 500 to 2,500 mm/s, by the offset | The driver |
 | `bridging` | Both hear the wire, but steel or a jolt keeps them from agreeing, or they're further from that strength. | 500 mm/s | The driver |
 | `coasting` | The signal has been lost for fewer than 10 blocks since a lock, or a newly selected wire hasn't locked yet. | 500 mm/s | The driver |
-| `stopped` | 10 blocks in a row were lost (`signal_lost`), the truck went over 1 m past its last lock (`unlocked_too_far`), or an entry went over 10 m (`entry_too_far`). | 0 | Nobody |
+| `stopped` | 10 blocks in a row were lost or the tally reached 30 (`signal_lost`), the truck went over 1 m past its last lock (`unlocked_too_far`), or an entry went over 10 m (`entry_too_far`). | 0 | Nobody |
 
 Where the driver doesn't steer, the command's steering is 0. It's also 0 in a bridging block if the
 leading bar doesn't place the wire and the wheels report more than three times creep speed. The
 leading bar is the front one going forward, and the rear one going backward. Lengths are in
 millimeters and angles in milliradians. Left is positive.
+
+A truck that's under way keeps a **tally**, which is 0 at the lock that ends a search or an entry.
+Each lost block adds one, and any other takes one off, down to 0. The block that brings it to three
+times `allowed_lost_blocks` stops the truck. Selecting leaves it alone.
 
 ### Driving in at an angle
 
@@ -188,9 +192,10 @@ The first three are in signal/, and the rest in guidance/. A block takes about 1
 AVX2, so bench/main.stet gets through an eight-hour shift in about four seconds. A `Driver` holds 54
 KB, most of which is its last eight blocks.
 
-Wires that share an aisle should be at least 400 Hz apart. A closer one is interference: it stops
-the truck, or shifts the measured offset if it's faint. So is a tone within 400 Hz of the pilot.
-**A wire within 25 Hz counts as the selected one,** and the truck follows it if it's much stronger.
+**Sites must have no other wire within 50 Hz of the selected one.** A closer one can be locked on
+and followed. Wires that share an aisle should be at least 400 Hz apart. From 50 to 400 Hz away, a
+wire is interference: it stops the truck, or shifts the measured offset if it's faint. So is a tone
+within 400 Hz of the pilot.
 
 **Choose a frequency that's 400 Hz from your motors' tones,** including the harmonics that sampling
 folds back. On or near one, the truck may never lock, or may keep dropping its lock. The simulator's
@@ -215,9 +220,11 @@ by what the bars and the wheels report,** which may not be true of the floor.
   from before a stop, the selection of another wire or the start of an entry don't count.
 - **Stops.** After a lock, a block is lost unless one bar places the wire, and the other places it
   too or reports it `distorted`. The truck is stopped on exactly the block that makes
-  `allowed_lost_blocks` lost in a row, or that takes it more than `max_unlocked_travel` past its
-  last lock. Until then, every block in which the bars agree, within 25% of any known strength, is
-  locked, except in a change of wire.
+  `allowed_lost_blocks` lost in a row, that brings the tally to three times that, or that takes it
+  more than `max_unlocked_travel` past its last lock. So whatever you select, it never stays under
+  way through a stretch in which it loses 30 more blocks than it keeps (by default). Until a stop,
+  every block in which the bars agree within 25% of any known strength is locked, except in a change
+  of wire.
 - **A known strength.** No block is locked in which either bar reports more than 25% from it.
 - **Changes of wire.** Selecting another wire under way keeps the estimate, the count of lost blocks
   and the distance since the last lock. The new lock comes in the first block in which the bars

@@ -33,6 +33,11 @@ pub data LockRules {
   max_entry_travel: u32 = 10_000,  // How far it may go in an entry, in both directions added up.
 }
 
+// A truck that's under way is also stopped once it has lost this many more blocks than it has kept.
+// A wire of almost the selected frequency passes for it now and then, which ends each run of
+// losses.
+pub fn LockRules.tally_limit(self) -> Int { 3 * Int(@allowed_lost_blocks) }
+
 // Speeds are in millimeters a second, and angles in milliradians.
 pub data Limits {
   max_speed: u16 = 2500,

@@ -191,10 +191,21 @@ spec fn verdict_on(survey: Survey, is_changing_wire: Bool, settings: Config) -> 
   if has_signal(survey) { :bridging } else { :coasting }
 }
 
-// The same with the stops, given how many blocks in a row have now been lost, and how many
-// micrometers the truck has gone since its last lock.
-spec fn status_under_way(verdict: Status, lost: Int, travel: Int, rules: LockRules) -> Status {
+spec fn tally_after(tally: Int, verdict: Status) -> Int {
+  if verdict is :coasting { tally + 1 } else if tally > 0 { tally - 1 } else { 0 }
+}
+
+// The verdict with the stops, given how many blocks in a row have now been lost, the tally, and how
+// many micrometers the truck has gone since its last lock.
+spec fn status_under_way(
+  verdict: Status,
+  lost: Int,
+  tally: Int,
+  travel: Int,
+  rules: LockRules,
+) -> Status {
   if lost >= rules.allowed_lost_blocks { return :stopped(:signal_lost) }
+  if tally >= 3 * rules.allowed_lost_blocks { return :stopped(:signal_lost) }
   if travel > 1000 * rules.max_unlocked_travel { return :stopped(:unlocked_too_far) }
   verdict
 }
@@ -348,15 +359,20 @@ pub fn perform(edit driver: Driver, call: Call) -> Command? {
     lost = if verdict is :coasting { (old driver).lost_blocks() + 1 } else { 0 }
     so_far = (old driver).unlocked_micrometers()
     travel = if verdict is :locked { 0 } else { so_far + micrometers(call) }
-    command.status == status_under_way(verdict, lost, travel, driver.config.lock)
+    tally = tally_after((old driver).loss_tally(), verdict)
+    command.status == status_under_way(verdict, lost, tally, travel, driver.config.lock)
+      and driver.loss_tally() == tally
       and driver.lost_blocks() == lost
       and driver.unlocked_micrometers() == travel
   }
+
+  claim if not is_under_way(before) and is_under_way(driver.status()) { driver.loss_tally() == 0 }
 
   // No other call halts it or starts its counts again.
   claim if is_under_way(before) and result is none {
     driver.status() == (if is_retuned { :coasting } else { before })
       and driver.lost_blocks() == (old driver).lost_blocks()
+      and driver.loss_tally() == (old driver).loss_tally()
       and driver.unlocked_micrometers() == (old driver).unlocked_micrometers()
   }
 
@@ -466,9 +482,9 @@ pub fn locks_on_time(frequency: Frequency, settings: Config, calls: [Call]) -> P
 }
 
 // Once the truck is under way, it's stopped on exactly the block that makes `allowed_lost_blocks`
-// in a row without a signal, or that takes it more than `max_unlocked_travel` past its last lock.
-// From a change of wire, every block is without one until the bars agree at any known strength, and
-// that block is locked.
+// in a row without a signal, that brings its tally to three times that, or that takes it more than
+// `max_unlocked_travel` past its last lock. From a change of wire, every block is without one until
+// the bars agree at any known strength, and that block is locked.
 pub fn stops_on_time(frequency: Frequency, settings: Config, calls: [Call]) -> ProofOnly<Bool> {
   claim result
 
@@ -476,12 +492,15 @@ pub fn stops_on_time(frequency: Frequency, settings: Config, calls: [Call]) -> P
   spec var is_on_time = true
   spec var lost_in_a_row = 0
   spec var since_lock = 0
+  spec var tally = 0
   spec var is_changing = false
   for call in calls {
     invariant is_on_time and driver.config == settings
     invariant is_changing == driver.is_changing_wire()
     invariant if is_under_way(driver.status()) {
-      lost_in_a_row == driver.lost_blocks() and since_lock == driver.unlocked_micrometers()
+      lost_in_a_row == driver.lost_blocks()
+        and tally == driver.loss_tally()
+        and since_lock == driver.unlocked_micrometers()
     }
 
     spec before = driver.status()
@@ -492,7 +511,8 @@ pub fn stops_on_time(frequency: Frequency, settings: Config, calls: [Call]) -> P
     spec verdict = verdict_on(command.survey, is_changing, settings)
     spec lost_in_a_row = if verdict is :coasting { lost_in_a_row + 1 } else { 0 }
     spec since_lock = if verdict is :locked { 0 } else { since_lock + micrometers(call) }
-    spec expected = status_under_way(verdict, lost_in_a_row, since_lock, settings.lock)
+    spec tally = if is_under_way(before) { tally_after(tally, verdict) } else { 0 }
+    spec expected = status_under_way(verdict, lost_in_a_row, tally, since_lock, settings.lock)
     spec is_on_time = is_on_time and (if is_under_way(before) { command.status == expected })
     spec is_changing = is_changing and expected is :coasting
   }
@@ -532,6 +552,7 @@ pub fn never_keeps_losing(edit driver: Driver, calls: [Call]) -> ProofOnly<Bool>
   spec var lost_less_kept = 0
   for call in calls {
     invariant is_safe and 3 * driver.config.lock.allowed_lost_blocks == limit
+    invariant if is_under_way(driver.status()) { lost_less_kept <= driver.loss_tally() }
 
     spec was_under_way = is_under_way(driver.status())
     command = perform(edit driver, call) else continue

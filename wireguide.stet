@@ -101,8 +101,10 @@ pub fn Driver.status(self) -> Status { @lock.status }
 // How many blocks in a row have been lost since the truck was allowed to move, up to its stop.
 pub fn Driver.lost_blocks(self) -> u32 { @lock.lost_blocks }
 
-// These seven are for the claims in proved.stet.
+// These are for the claims in proved.stet.
 pub spec fn Driver.agreed_blocks(self) -> Int { @lock.agreed_blocks }
+
+pub spec fn Driver.loss_tally(self) -> Int { @lock.loss_tally }
 
 pub spec fn Driver.fit_blocks(self) -> Int { @lock.fit_blocks }
 

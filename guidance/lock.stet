@@ -68,6 +68,7 @@ pub type Lock {
   pub readonly status: Status = :searching,
   pub readonly agreed_blocks: u32 = 0,          // In a row, before the first lock.
   pub readonly lost_blocks: u32 = 0,            // In a row, once the truck may move.
+  pub readonly loss_tally: Size = 0,            // Lost blocks less kept ones, while under way.
   pub readonly unlocked_micrometers: Size = 0,  // Since the last lock, or the start of the entry.
   pub readonly fit_blocks: u32 = 0,             // In a row and in one direction, while approaching.
   pub readonly fit_direction: Direction = :forward,
@@ -77,6 +78,7 @@ pub type Lock {
   claim if @status is :searching or @status.is_entering() { @agreed_blocks < @rules.blocks_to_lock }
   claim if @status is :approaching { @fit_blocks < @rules.blocks_to_lock }
   claim if @status.may_move() { @lost_blocks < @rules.allowed_lost_blocks }
+  claim if @status.is_following() { @loss_tally < @rules.tally_limit() }
   claim if @status.is_following() { @unlocked_micrometers <= 1000 * @rules.max_unlocked_travel }
   claim if @status.is_entering() { @unlocked_micrometers <= 1000 * @rules.max_entry_travel }
 
@@ -160,8 +162,9 @@ fn Lock.follow(edit self, evidence: Evidence, micrometers: u32) {
   require @status.is_following()
 
   @lost_blocks = if evidence is :lost { @lost_blocks + 1 } else { 0 }
+  @loss_tally = if evidence is :lost { @loss_tally + 1 } else { max(@loss_tally - 1, 0) }
   @unlocked_micrometers = if evidence is :agreed { 0 } else { @unlocked_micrometers + micrometers }
-  @status = if @lost_blocks >= @rules.allowed_lost_blocks {
+  @status = if @lost_blocks >= @rules.allowed_lost_blocks or @loss_tally >= @rules.tally_limit() {
     :stopped(:signal_lost)
   } else if @unlocked_micrometers > 1000 * Int(@rules.max_unlocked_travel) {
     :stopped(:unlocked_too_far)

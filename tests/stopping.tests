@@ -121,14 +121,28 @@ test "a truck that's bridging is stopped by the first block past its allowed tra
   expect command.status is :stopped(:unlocked_too_far) and command.speed_limit == 0
 }
 
-test "shorter dropouts are ridden out" {
+test "shorter dropouts are ridden out, if as many good blocks come between" {
   var rig = Rig.under_way([guide])
   for _ in 0..5 {
     rig.world.wires.clear()
     expect rig.run(9).all(command => command.status is :coasting)
     rig.world.wires.push(guide)
+    expect rig.run(9).all(command => command.status is :locked)
+  }
+}
+
+test "with one good block between them, the fourth brings the tally to 30" {
+  var rig = Rig.under_way([guide])
+  for _ in 0..3 {
+    rig.world.wires.clear()
+    expect rig.run(9).all(command => command.status is :coasting)
+    rig.world.wires.push(guide)
     expect rig.step().status is :locked
   }
+
+  rig.world.wires.clear()
+  expect rig.run(5).all(command => command.status is :coasting)
+  expect rig.step().status is :stopped(:signal_lost)
 }
 
 // Runs so many blocks, of which only the last of each `cycle` arrives.
