@@ -9,7 +9,7 @@ pub type Evidence =
   | partial  // Both hear it and at least one places it, but they don't agree.
   | lost
 
-pub type StopReason = signal_lost | unlocked_too_far | entry_too_far
+pub type StopReason = signal_lost | unlocked_too_far | entry_too_far | wrong_strength
 
 pub type Status =
   | searching            // The truck has to stand until the bars have agreed for long enough.

@@ -67,6 +67,22 @@ test "a weak new wire only locks if the strength isn't known" {
   expect unknowing.step().status is :locked
 }
 
+test "the tenth block stops a truck whose new wire is 15% from the known strength" {
+  wrong = Wire { ..next_wire, strength: each(1700.0, 2300.0) }
+  var rig = Rig.at_full_speed([guide, wrong], knows_strength)
+  rig.driver.select(7000)
+  expect rig.run(9).all(command => command.status is :coasting | :locked)
+  command = rig.step()
+  expect command.status is :stopped(:wrong_strength) and command.speed_limit == 0
+}
+
+test "a new wire that's 8% from it stays locked, as does a weaker one if none is known" {
+  (config, strength) = each((knows_strength, 1840.0), (knows_strength, 2160.0), (Config {}, 1700.0))
+  var rig = Rig.at_full_speed([guide, Wire { ..next_wire, strength }], config)
+  rig.driver.select(7000)
+  expect rig.run(600).all(command => command.status is :locked)
+}
+
 test "a new wire that fades after its first lock stays locked" {
   var rig = Rig.at_full_speed([guide, next_wire], knows_strength)
   rig.driver.select(7000)
