@@ -191,6 +191,37 @@ spec fn verdict_on(survey: Survey, is_changing_wire: Bool, settings: Config) -> 
   if has_signal(survey) { :bridging } else { :coasting }
 }
 
+// Each bar's strengths, added up over the blocks since a change of wire in which the bars agreed.
+spec data Sums { blocks: Int, front: F64, rear: F64 }
+
+spec fn new_sums() -> Sums? { Sums { blocks: 0, front: 0.0, rear: 0.0 } }
+
+spec fn sums_after(sums: Sums?, survey: Survey) -> Sums? {
+  so_far = sums else return none
+  (:wire(front), :wire(rear)) = (survey.front, survey.rear) else return sums
+  if not bars_agree(survey) { return sums }
+  Sums {
+    blocks: so_far.blocks + 1,
+    front: so_far.front + front.strength,
+    rear: so_far.rear + rear.strength,
+  }
+}
+
+// The sums are dropped once they have `blocks_to_lock` blocks, or the truck is stopped.
+spec fn still_open(sums: Sums?, status: Status, rules: LockRules) -> Sums? {
+  so_far = sums else return none
+  if so_far.blocks < rules.blocks_to_lock and is_under_way(status) { sums } else { none }
+}
+
+// They have all their blocks, and either bar's average is more than a tenth from a known strength.
+spec fn is_wrong_wire(sums: Sums?, settings: Config) -> Bool {
+  (some(all), some(strength)) = (sums, settings.wire_strength) else return false
+  (blocks, known) = (F64(settings.lock.blocks_to_lock), F64(strength))
+  all.blocks == settings.lock.blocks_to_lock
+    and not (10.0 * (all.front / blocks - known).abs() <= known
+      and 10.0 * (all.rear / blocks - known).abs() <= known)
+}
+
 spec fn tally_after(tally: Int, verdict: Status) -> Int {
   if verdict is :coasting { tally + 1 } else if tally > 0 { tally - 1 } else { 0 }
 }
@@ -671,6 +702,38 @@ pub fn never_trusts_an_unheard_wire(
     }
 
     spec is_safe = is_safe and (has_agreed or driver.status() is not :locked | :bridging)
+  }
+
+  proof_only(is_safe)
+}
+
+// Once a new wire's first `blocks_to_lock` agreeing blocks have averaged more than 10% from a known
+// strength, no command lets the truck move until the caller resumes it.
+pub fn never_follows_a_wrong_wire(
+  frequency: Frequency,
+  settings: Config,
+  calls: [Call],
+) -> ProofOnly<Bool> {
+  claim result
+
+  var driver = Driver(frequency, settings)
+  spec var is_safe = true
+  spec var sums: Sums? = none
+  spec var must_stand = false
+  for call in calls {
+    invariant is_safe and driver.config == settings
+    invariant if must_stand { driver.status() is :stopped(_) }
+
+    spec was_under_way = is_under_way(driver.status())
+    spec tuned_to = driver.frequency()
+    answer = perform(edit driver, call)
+    spec sums = if was_under_way and driver.frequency() != tuned_to { new_sums() } else { sums }
+    spec must_stand = must_stand and call is not :resume
+    command = answer else continue
+    spec sums = sums_after(sums, command.survey)
+    spec must_stand = must_stand or is_wrong_wire(sums, settings)
+    spec is_safe = is_safe and (if must_stand { command.speed_limit == 0 })
+    spec sums = still_open(sums, command.status, settings.lock)
   }
 
   proof_only(is_safe)

@@ -249,3 +249,18 @@ test "a new wire locks if it's within 10% of the known strength, and not otherwi
     if (percent - 100).abs() != 10 { expect has_locked == ((percent - 100).abs() < 10) }
   }
 }
+
+// This goes by the real strength too, which the loud truck can misread by 5% in one block.
+test "whatever the noise, a new wire that's 13% out or more isn't followed for ten blocks" (
+  seed: u32,
+  further: u8,
+) {
+  for error in [260.0, 260.0 + F64(further)] {
+    for strength in [2000.0 - error, 2000.0 + error] {
+      var rig = Rig([guide, Wire { ..next_wire, strength }], config: knows_strength, seed: seed)
+      expect rig.run(10 + seed % 10).last()?.status == :locked
+      rig.driver.select(7000)
+      expect rig.run(10)[9].speed_limit == 0
+    }
+  }
+}
