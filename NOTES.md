@@ -7,6 +7,10 @@
   and none of up to 10 m was found to reach 35. The strength hovers at about 25% low, so some block
   in each meter is locked. The driver follows the 25% as you gave it, and README.md warns of these
   strips.
+- **May selecting put off a stop for `wrong_strength`?** Selecting never puts off a stop, but it
+  also starts the averages again. I took the first to be about lost blocks, the tally and distance.
+  So a caller who selects another frequency every nine blocks is never stopped for a wire's
+  strength, though each of those wires still needs a block within 10% for its lock.
 
 ## Rules that must always hold
 1. The truck reports lock only when its front and rear coils agree on the wire that I selected.
@@ -31,6 +35,8 @@
 10. If I give it, no block is locked in which either bar reads more than 25% from it.
 11. A truck under way that keeps losing more blocks than it keeps is stopped, whatever I select
     meanwhile.
+12. If I give the wire's strength, a new wire whose first ten agreeing blocks average more than 10%
+    from it is never followed past them.
 
 ## Other rules
 - The bars agree when each places the wire where the truck's motion predicts (within 15 mm), their
@@ -67,3 +73,5 @@
   they hear, but a field that doesn't give that lock never moves the estimate.
 - Going back to the old frequency is a change of wire like any other, even with no block between,
   so that wire has to meet any known strength again.
+- Only a selection under way starts the averages, and any stop drops them. A search or an entry has
+  none, since it needs each of its ten blocks to be within 10%.

@@ -47,7 +47,7 @@ A `Command` also has the truck's offset and heading, what each end of the truck 
 | `locked` | The ends agreed in this block, within 25% of any known strength. | 500 to 2,500 mm/s, by the offset | The driver |
 | `bridging` | Both hear the wire, but steel or a jolt keeps them from agreeing, or they're further from that strength. | 500 mm/s | The driver |
 | `coasting` | The signal has been lost for fewer than 10 blocks since a lock, or a newly selected wire hasn't locked yet. | 500 mm/s | The driver |
-| `stopped` | 10 blocks in a row were lost or the tally reached 30 (`signal_lost`), the truck went over 1 m past its last lock (`unlocked_too_far`), or an entry went over 10 m (`entry_too_far`). | 0 | Nobody |
+| `stopped` | 10 blocks in a row were lost or the tally reached 30 (`signal_lost`), the truck went over 1 m past its last lock (`unlocked_too_far`), an entry went over 10 m (`entry_too_far`), or a new wire didn't have the known strength (`wrong_strength`). | 0 | Nobody |
 
 Where the driver doesn't steer, the command's steering is 0. It's also 0 in a bridging block if the
 leading bar doesn't place the wire and the wheels report more than three times creep speed. The
@@ -113,7 +113,12 @@ With the default settings:
   speed. Nothing is bridged, and the old wire doesn't count.
 - **The stop** comes on the tenth lost block in a row, or 1 m past the last lock. So from a locked
   or bridging truck, the new wire gets ten blocks. **If the truck was already coasting, the blocks
-  that it had lost still count,** so selecting never puts off a stop.
+  that it had lost still count,** and so does the tally. Selecting never puts off those stops.
+- **A known strength is checked again,** by each bar's average over the first ten blocks since the
+  selection in which the bars agree, locked or not (`blocks_to_lock`). If either is more than 10%
+  out, the last of those blocks stops the truck for `wrong_strength`, unless it stops it for another
+  reason. Selecting another frequency starts the averages again. **Until then, a wrong wire may be
+  locked on.**
 
 It has this limit: **both wires have to lie together under the whole truck** when you select, or it
 stops and you have to `resume`. Steel that would only be bridged can stop it there too.
@@ -230,7 +235,8 @@ by what the bars and the wheels report,** which may not be true of the floor.
   and the distance since the last lock. The new lock comes in the first block in which the bars
   agree, and report a strength within 10% of any known one. Each block before it is lost, and unless
   it stops the truck, it's coasting and only the wheels move the estimate. Selecting again never
-  puts off the stop.
+  puts off a stop for lost blocks or distance. The stop for `wrong_strength` comes on exactly the
+  block that "Changing wires" gives.
 - **Entries.** The takeover, the lock and both stops come on exactly the blocks that "Driving in at
   an angle" gives. So a takeover needs the leading bar to report a strength within 10% of any known
   one. While aligning, that bar never reports the wire more than 15 mm from where the driver expects

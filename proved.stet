@@ -2,6 +2,7 @@
 // its proofs.
 import ./signal/history { has_stale_coil }
 import ./signal/samples { BarSamples }
+import ./signal/survey { reports_staleness }
 import ./wireguide {
   Block, Command, Config, Direction, Driver, Frequency, Geometry, LockRules, Motion, Sighting,
   Status, Survey,
@@ -172,15 +173,6 @@ spec fn micrometers(call: Call) -> Int {
   }
 }
 
-// A bar with a stale coil says so, unless it has a worse fault, and no other bar does.
-spec fn reports_staleness(sighting: Sighting, is_stale: Bool) -> Bool {
-  if is_stale {
-    sighting is :unheard(:stale | :clipped | :bad_coil)
-  } else {
-    sighting is not :unheard(:stale)
-  }
-}
-
 // What a block makes the status of a truck that's under way, unless it stops it.
 spec fn verdict_on(survey: Survey, is_changing_wire: Bool, settings: Config) -> Status {
   if is_changing_wire {
@@ -193,6 +185,11 @@ spec fn verdict_on(survey: Survey, is_changing_wire: Bool, settings: Config) -> 
 
 // Each bar's strengths, added up over the blocks since a change of wire in which the bars agreed.
 spec data Sums { blocks: Int, front: F64, rear: F64 }
+
+spec fn sums_of(driver: Driver) -> Sums? {
+  (blocks, front, rear) = driver.trial_totals() else return none
+  Sums { blocks, front, rear }
+}
 
 spec fn new_sums() -> Sums? { Sums { blocks: 0, front: 0.0, rear: 0.0 } }
 
@@ -226,19 +223,73 @@ spec fn tally_after(tally: Int, verdict: Status) -> Int {
   if verdict is :coasting { tally + 1 } else if tally > 0 { tally - 1 } else { 0 }
 }
 
-// The verdict with the stops, given how many blocks in a row have now been lost, the tally, and how
-// many micrometers the truck has gone since its last lock.
+// The verdict with the stops, given how many blocks in a row have now been lost, the tally, how
+// many micrometers the truck has gone since its last lock, and any new wire's sums.
 spec fn status_under_way(
   verdict: Status,
   lost: Int,
   tally: Int,
   travel: Int,
-  rules: LockRules,
+  sums: Sums?,
+  settings: Config,
 ) -> Status {
+  rules = settings.lock
   if lost >= rules.allowed_lost_blocks { return :stopped(:signal_lost) }
   if tally >= 3 * rules.allowed_lost_blocks { return :stopped(:signal_lost) }
   if travel > 1000 * rules.max_unlocked_travel { return :stopped(:unlocked_too_far) }
-  verdict
+  if is_wrong_wire(sums, settings) { :stopped(:wrong_strength) } else { verdict }
+}
+
+// How a search counts a block. `locks_on_time` says what that comes to.
+spec fn counts_in_search(before: Driver, after: Driver, survey: Survey) -> Bool {
+  in_a_row = if counts_toward_lock(survey, before.config) { before.agreed_blocks() + 1 } else { 0 }
+  is_enough = in_a_row >= before.config.lock.blocks_to_lock
+  after.agreed_blocks() == in_a_row
+    and after.status() == if is_enough { :locked } else { :searching }
+}
+
+// How an entry does. `enters_on_time` builds on this.
+spec fn counts_in_entry(before: Driver, after: Driver, survey: Survey, motion: Motion) -> Bool {
+  counted = count_block(entry_of(before), before.status(), survey, motion, before.config)
+  after.status() == status_in_entry(before.status(), counted, before.config.lock)
+    and (if is_in_entry(after.status()) { entry_of(after) == counted })
+}
+
+// How a truck that's under way does. `stops_on_time` builds on this.
+spec fn counts_under_way(before: Driver, after: Driver, survey: Survey, motion: Motion) -> Bool {
+  verdict = verdict_on(survey, before.is_changing_wire(), before.config)
+  lost = if verdict is :coasting { before.lost_blocks() + 1 } else { 0 }
+  tally = tally_after(before.loss_tally(), verdict)
+  so_far = before.unlocked_micrometers()
+  travel = if verdict is :locked { 0 } else { so_far + 1000 * Int(motion.speed) / 100 }
+  sums = sums_after(sums_of(before), survey)
+  after.status() == status_under_way(verdict, lost, tally, travel, sums, before.config)
+    and after.lost_blocks() == lost
+    and after.loss_tally() == tally
+    and after.unlocked_micrometers() == travel
+    and identical(sums_of(after), still_open(sums, after.status(), before.config.lock))
+}
+
+// All that a block does to the driver's status and its counts.
+spec fn follows_rules(before: Driver, after: Driver, survey: Survey, motion: Motion) -> Bool {
+  status = before.status()
+  (if status is :searching { counts_in_search(before, after, survey) })
+    and (if is_in_entry(status) { counts_in_entry(before, after, survey, motion) })
+    and (if is_under_way(status) { counts_under_way(before, after, survey, motion) })
+    and (if status is :stopped(_) { after.status() == status })
+    and (if not is_under_way(status) { sums_of(after) is none })
+    and (if not is_under_way(status) and is_under_way(after.status()) { after.loss_tally() == 0 })
+    and after.is_changing_wire() == (before.is_changing_wire() and after.status() is :coasting)
+}
+
+// This is proved of the lock alone, which keeps the signal processing out of the search.
+proof fn lock_follows_rules(before: Driver, after: Driver, survey: Survey, motion: Motion) {
+  require after.has_taken_in(before, survey, motion)
+  claim follows_rules(before, after, survey, motion)
+
+  prove if before.status() is :searching { counts_in_search(before, after, survey) }
+  prove if is_in_entry(before.status()) { counts_in_entry(before, after, survey, motion) }
+  prove if is_under_way(before.status()) { counts_under_way(before, after, survey, motion) }
 }
 
 pub fn perform(edit driver: Driver, call: Call) -> Command? {
@@ -251,16 +302,19 @@ pub fn perform(edit driver: Driver, call: Call) -> Command? {
   claim driver.frequency()
     == if call is :select(chosen) { chosen } else { (old driver).frequency() }
 
-  // Lock is declared only when the bars agree, and is kept for as long as they do on one wire,
-  // near any known strength.
+  // Lock is declared only when the bars agree.
   claim if result is some(command) {
     command.status == driver.status()
       and (if command.status is :locked { bars_agree(command.survey) })
-      and (if is_under_way(before)
-          and not was_changing
-          and keeps_lock(command.survey, driver.config) {
-            command.status is :locked
-          })
+  }
+
+  // It's kept for as long as they do on one wire, near any known strength, unless that wire is new
+  // and its averages turn out wrong.
+  claim if result is some(command) and is_under_way(before) and not was_changing {
+    if keeps_lock(command.survey, driver.config) {
+      is_wrong = is_wrong_wire(sums_after(sums_of(old driver), command.survey), driver.config)
+      command.status == if is_wrong { :stopped(:wrong_strength) } else { :locked }
+    }
   }
 
   // A change of wire begins with a selection under way, and lasts until a lock or a stop.
@@ -355,25 +409,15 @@ pub fn perform(edit driver: Driver, call: Call) -> Command? {
       )
   }
 
-  // How a search counts its blocks. `locks_on_time` says what that comes to.
-  claim if before is :searching and result is some(command) {
-    counts = counts_toward_lock(command.survey, driver.config)
-    in_a_row = if counts { (old driver).agreed_blocks() + 1 } else { 0 }
-    driver.agreed_blocks() == in_a_row
-      and (command.status is :locked) == (in_a_row >= driver.config.lock.blocks_to_lock)
+  // The claims below about many calls build on this.
+  claim if result is some(command) {
+    motion_of(call) is some(motion) and follows_rules(old driver, driver, command.survey, motion)
   }
 
   claim if driver.status() is :searching and (result is none or before is not :searching) {
     is_same_search = before is :searching and driver.frequency() == (old driver).frequency()
     result is none
       and driver.agreed_blocks() == if is_same_search { (old driver).agreed_blocks() } else { 0 }
-  }
-
-  // How an entry counts its blocks. `enters_on_time` builds on this.
-  claim if is_in_entry(before) and result is some(command) and motion_of(call) is some(motion) {
-    counted = count_block(entry_of(old driver), before, command.survey, motion, driver.config)
-    command.status == status_in_entry(before, counted, driver.config.lock)
-      and (if is_in_entry(command.status) { entry_of(driver) == counted })
   }
 
   claim if is_in_entry(before) and result is none {
@@ -384,22 +428,15 @@ pub fn perform(edit driver: Driver, call: Call) -> Command? {
     }
   }
 
-  // How a moving truck counts its lost blocks and its travel. `stops_on_time` builds on this.
-  claim if is_under_way(before) and result is some(command) {
-    verdict = verdict_on(command.survey, was_changing, driver.config)
-    lost = if verdict is :coasting { (old driver).lost_blocks() + 1 } else { 0 }
-    so_far = (old driver).unlocked_micrometers()
-    travel = if verdict is :locked { 0 } else { so_far + micrometers(call) }
-    tally = tally_after((old driver).loss_tally(), verdict)
-    command.status == status_under_way(verdict, lost, tally, travel, driver.config.lock)
-      and driver.loss_tally() == tally
-      and driver.lost_blocks() == lost
-      and driver.unlocked_micrometers() == travel
-  }
-
   claim if not is_under_way(before) and is_under_way(driver.status()) { driver.loss_tally() == 0 }
 
-  // No other call halts it or starts its counts again.
+  // Only a change of wire under way starts the sums.
+  claim if not is_under_way(before) { sums_of(old driver) is none and sums_of(driver) is none }
+  claim if is_under_way(before) and result is none {
+    identical(sums_of(driver), if is_retuned { new_sums() } else { sums_of(old driver) })
+  }
+
+  // Only a block halts a moving truck, or changes its counts.
   claim if is_under_way(before) and result is none {
     driver.status() == (if is_retuned { :coasting } else { before })
       and driver.lost_blocks() == (old driver).lost_blocks()
@@ -408,8 +445,16 @@ pub fn perform(edit driver: Driver, call: Call) -> Command? {
   }
 
   match call {
-    :step(block, motion) => return driver.step(block, motion)
-    :step_without_samples(motion) => return driver.step_without_samples(motion)
+    :step(block, motion) => {
+      command = driver.step(block, motion)
+      proof lock_follows_rules(old driver, driver, command.survey, motion)
+      return command
+    }
+    :step_without_samples(motion) => {
+      command = driver.step_without_samples(motion)
+      proof lock_follows_rules(old driver, driver, command.survey, motion)
+      return command
+    }
     :approach => driver.approach()
     :resume => driver.resume()
     :select(frequency) => driver.select(frequency)
@@ -515,7 +560,8 @@ pub fn locks_on_time(frequency: Frequency, settings: Config, calls: [Call]) -> P
 // Once the truck is under way, it's stopped on exactly the block that makes `allowed_lost_blocks`
 // in a row without a signal, that brings its tally to three times that, or that takes it more than
 // `max_unlocked_travel` past its last lock. From a change of wire, every block is without one until
-// the bars agree at any known strength, and that block is locked.
+// the bars agree at any known strength, and that block is locked. Failing any other stop, it's
+// stopped by the block that shows a new wire to have the wrong strength.
 pub fn stops_on_time(frequency: Frequency, settings: Config, calls: [Call]) -> ProofOnly<Bool> {
   claim result
 
@@ -525,9 +571,10 @@ pub fn stops_on_time(frequency: Frequency, settings: Config, calls: [Call]) -> P
   spec var since_lock = 0
   spec var tally = 0
   spec var is_changing = false
+  spec var sums: Sums? = none
   for call in calls {
     invariant is_on_time and driver.config == settings
-    invariant is_changing == driver.is_changing_wire()
+    invariant is_changing == driver.is_changing_wire() and identical(sums, sums_of(driver))
     invariant if is_under_way(driver.status()) {
       lost_in_a_row == driver.lost_blocks()
         and tally == driver.loss_tally()
@@ -537,15 +584,19 @@ pub fn stops_on_time(frequency: Frequency, settings: Config, calls: [Call]) -> P
     spec before = driver.status()
     spec tuned_to = driver.frequency()
     answer = perform(edit driver, call)
-    spec is_changing = is_changing or is_under_way(before) and driver.frequency() != tuned_to
+    spec is_new_wire = is_under_way(before) and driver.frequency() != tuned_to
+    spec is_changing = is_changing or is_new_wire
+    spec sums = if is_new_wire { new_sums() } else { sums }
     command = answer else continue
     spec verdict = verdict_on(command.survey, is_changing, settings)
     spec lost_in_a_row = if verdict is :coasting { lost_in_a_row + 1 } else { 0 }
     spec since_lock = if verdict is :locked { 0 } else { since_lock + micrometers(call) }
     spec tally = if is_under_way(before) { tally_after(tally, verdict) } else { 0 }
-    spec expected = status_under_way(verdict, lost_in_a_row, tally, since_lock, settings.lock)
+    spec sums = sums_after(sums, command.survey)
+    spec expected = status_under_way(verdict, lost_in_a_row, tally, since_lock, sums, settings)
     spec is_on_time = is_on_time and (if is_under_way(before) { command.status == expected })
     spec is_changing = is_changing and expected is :coasting
+    spec sums = still_open(sums, expected, settings.lock)
   }
 
   proof_only(is_on_time)
@@ -722,6 +773,7 @@ pub fn never_follows_a_wrong_wire(
   spec var must_stand = false
   for call in calls {
     invariant is_safe and driver.config == settings
+    invariant identical(sums, sums_of(driver))
     invariant if must_stand { driver.status() is :stopped(_) }
 
     spec was_under_way = is_under_way(driver.status())

@@ -12,11 +12,11 @@ must not panic
 import ./config
 import ./guidance/alignment { Alignment }
 import ./guidance/control
-import ./guidance/lock { Evidence, Lead, Lock }
+import ./guidance/lock { Evidence, Lock }
 import ./guidance/motion
 import ./guidance/tracker { Track }
 import ./signal/detector { Detector, has_clipped_sample }
-import ./signal/history { History }
+import ./signal/history { History, has_stale_coil }
 import ./signal/receiver { Receiver, Reception }
 import ./signal/samples
 import ./signal/survey
@@ -112,10 +112,21 @@ pub spec fn Driver.fit_direction(self) -> Direction { @lock.fit_direction }
 
 pub spec fn Driver.is_changing_wire(self) -> Bool { @lock.is_changing_wire }
 
+pub spec fn Driver.trial_totals(self) -> (Int, F64, F64)? {
+  trial = @lock.trial else return none
+  (Int(trial.blocks), trial.front_total, trial.rear_total)
+}
+
 pub spec fn Driver.unlocked_micrometers(self) -> Int {
   claim if @status().is_following() { result <= 1000 * @config.lock.max_unlocked_travel }
 
   @lock.unlocked_micrometers
+}
+
+// The lock is what `before` had, moved on by a block with this survey and motion.
+pub spec fn Driver.has_taken_in(self, before: Driver, believed: Survey, moved: Motion) -> Bool {
+  opaque
+  identical(@lock, before.lock.after_block(believed, moved, before.config))
 }
 
 pub spec fn Driver.front_blocks(self) -> [samples.BarSamples] { @front_history.added }
@@ -126,6 +137,7 @@ pub spec fn Driver.rear_blocks(self) -> [samples.BarSamples] { @rear_history.add
 pub fn Driver.step(edit self, block: Block, moved: Motion) -> Command {
   claim never allocates
   claim terminates
+  claim @has_taken_in(old self, result.survey, moved)
 
   // The bars don't both report the wire unless each one's own samples in this block have the
   // selected frequency, and have it in the same phase.
@@ -154,7 +166,18 @@ pub fn Driver.step(edit self, block: Block, moved: Motion) -> Command {
     not any coil in block.rear { has_clipped_sample(coil) }
   }
 
-  // Nor does a bar report the wire anywhere but where the truck's motion predicts.
+  // So does a bar with a stale coil.
+  claim survey.reports_staleness(
+    result.survey.front,
+    @config.refuse_stale_samples and has_stale_coil(block.front, (old self).front_blocks()),
+  )
+
+  claim survey.reports_staleness(
+    result.survey.rear,
+    @config.refuse_stale_samples and has_stale_coil(block.rear, (old self).rear_blocks()),
+  )
+
+  // A bar doesn't report the wire anywhere but where the truck's motion predicts.
   claim if old @track is some(track) {
     predicted = track.predict(moved, @config.geometry)
     (if result.survey.front is :wire(_) { tracker.is_near(result.survey.front, predicted.front) })
@@ -191,6 +214,7 @@ fn would_hear(receiver: Receiver, frequency: Frequency, bar: samples.BarSamples)
 pub fn Driver.step_without_samples(edit self, moved: Motion) -> Command {
   claim never allocates
   claim terminates
+  claim @has_taken_in(old self, result.survey, moved)
 
   @guide(Survey { front: :unheard(:no_samples), rear: :unheard(:no_samples) }, moved)
 }
@@ -206,8 +230,9 @@ pub fn Driver.resume(edit self) {
 }
 
 // Changes to another wire. A truck that's under way keeps its estimate, and coasts until the bars
-// agree on that wire. A stopped driver stays stopped, and any other starts a search, which ends an
-// entry. Selecting the current frequency does nothing.
+// agree on that wire. It's stopped if their first `blocks_to_lock` agreements average more than 10%
+// from a known strength. A stopped driver stays stopped, and any other starts a search, which ends
+// an entry. Selecting the current frequency does nothing.
 pub fn Driver.select(edit self, frequency: Frequency) {
   claim @frequency() == frequency
 
@@ -230,6 +255,8 @@ pub fn Driver.select(edit self, frequency: Frequency) {
 }
 
 fn Driver.guide(edit self, sighted: Survey, moved: Motion) -> Command {
+  claim @has_taken_in(old self, result.survey, moved)
+
   // A fix may be refused, but a bar's fault is always passed on.
   claim tracker.is_kept_or_refused(sighted.front, result.survey.front)
   claim tracker.is_kept_or_refused(sighted.rear, result.survey.rear)
@@ -254,9 +281,7 @@ fn Driver.guide(edit self, sighted: Survey, moved: Motion) -> Command {
     @track = Track.start(believed)
   }
 
-  evidence = Evidence.of(believed)
-  is_fit_to_lock = @is_fit_to_lock(believed)
-  @lock.update(evidence, is_fit_to_lock, Lead.of(believed, moved, @config), moved.micrometers())
+  @lock = @lock.after_block(believed, moved, @config)
 
   // A new wire doesn't move the track before its lock, or a field that's refused could steer the
   // truck, and draw the track to within 15 mm of itself.
@@ -265,7 +290,7 @@ fn Driver.guide(edit self, sighted: Survey, moved: Motion) -> Command {
   }
 
   // Only the lock limits how long a track may go uncorrected, so without one it starts again.
-  if evidence is not :agreed and not @lock.status.is_following() { @track = none }
+  if Evidence.of(believed) is not :agreed and not @lock.status.is_following() { @track = none }
   @alignment = if @lock.status.is_entering() {
     // Until the takeover, a gap in the fixes starts it afresh, since they may have been of a rail.
     fallback = if @lock.status is :aligning { @alignment } else { none }
@@ -275,19 +300,6 @@ fn Driver.guide(edit self, sighted: Survey, moved: Motion) -> Command {
   }
 
   @command(believed, moved)
-}
-
-// What a lock needs besides the bars' agreement. It takes more to get one than to keep it.
-fn Driver.is_fit_to_lock(self, believed: Survey) -> Bool {
-  known = @config.wire_strength
-  if @lock.is_changing_wire {
-    // The track vouches for where the wire is, so it may be further out.
-    believed.matches_strength(known)
-  } else if @lock.status.is_following() {
-    believed.roughly_matches_strength(known)
-  } else {
-    believed.is_lined_up(@config.geometry) and believed.matches_strength(known)
-  }
 }
 
 fn Driver.command(self, believed: Survey, moved: Motion) -> Command {

@@ -1,7 +1,8 @@
 // Decides when the truck is locked on, and when it has to stop.
-import ../config { Config, LockRules }
+import ../config { Config, LockRules, Strength }
 import ../signal/survey { Survey }
 import ./motion { Direction, Motion }
+import ./trial { Trial }
 
 // What a block says about the selected wire.
 pub type Evidence =
@@ -73,7 +74,11 @@ pub type Lock {
   pub readonly fit_blocks: u32 = 0,             // In a row and in one direction, while approaching.
   pub readonly fit_direction: Direction = :forward,
   pub readonly is_changing_wire: Bool = false,  // Under way, and not yet locked on the new wire.
+  pub readonly trial: Trial? = none,            // From a change of wire, until it's been judged.
 }
+  claim if @trial is some(trial) {
+    @status.is_following() and trial.blocks < @rules.blocks_to_lock
+  }
   claim if @is_changing_wire { @status is :coasting }
   claim if @status is :searching or @status.is_entering() { @agreed_blocks < @rules.blocks_to_lock }
   claim if @status is :approaching { @fit_blocks < @rules.blocks_to_lock }
@@ -97,19 +102,40 @@ pub fn Lock.change_wire(edit self) {
     :locked | :bridging | :coasting => {
       @status = :coasting
       @is_changing_wire = true
+      @trial = Trial {}
     }
+  }
+}
+
+// What a block with this survey and motion makes of the lock.
+pub fn Lock.after_block(self, survey: Survey, moved: Motion, config: Config) -> Lock {
+  claim never panics
+  claim terminates
+
+  var next = copy self
+  evidence = Evidence.of(survey)
+  lead = Lead.of(survey, moved, config)
+  next.update(evidence, @is_fit_to_lock(survey, config), lead, moved.micrometers())
+  if evidence is :agreed { next.judge_new_wire(survey, config.wire_strength) }
+  next
+}
+
+// What a lock needs besides the bars' agreement. It takes more to get one than to keep it.
+fn Lock.is_fit_to_lock(self, survey: Survey, config: Config) -> Bool {
+  known = config.wire_strength
+  if @is_changing_wire {
+    // The track vouches for where the wire is, so it may be further out.
+    survey.matches_strength(known)
+  } else if @status.is_following() {
+    survey.roughly_matches_strength(known)
+  } else {
+    survey.is_lined_up(config.geometry) and survey.matches_strength(known)
   }
 }
 
 // Takes in one block, during which the truck traveled so many micrometers. If the bars agree but it
 // isn't fit to lock, it doesn't count toward a wire's first lock, and after that it's bridged.
-pub fn Lock.update(
-  edit self,
-  evidence: Evidence,
-  is_fit_to_lock: Bool,
-  lead: Lead,
-  micrometers: u32,
-) {
+fn Lock.update(edit self, evidence: Evidence, is_fit_to_lock: Bool, lead: Lead, micrometers: u32) {
   claim if @status is :locked { evidence is :agreed }
   claim if old @status is :stopped(_) { @status == old @status }
   claim if (old @status).is_following() and evidence is :agreed {
@@ -130,6 +156,24 @@ pub fn Lock.update(
       is_refused = evidence is :agreed and not is_fit_to_lock
       @follow(if is_refused { :partial } else { evidence }, micrometers)
     }
+  }
+}
+
+// Takes in the strengths of a block in which the bars agreed, and stops the truck if that ends a
+// new wire's trial and it has failed. Call this after `update`, whose stops come first.
+fn Lock.judge_new_wire(edit self, survey: Survey, known: Strength?) {
+  (some(so_far), :wire(front), :wire(rear)) = (@trial, survey.front, survey.rear) else return
+  trial = Trial {
+    blocks: so_far.blocks + 1,
+    front_total: so_far.front_total + front.strength,
+    rear_total: so_far.rear_total + rear.strength,
+  }
+
+  is_over = trial.blocks == @rules.blocks_to_lock
+  @trial = if is_over { none } else { trial }
+  if is_over and not trial.matches_strength(known) {
+    @status = :stopped(:wrong_strength)
+    @is_changing_wire = false
   }
 }
 
@@ -177,4 +221,5 @@ fn Lock.follow(edit self, evidence: Evidence, micrometers: u32) {
   }
 
   if @status is not :coasting { @is_changing_wire = false }
+  if @status is :stopped(_) { @trial = none }
 }

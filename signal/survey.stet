@@ -22,6 +22,15 @@ pub fn Sighting.is_faulty(self) -> Bool {
   self is :unheard(:no_samples | :clipped | :bad_coil | :stale)
 }
 
+// A bar with a stale coil says so, unless it has a worse fault, and no other bar does.
+pub spec fn reports_staleness(sighting: Sighting, is_stale: Bool) -> Bool {
+  if is_stale {
+    sighting is :unheard(:stale | :clipped | :bad_coil)
+  } else {
+    sighting is not :unheard(:stale)
+  }
+}
+
 pub data Survey { front: Sighting, rear: Sighting }
 
 pub fn Survey.leading(self, direction: Direction) -> Sighting {
@@ -53,8 +62,8 @@ pub fn Sighting.is_lined_up(self, geometry: Geometry) -> Bool {
 pub fn Sighting.matches_strength(self, known: Strength?) -> Bool {
   claim if result { @roughly_matches_strength(known) }
 
-  expected = F64(known else return true)
-  self is :wire(fix) and 10.0 * (fix.strength - expected).abs() <= expected
+  expected = known else return true
+  self is :wire(fix) and is_within_a_tenth(fix.strength, expected)
 }
 
 // The same, to within 25%. A long strip can move the field and keep its shape, but not its
@@ -62,6 +71,10 @@ pub fn Sighting.matches_strength(self, known: Strength?) -> Bool {
 fn Sighting.roughly_matches_strength(self, known: Strength?) -> Bool {
   expected = F64(known else return true)
   self is :wire(fix) and 4.0 * (fix.strength - expected).abs() <= expected
+}
+
+pub fn is_within_a_tenth(strength: F64, known: Strength) -> Bool {
+  10.0 * (strength - F64(known)).abs() <= F64(known)
 }
 
 // The cosine of the largest phase angle between the bars, which is 45 degrees.

@@ -1,6 +1,6 @@
 // Selecting another wire while the truck is under way.
-import wireguide { Command, Config, Direction, LockRules }
-import wireguide/simulator { Steel, Truck, Wire }
+import wireguide { Block, Command, Config, Direction, LockRules, Status }
+import wireguide/simulator { Steel, Truck, Wire, World }
 import ./rig { Rig, guide, knows_strength, worn_truck }
 
 const next_wire = Wire { frequency: 7000.0 }
@@ -263,4 +263,79 @@ test "whatever the noise, a new wire that's 13% out or more isn't followed for t
       expect rig.run(10)[9].speed_limit == 0
     }
   }
+}
+
+// Returns a quiet truck that knows the strength, and has just had 7000 Hz selected under way.
+fn just_changed(lock: LockRules = LockRules {}) -> Rig {
+  var rig = Rig([guide], Truck {}, Config { ..knows_strength, lock })
+  expect rig.run(lock.blocks_to_lock).last()?.status == :locked
+  rig.driver.select(7000)
+  rig
+}
+
+// Has each bar hear the selected wire at its own strength, for so many blocks.
+fn hear(edit rig: Rig, blocks: Int, front: F64, rear: F64) -> Status {
+  for _ in 0..blocks {
+    rig.world.wires = [Wire { frequency: F64(rig.driver.frequency()), strength: front }]
+    var behind: World = copy rig.world
+    behind.wires[0].strength = rear
+    _ = rig.step_with(Block { front: rig.world.sample().front, rear: behind.sample().rear })
+  }
+
+  rig.driver.status()
+}
+
+test "each bar has its own average, over `blocks_to_lock` blocks" {
+  blocks = each(2, 10, 25)
+  average = each(1790.0, 1810.0, 2190.0, 2210.0)
+  var rig = just_changed(LockRules { blocks_to_lock: u32(blocks) })
+  expect hear(edit rig, 1, 2000.0, 2000.0) is :locked
+  rest = (average * F64(blocks) - 2000.0) / F64(blocks - 1)
+  other = if rest < 2000.0 { 1900.0 } else { 2100.0 }
+  (front, rear) = each((rest, other), (other, rest))
+  expect hear(edit rig, blocks - 2, front, rear) is :locked
+  is_wrong = (average - 2000.0).abs() > 200.0
+  expect hear(edit rig, 1, front, rear)
+    == if is_wrong { :stopped(:wrong_strength) } else { :locked }
+}
+
+test "coasting and bridging blocks count toward the averages, but only if the bars agree" {
+  var rig = just_changed()
+  expect hear(edit rig, 2, 1400.0, 1400.0) is :coasting
+  expect hear(edit rig, 5, 2000.0, 2000.0) is :locked
+  expect hear(edit rig, 3, 2000.0, 4000.0) is :bridging
+  expect hear(edit rig, 3, 0.0, 0.0) is :coasting
+  expect hear(edit rig, 2, 1400.0, 1400.0) is :bridging
+  expect hear(edit rig, 1, 2000.0, 2000.0) is :stopped(:wrong_strength)
+}
+
+test "selecting another frequency starts the averages again, and the current one doesn't" {
+  var rig = just_changed()
+  expect hear(edit rig, 1, 2000.0, 2000.0) is :locked
+  expect hear(edit rig, 8, 1700.0, 1700.0) is :locked
+  var reselected = copy rig
+  reselected.driver.select(7000)
+  expect hear(edit reselected, 1, 2000.0, 2000.0) is :stopped(:wrong_strength)
+
+  rig.driver.select(6250)
+  expect hear(edit rig, 1, 2000.0, 2000.0) is :locked
+  expect hear(edit rig, 8, 2300.0, 2300.0) is :locked
+  expect hear(edit rig, 1, 2300.0, 2300.0) is :stopped(:wrong_strength)
+}
+
+test "a stop for distance comes before one for the wrong strength" {
+  (max_unlocked_travel, expected) =
+    each((0, Status.stopped(:unlocked_too_far)), (1000, Status.stopped(:wrong_strength)))
+  var rig =
+    just_changed(LockRules { blocks_to_lock: 1, max_unlocked_travel: u32(max_unlocked_travel) })
+  expect hear(edit rig, 1, 1700.0, 1700.0) == expected
+}
+
+test "a stop drops the averages" {
+  var rig = just_changed()
+  expect hear(edit rig, 9, 1400.0, 1400.0) is :coasting
+  expect hear(edit rig, 1, 0.0, 0.0) is :stopped(:signal_lost)
+  expect hear(edit rig, 1, 1400.0, 1400.0) is :stopped(:signal_lost)
+  rig.driver.resume()
+  expect hear(edit rig, 30, 2000.0, 2000.0) is :locked
 }
