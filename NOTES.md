@@ -18,7 +18,8 @@
 2. If the allowed number of blocks in a row are lost, the truck is told to stop, in an entry or a
    change of wire too. Selecting never puts off that stop, or the one for distance.
 3. The driver never takes over on, locks on or follows another frequency, however strong, unless I
-   select it. Sites have no other wire within 50 Hz of the selected one.
+   select it. Sites have no other wire within 50 Hz of the selected one, and none within 400 Hz of
+   the pilot tone.
 4. Before a lock, the truck is only allowed to move in an entry that I asked for, at creep speed at
    most, and no further than the distance that I set. After a stop, it stands until I resume it.
    A truck that's under way has had its lock, and carries on through a change of wire.

@@ -199,8 +199,10 @@ KB, most of which is its last eight blocks.
 
 **Sites must have no other wire within 50 Hz of the selected one.** A closer one can be locked on
 and followed. Wires that share an aisle should be at least 400 Hz apart. From 50 to 400 Hz away, a
-wire is interference: it stops the truck, or shifts the measured offset if it's faint. So is a tone
-within 400 Hz of the pilot.
+wire is interference: it stops the truck, or shifts the measured offset if it's faint.
+
+**Sites must have no wire within 400 Hz of the pilot tone.** It makes the coils' gains look wrong,
+and one right on it has pulled the truck 43 mm.
 
 **Choose a frequency that's 400 Hz from your motors' tones,** including the harmonics that sampling
 folds back. On or near one, the truck may never lock, or may keep dropping its lock. The simulator's
@@ -315,7 +317,6 @@ And at 6250 Hz:
 - An entry doesn't take over on a wire that's 30 Hz or more away. With `wire_strength` set, it
   crosses a long rail, and a steel strip doesn't take an aligning truck's leading bar 150 mm from
   the wire, though it often ends the entry in a stop.
-- A wire on the pilot tone's frequency pulls the truck less than 30 mm.
 - After a knock of up to 140 mm at either end, and until it locks again, the truck is steered at
   most 15 mm further off than it would have rolled.
 - The wheels alone carry the estimate for a meter to within 0.1 mm, if their sensors are exact.

@@ -94,7 +94,14 @@ test "of all the pairs of frequencies at every 250 Hz, only a wire's own hears i
 
 // It makes the coils' gains look wrong, which is why README.md says to keep clear of the pilot
 // tone.
-test "a wire on the pilot tone's frequency pulls the truck less than 30 mm" {
+test "a wire on the pilot tone's frequency can pull the truck 43 mm" {
+  stray = Wire { frequency: 21_000.0, y: 58.0, strength: 4780.0, phase: 2150.0 }
+  var rig = Rig([Wire { frequency: 6250.0 }, stray], Truck {})
+  expect rig.run(1500)[1499].status is :stopped(:signal_lost)
+  expect rig.worst_offset.round() == 43.0
+}
+
+test "one that's in phase with the pilot tone, or opposite, pulls it less than 30 mm" {
   stray = Wire {
     frequency: 21_000.0,
     y: each(40.0, 100.0, 250.0),
