@@ -98,6 +98,8 @@ That prints `aligning at 0.7 m` and `locked at 3.5 m`. With the default settings
 It has these limits:
 - **Come in at up to 300 mrad forward, or 200 mrad backward.** A steeper angle may end in a stop.
 - **Without a known strength, the driver may take over on a rail,** and then lock on it.
+- **Steel can let an entry lock 73 mm from the wire,** while the bars report 50 mm or less, even
+  with a known strength.
 - A rail or a return wire under the trailing bar can put the bars out of phase, so that neither
   places the wire. That prevents a takeover, or stops a truck that's aligning.
 
@@ -112,16 +114,23 @@ With the default settings:
 - **Until then,** every block is lost and coasting, and the truck steers by its wheels at creep
   speed. Nothing is bridged, and the old wire doesn't count.
 - **The stop** comes on the tenth lost block in a row, or 1 m past the last lock. So from a locked
-  or bridging truck, the new wire gets ten blocks. **If the truck was already coasting, the blocks
-  that it had lost still count,** and so does the tally. Selecting never puts off those stops.
+  or bridging truck, the new wire gets ten blocks, unless the tally reaches 30 first. **If the truck
+  was already coasting, the blocks that it had lost still count,** so selecting never puts off those
+  stops.
 - **A known strength is checked again,** by each bar's average over the first ten blocks since the
   selection in which the bars agree, locked or not (`blocks_to_lock`). If either is more than 10%
   out, the last of those blocks stops the truck for `wrong_strength`, unless it stops it for another
   reason. Selecting another frequency starts the averages again. **Until then, a wrong wire may be
   locked on.**
 
-It has this limit: **both wires have to lie together under the whole truck** when you select, or it
-stops and you have to `resume`. Steel that would only be bridged can stop it there too.
+It has these limits:
+- **Both wires have to lie together under the whole truck** when you select, or it stops and you
+  have to `resume`.
+- Selecting while coasting leaves the new wire fewer than ten blocks. After nine lost ones, it gets
+  one.
+- Selecting over a floor plate can stop the truck, though the plate would otherwise be bridged.
+- **Without a known strength, the truck may lock on a long rail under it,** and follow that, if the
+  new wire is off to one side.
 
 A driver that's searching or in an entry starts a new search, and one that's stopped stays stopped.
 Selecting the current frequency does nothing.
@@ -173,7 +182,8 @@ in each meter is locked.
 A coil is stale if all of its samples equal that coil's in any of the eight blocks that you handed
 in before, stale ones included. Its bar then reports `unheard(stale)`, and the block is lost like
 any other. Blocks that never arrived don't count among the eight, and neither they, `select` nor
-`resume` make the driver forget. **A cycle of more than eight blocks isn't noticed.**
+`resume` make the driver forget. **A cycle of more than eight blocks isn't noticed.** On one of
+nine, a truck stayed locked at full speed, and was 37 mm off after 15 m.
 
 Samples that are computed and have no noise can repeat by themselves. For those, set
 `refuse_stale_samples: false` in the `Config`. The simulator's truck has half a count of noise by
@@ -233,12 +243,12 @@ by what the bars and the wheels report,** which may not be true of the floor.
   every block in which the bars agree within 25% of any known strength is locked, except in a change
   of wire.
 - **A known strength.** No block is locked in which either bar reports more than 25% from it.
-- **Changes of wire.** Selecting another wire under way keeps the estimate, the count of lost blocks
-  and the distance since the last lock. The new lock comes in the first block in which the bars
-  agree, and report a strength within 10% of any known one. Each block before it is lost, and unless
-  it stops the truck, it's coasting and only the wheels move the estimate. Selecting again never
-  puts off a stop for lost blocks or distance. The stop for `wrong_strength` comes on exactly the
-  block that "Changing wires" gives.
+- **Changes of wire.** Selecting another wire under way keeps the estimate, the count of lost
+  blocks, the tally and the distance since the last lock. The new lock comes in the first block in
+  which the bars agree, and report a strength within 10% of any known one. Each block before it is
+  lost, and unless it stops the truck, it's coasting and only the wheels move the estimate.
+  Selecting again never puts off a stop for lost blocks or distance. The stop for `wrong_strength`
+  comes on exactly the block that "Changing wires" gives, even if that would have been the lock.
 - **Entries.** The takeover, the lock and both stops come on exactly the blocks that "Driving in at
   an angle" gives. So a takeover needs the leading bar to report a strength within 10% of any known
   one. While aligning, that bar never reports the wire more than 15 mm from where the driver expects
@@ -263,10 +273,12 @@ by what the bars and the wheels report,** which may not be true of the floor.
 ### Where the proofs stop
 
 **It isn't proved that a bar's report is true.** Telling the selected wire from another, measuring
-its strength and seeing through steel are only tested, and REVIEWS.md has a case where each fails:
+its strength and seeing through steel are only tested, and each can fail:
 - A change of wire locks on one block's report. With a loud motor, that can be of a wire that's 15%
-  or more from the known strength, or of an old wire that's 30 Hz from the selected frequency.
-- A long steel strip can pull a truck 60 mm off the wire while it's locked.
+  or more from the known strength, until the averages stop the truck.
+- A wire within 50 Hz can be reported as the selected one. The tally only stops the truck if more
+  blocks are lost than kept.
+- Steel can pull a truck over 35 mm off the wire while it's locked (see "Steel").
 
 Nor is it proved that a good wire is ever reported, or that a lost one is reported lost, unless the
 samples are clipped, stale or missing. The formulas aren't proved right: those for the reference
@@ -303,15 +315,15 @@ And at 6250 Hz:
 - With `wire_strength` set, a quiet truck starts on a field that's really 9% from it, and not on one
   that's 11% or more. The loud one stands over two long rails, 250 and 300 mm from the wire.
 - The loud truck changes to a 7000 Hz wire in the same slot at full speed, in either direction, and
-  stays within 4 mm. An old wire up to 30 times as strong gives no lock, even if it's 30 Hz away.
-  With `wire_strength` set, a quiet truck locks on a new wire that's really 9% from it, and not on
-  one that's 11% or more.
-- A steel strip that the truck drives onto pulls it less than 30 mm off, whether it crosses or
-  stops, if the strip is at most 3 m long or more than 80 mm from the wire. Any other pulls it less
-  than 35 mm, which is the hard limit after a lock. One exception to the 30 mm is known: a fully
-  magnetized strip that's about 850 mm long and 46 mm from the wire reaches 30.02 mm, or 31.4 mm
-  with other noise. **At 7000 Hz, the worst long strips pull the loud truck 36.2 mm,** with or
-  without a change of wire, which is over the limit (see NOTES.md).
+  stays within 4 mm. Without motor noise, an old wire up to 30 times as strong gives no lock.
+- With `wire_strength` set, a quiet truck locks on a new wire that's really 9% from it, and not on
+  one that's 11% or more. The loud one keeps a new wire that's 8% from it, and is stopped within ten
+  blocks on one that's 13 to 25%. A quiet truck keeps its lock on a field that's really 24% from it,
+  and not on one that's 26% or more.
+- A wire that's 30 Hz away and four times as strong stops the loud truck within 100 blocks.
+- One steel strip of up to 10 m pulls the truck less than 35 mm, whether it crosses or stops. The
+  drawn strips pull it less than 30 mm if they're at most 3 m long or more than 80 mm from the wire,
+  though a search finds short ones that just pass that (see "Steel").
 - Driven straight at the wire at up to 300 mrad forward or 200 mrad backward, the loud truck locks
   within 4 m of the takeover, and its leading bar stays within 100 mm of the wire.
 - An entry doesn't take over on a wire that's 30 Hz or more away. With `wire_strength` set, it

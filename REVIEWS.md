@@ -1,5 +1,8 @@
 # Reviews
 
+Bugs 1 to 6 have each been given a rule since. README.md has the limits that are left, and the known
+gaps.
+
 ## 2027-01-08, of 103daf0
 
 I drove the simulator from a caller of my own. I tried changes of wire across the whole range of
