@@ -633,6 +633,7 @@ pub fn never_keeps_losing(edit driver: Driver, calls: [Call]) -> ProofOnly<Bool>
   spec var is_safe = true
   spec var lost_less_kept = 0
   for call in calls {
+    // No command so far has broken the rule, and the driver's tally isn't too low.
     invariant is_safe and 3 * driver.config.lock.allowed_lost_blocks == limit
     invariant if is_under_way(driver.status()) { lost_less_kept <= driver.loss_tally() }
 
@@ -772,6 +773,7 @@ pub fn never_follows_a_wrong_wire(
   spec var sums: Sums? = none
   spec var must_stand = false
   for call in calls {
+    // No command so far has broken the rule, and the driver's sums are the true ones.
     invariant is_safe and driver.config == settings
     invariant identical(sums, sums_of(driver))
     invariant if must_stand { driver.status() is :stopped(_) }

@@ -50,11 +50,6 @@ pub type Lead =
   | fit(Direction)  // It counts.
 
 pub fn Lead.of(survey: Survey, moved: Motion, config: Config) -> Lead {
-  claim if result is :fit(_) and config.wire_strength is some(known) {
-    survey.leading(moved.direction) is :wire(fix)
-      and 10.0 * (fix.strength - F64(known)).abs() <= F64(known)
-  }
-
   if survey.front.is_faulty() or survey.rear.is_faulty() { return :faulty }
   leading = survey.leading(moved.direction)
   if leading is not :wire(_) { return :unplaced }

@@ -66,8 +66,8 @@ pub fn Sighting.matches_strength(self, known: Strength?) -> Bool {
   self is :wire(fix) and is_within_a_tenth(fix.strength, expected)
 }
 
-// The same, to within 25%. A long strip can move the field and keep its shape, but not its
-// strength.
+// The same, to within 25%. A long strip that moves the field and keeps its shape usually changes
+// its strength.
 fn Sighting.roughly_matches_strength(self, known: Strength?) -> Bool {
   expected = F64(known else return true)
   self is :wire(fix) and 4.0 * (fix.strength - expected).abs() <= expected
