@@ -160,12 +160,13 @@ truck follows it. A pull is the furthest that either bar gets from the wire, unt
 passed or come to rest. **The limit is 35 mm, after a lock and for one strip at a time. For a
 strip over 3 m long, it also needs `wire_strength`.** These are the worst pulls that were found for
 a truck with unequal coils and a loud motor, each by searching over thousands of runs at 6250 Hz.
-The first two rows were searched at 7000 and 14,000 Hz too. There may be worse.
+The first two rows were also searched at 7000 and 14,000 Hz, and with other noise. There may be
+worse.
 
 | Steel | With `wire_strength` | Without it |
 |-|-|-|
-| One strip, up to 3 m long | 30 mm | 30 mm |
-| One strip, 3 to 10 m long | 31 mm | 32 mm |
+| One strip, up to 3 m long | 31 mm | 31 mm |
+| One strip, 3 to 10 m long | 31 mm | 33 mm |
 | One strip, 10 to 60 m long | **50 mm** | **66 mm** |
 | Two that overlap, each up to 3 m long | **115 mm** | **115 mm** |
 

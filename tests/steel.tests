@@ -82,6 +82,13 @@ test "the worst short strip that's known pulls the truck less than 30.1 mm" {
   expect rig.worst_offset < 30.1
 }
 
+test "with other noise, the worst pulls it less than 31 mm" {
+  var rig = Rig([guide], config: each(Config {}, knows_strength), seed: 100)
+  strip = Steel { x: 5707.0, y: 44.0, length: 1171.0, eddy_share: 0.19, magnetic_share: 1.0 }
+  expect drive_over(edit rig, [strip]).last() == :stopped(:unlocked_too_far)
+  expect rig.worst_offset < 31.0
+}
+
 test "two mild strips that overlap pull the truck less than 45 mm" {
   var rig = Rig([guide])
   left = Steel { x: 7000.0, y: 100.0, length: 1700.0, magnetic_share: 0.3 }
