@@ -201,7 +201,12 @@ pub fn Driver.step(edit self, block: Block, moved: Motion) -> Command {
   is_rear_stale = @config.refuse_stale_samples and @rear_history.add(block.rear)
   front = @front.receive(@detector.measure_bar(block.front), is_front_stale)
   rear = @rear.receive(@detector.measure_bar(block.rear), is_rear_stale)
-  @guide(survey.find_wire(front, rear, @config.geometry), moved)
+  sighted = survey.find_wire(front, rear, @config.geometry)
+
+  // Settling these here keeps `guide` out of the search.
+  prove survey.reports_staleness(sighted.front, is_front_stale)
+  prove survey.reports_staleness(sighted.rear, is_rear_stale)
+  @guide(sighted, moved)
 }
 
 // What a receiver would make of a bar's samples, if it were freshly tuned. Only claims use it.
