@@ -120,8 +120,8 @@ With the default settings:
 - **A known strength is checked again,** by each bar's average over the first ten blocks since the
   selection in which the bars agree, locked or not (`blocks_to_lock`). If either is more than 10%
   out, the last of those blocks stops the truck for `wrong_strength`, unless it stops it for another
-  reason. Selecting another frequency starts the averages again. **Until then, a wrong wire may be
-  locked on.**
+  reason. **Until then, a wrong wire may be locked on.** Selecting another frequency starts the
+  averages again, so **selecting may put off this stop.**
 
 It has these limits:
 - **Both wires have to lie together under the whole truck** when you select, or it stops and you
@@ -173,10 +173,11 @@ worse.
 **Keep strips from overlapping along the aisle.** Two that are each harmless can take the truck into
 the racks.
 
-**One kind of strip breaks the limit even with `wire_strength`** (see NOTES.md). It's over 10 m long
-and about 50 mm from the wire, and has eddy currents almost as strong as the wire's own current.
-While its magnetization moves the field, they hold the strength near enough to 25% that some block
-in each meter is locked.
+**The limit doesn't cover one kind of strip, even with `wire_strength`.** It's over 10 m long and
+about 50 mm from the wire, and has eddy currents almost as strong as the wire's own current. While
+its magnetization moves the field, they hold the strength near enough to 25% that some block in each
+meter is locked. One of 20 m pulls the truck 44 mm, and one of 55 m pulls it 50 mm and never stops
+it.
 
 ### Frozen samples
 
