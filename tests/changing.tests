@@ -76,6 +76,40 @@ test "the tenth block stops a truck whose new wire is 15% from the known strengt
   expect command.status is :stopped(:wrong_strength) and command.speed_limit == 0
 }
 
+test "after a stop for the wrong strength, a search refuses that wire and finds the old one" {
+  var rig = Rig.at_full_speed([guide, Wire { ..next_wire, strength: 1700.0 }], knows_strength)
+  rig.driver.select(7000)
+  expect rig.run(10)[9].status is :stopped(:wrong_strength)
+  _ = rig.run(190)
+  rig.driver.resume()
+  expect rig.run(300).all(command => command.status is :searching)
+  rig.driver.select(6250)
+  expect rig.run(9).all(command => command.status is :searching)
+  expect rig.step().status is :locked
+}
+
+// Returns a rig that has just had a wire selected at full speed. That wire is 300 mm to the left,
+// and a long rail is under the truck.
+fn change_over_rail(config: Config) -> Rig {
+  var rig = Rig.at_full_speed([guide], config)
+  rig.world.wires.push(Wire { ..next_wire, y: 300.0 })
+  rig.world.steel.push(Steel { x: 0.0, y: 0.0, length: 600_000.0, eddy_share: 0.8 })
+  rig.driver.select(7000)
+  rig
+}
+
+test "a change of wire only locks on a rail under the truck if the strength isn't known" {
+  var unknowing = change_over_rail(Config {}), knowing = change_over_rail(knows_strength)
+  for command in unknowing.run(10) {
+    expect command.status is :locked
+    for bar in [command.survey.front, command.survey.rear] {
+      expect bar is :wire(fix) and fix.offset.abs() < 15.0
+    }
+  }
+
+  expect stops_on_tenth(edit knowing)
+}
+
 test "a new wire that's 8% from it stays locked, as does a weaker one if none is known" {
   (config, strength) = each((knows_strength, 1840.0), (knows_strength, 2160.0), (Config {}, 1700.0))
   var rig = Rig.at_full_speed([guide, Wire { ..next_wire, strength }], config)
@@ -321,6 +355,18 @@ test "selecting another frequency starts the averages again, and the current one
   expect hear(edit rig, 1, 2000.0, 2000.0) is :locked
   expect hear(edit rig, 8, 2300.0, 2300.0) is :locked
   expect hear(edit rig, 1, 2300.0, 2300.0) is :stopped(:wrong_strength)
+}
+
+test "selecting every nine blocks puts off a stop for the wrong strength" {
+  var rig = Rig([guide], Truck {}, knows_strength)
+  expect rig.run(10)[9].status is :locked
+  for _ in 0..20 {
+    rig.driver.select(if rig.driver.frequency() == 6250 { 7000 } else { 6250 })
+    expect hear(edit rig, 1, 2000.0, 2000.0) is :locked
+    for _ in 0..8 { expect hear(edit rig, 1, 1700.0, 1700.0) is :locked }
+  }
+
+  expect hear(edit rig, 1, 1700.0, 1700.0) is :stopped(:wrong_strength)
 }
 
 test "a stop for distance comes before one for the wrong strength" {

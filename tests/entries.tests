@@ -1,7 +1,7 @@
 // Whole entries, from many starts and in bad aisles. These go by where the truck really is.
 import wireguide { Config, Direction, Driver }
 import wireguide/simulator { Steel, Wire }
-import ./rig { Rig, guide }
+import ./rig { Rig, guide, knows_strength }
 
 data AnyEntry {
   direction: Direction,
@@ -86,6 +86,20 @@ test "if the wire's strength is known, steel doesn't steer an aligning truck out
   while rig.driver.status() is :aligning {
     expect rig.leading_y().abs() < 150.0
     _ = rig.step()
+  }
+}
+
+// This is the limit that README.md warns of.
+test "steel can let an entry lock 73 mm from the wire, while the bars report 50 mm or less" {
+  var rig = Rig.at_angle([guide], 230.0, 60.0, config: knows_strength)
+  strip = Steel { x: 4000.0, y: 33.0, length: 6300.0, eddy_share: 0.95, magnetic_share: -0.65 }
+  rig.world.steel.push(strip)
+  rig.driver.approach()
+  var command = rig.step()
+  while command.status is :approaching | :aligning { command = rig.step() }
+  expect command.status is :locked and 72.0 <= rig.offset() <= 74.0
+  for bar in [command.survey.front, command.survey.rear] {
+    expect bar is :wire(fix) and fix.offset.abs() <= 50.0
   }
 }
 

@@ -3,7 +3,7 @@ import math { tau }
 import wireguide { Config, Direction, Frequency, Geometry, Sighting }
 import wireguide/simulator { Truck, Wire, World }
 import ../signal/detector { Detector }
-import ./rig { Rig, guide, worn_truck }
+import ./rig { Rig, guide, knows_strength, worn_truck }
 
 // The worn truck's loudest tones: its switching frequency, and harmonics that sampling folds back.
 table Tone | frequency: Frequency | counts: F64 {
@@ -44,6 +44,15 @@ test "a motor alone is never taken for a wire" {
   var rig =
     Rig([], Truck { ..worn_truck, motor_whine: each(300.0, 3000.0, 15_000.0) }, selected: selected)
   expect rig.run(50).all(command => command.status is :searching and command.pose is none)
+}
+
+test "at 2600 Hz, the motor only prevents a lock if the wire's strength is known" {
+  wire = Wire { frequency: 2600.0 }
+  var unknowing = Rig([wire], selected: 2600)
+  expect unknowing.run(10)[9].status is :locked
+
+  var knowing = Rig([wire], config: knows_strength, selected: 2600)
+  expect knowing.run(800).all(command => command.status is :searching)
 }
 
 test "a motor that's in step with the wire doesn't fool a truck that starts near it" {

@@ -1,5 +1,5 @@
 // A long rail's eddy currents make it a second, weaker wire of the selected frequency.
-import wireguide { Block, Command, Config }
+import wireguide { Block, Command, Config, Motion }
 import wireguide/simulator { Steel, Truck, Wire, World }
 import ./rig { Rig, guide, knows_strength, stops_on_last, worn_truck }
 
@@ -89,6 +89,22 @@ test "a wire that fades by 35% from the known strength is bridged for a meter" {
     status = rig.step().status
     expect status == if micrometers <= 1_000_000 { :bridging } else { :stopped(:unlocked_too_far) }
   }
+}
+
+test "a fast truck still steers for a wire that has faded by 35%, or through a missing block" {
+  var rig = Rig([guide], Truck { y: 30.0 }, knows_strength)
+  for _ in 0..10 {
+    _ = rig.driver.step(rig.world.sample(), rig.world.truck.motion)
+  }
+
+  expect rig.driver.status() is :locked
+
+  fast = Motion { direction: :forward, speed: 2500, steering: 0 }
+  var deaf = copy rig.driver
+  rig.world.wires[0].strength = 1300.0
+  (faded, missing) = (rig.driver.step(rig.world.sample(), fast), deaf.step_without_samples(fast))
+  expect faded.status is :bridging and missing.status is :coasting
+  for command in [faded, missing] { expect command.speed_limit == 500 and command.steering < 0 }
 }
 
 test "the known strength applies to a newly selected wire too" {

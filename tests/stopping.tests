@@ -165,6 +165,16 @@ test "the 48th block stops a truck that only gets one in five, and does again af
   }
 }
 
+test "a change of wire doesn't put off the tally's stop on the 48th block" {
+  var rig = Rig.at_full_speed([guide, Wire { frequency: 7000.0 }])
+  var statuses = run_with_gaps(edit rig, 5, 20)
+  rig.driver.select(7000)
+  statuses += run_with_gaps(edit rig, 5, 28)
+  expect statuses[24] is :locked
+  expect statuses[..47].all(status => status is :coasting | :locked)
+  expect statuses[47] is :stopped(:signal_lost)
+}
+
 test "a truck that gets every other block keeps going" {
   var rig = Rig.at_full_speed([guide])
   expect run_with_gaps(edit rig, 2, 1000).all(status => status is :coasting | :locked)
