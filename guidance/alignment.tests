@@ -1,7 +1,7 @@
 import ../simulator { Truck }
 
 // What the leading bar would report, measured along the bar.
-fn leading_offset(truck: Truck) -> F64 {
+fn reported_offset(truck: Truck) -> F64 {
   (_, y) = truck.point(leading_bar(truck.motion.direction, truck.geometry))
   y / (truck.heading / 1000.0).cos()
 }
@@ -9,7 +9,7 @@ fn leading_offset(truck: Truck) -> F64 {
 fn drive_block(edit alignment: Alignment, edit truck: Truck, steering: Int) {
   truck.drive(truck.motion.direction, truck.motion.speed, steering)
   alignment.advance(truck.motion, truck.geometry)
-  alignment = alignment.corrected(leading_offset(truck), truck.motion.direction, truck.geometry)
+  alignment = alignment.corrected(reported_offset(truck), truck.motion.direction, truck.geometry)
 }
 
 test "one bar gives the heading within 100 mm, at any speed and however the truck is steered" {

@@ -1,16 +1,12 @@
 // The first part of an entry, in which the operator steers, and the ways that it ends.
 import wireguide { Command, Config, LockRules, Motion }
 import wireguide/simulator { Wire }
-import ./rig { Rig, guide }
+import ./rig { Rig, guide, stands }
 
 const creeping = Motion { direction: :forward, speed: 500, steering: 0 }
 
 fn approaches(command: Command) -> Bool {
   command.status is :approaching and command.speed_limit == 500 and command.steering == 0
-}
-
-fn stands(command: Command) -> Bool {
-  command.status is :searching and command.speed_limit == 0 and command.steering == 0
 }
 
 // Takes a block in which the wheels report this motion, though the truck stays where it is.

@@ -1,19 +1,9 @@
 // Selecting another wire while the truck is under way.
 import wireguide { Block, Command, Config, Direction, LockRules, Status }
 import wireguide/simulator { Steel, Truck, Wire, World }
-import ./rig { Rig, guide, knows_strength, worn_truck }
+import ./rig { Rig, coasts, guide, has_lost_signal, knows_strength, stops_on_tenth, worn_truck }
 
 const next_wire = Wire { frequency: 7000.0 }
-
-fn coasts(command: Command) -> Bool {
-  command.status is :coasting and command.speed_limit == 500 and command.pose is not none
-}
-
-fn is_stopped(command: Command) -> Bool {
-  command.status is :stopped(:signal_lost) and command.speed_limit == 0
-}
-
-fn stops_on_tenth(edit rig: Rig) -> Bool { rig.run(9).all(coasts) and is_stopped(rig.step()) }
 
 test "the truck carries on at full speed onto a wire in the same slot" {
   var rig = Rig.at_full_speed([guide, next_wire], direction: each(Direction.all))
@@ -28,7 +18,7 @@ test "without the new wire, the tenth block stops the truck, though the old one 
   var rig = Rig.at_full_speed([guide])
   rig.driver.select(7000)
   expect rig.driver.status() is :coasting
-  expect stops_on_tenth(edit rig)
+  expect stops_on_tenth(rig.run(10))
   rig.driver.resume()
   command = rig.step()
   expect command.status is :searching and command.speed_limit == 0
@@ -53,14 +43,14 @@ test "a new wire that's 8 mm aside locks at once, and the truck moves over" {
 test "a new wire that's 40 mm aside gives no lock" {
   var rig = Rig.at_full_speed([guide, Wire { ..next_wire, y: 40.0 }])
   rig.driver.select(7000)
-  expect stops_on_tenth(edit rig)
+  expect stops_on_tenth(rig.run(10))
 }
 
 test "a weak new wire only locks if the strength isn't known" {
   weak = Wire { ..next_wire, strength: 1500.0 }
   var knowing = Rig.at_full_speed([guide, weak], knows_strength)
   knowing.driver.select(7000)
-  expect stops_on_tenth(edit knowing)
+  expect stops_on_tenth(knowing.run(10))
 
   var unknowing = Rig.at_full_speed([guide, weak])
   unknowing.driver.select(7000)
@@ -107,7 +97,7 @@ test "a change of wire only locks on a rail under the truck if the strength isn'
     }
   }
 
-  expect stops_on_tenth(edit knowing)
+  expect stops_on_tenth(knowing.run(10))
 }
 
 test "a new wire that's 8% from it stays locked, as does a weaker one if none is known" {
@@ -143,9 +133,9 @@ test "a driver that's aligning searches for the new wire" {
 test "a driver that's stopped stays stopped" {
   var rig = Rig.at_full_speed([guide, next_wire])
   rig.world.wires = [next_wire]
-  expect stops_on_tenth(edit rig)
+  expect stops_on_tenth(rig.run(10))
   rig.driver.select(7000)
-  expect rig.run(100).all(is_stopped)
+  expect rig.run(100).all(has_lost_signal)
 }
 
 test "blocks that were lost before the selection still count toward the stop" {
@@ -159,7 +149,7 @@ test "blocks that were lost before the selection still count toward the stop" {
   var in_time = copy rig
   in_time.world.wires = [next_wire]
   expect in_time.step().status is :locked
-  expect is_stopped(rig.step())
+  expect has_lost_signal(rig.step())
 }
 
 test "selecting another wire in every block doesn't put off a stop" {
@@ -167,7 +157,7 @@ test "selecting another wire in every block doesn't put off a stop" {
   for block in 1..=10 {
     rig.driver.select(7000 + 500 * block)
     command = rig.step()
-    expect if block < 10 { coasts(command) } else { is_stopped(command) }
+    expect if block < 10 { coasts(command) } else { has_lost_signal(command) }
   }
 }
 
@@ -177,7 +167,7 @@ test "the old wire never counts, however strong or close in frequency" {
   expect rig.run(20)[19].status is :locked
   rig.world.wires[0].strength = each(2000.0, 8000.0, 20_000.0, 60_000.0)
   rig.driver.select(each(3125, 6220, 6280, 6350, 6650, 7000, 12_500, 18_750))
-  expect stops_on_tenth(edit rig)
+  expect stops_on_tenth(rig.run(10))
 }
 
 test "an old wire that's 30 Hz from the selected frequency isn't followed for 100 blocks" {
@@ -205,7 +195,7 @@ test "a new wire that only one end can place isn't bridged" {
   rig.world.steel.push(Steel { x: each(1200.0, -400.0), y: 100.0, magnetic_share: -0.5 })
   expect rig.run(20).all(command => command.status is :bridging)
   rig.driver.select(7000)
-  expect stops_on_tenth(edit rig)
+  expect stops_on_tenth(rig.run(10))
 }
 
 test "a change of wire doesn't start the unlocked distance again" {

@@ -1,55 +1,53 @@
 // A frozen ADC, or a buffer that isn't refilled, hands in samples that the driver has had before.
-import wireguide { Block, Command, Config, Frequency, LockRules, Sighting }
+import wireguide { Block, Command, Config, LockRules, Sighting }
 import wireguide/simulator { Wire }
 import ../signal/samples { BarSamples }
-import ./rig { Rig, guide, stops_on_last }
+import ./rig { Rig, guide, stops_on_tenth }
 
-// Returns a rig whose truck is locked on at full speed, and the last eight blocks that it was
-// given.
-fn at_full_speed(selected: Frequency) -> (Rig, List<Block>) {
-  var rig = Rig([Wire { frequency: F64(selected) }], selected: selected)
-  _ = rig.run(300)
-  blocks = List.filled_by(8, _ => {
+// Drives on, locked, for as many blocks as the driver remembers, and returns them.
+fn record_eight(edit rig: Rig) -> List<Block> {
+  List.filled_by(8, _ => {
     block = rig.world.sample()
     expect rig.step_with(block).status is :locked
     block
   })
-
-  expect rig.world.truck.motion.speed == 2500
-  (rig, blocks)
 }
 
 test "the tenth block stops a truck whose front bar has frozen" {
-  var (rig, blocks) = at_full_speed(7000)
+  var rig = Rig.at_full_speed([Wire { frequency: 7000.0 }], selected: 7000)
+  blocks = record_eight(edit rig)
   var commands = List<Command>()
   for _ in 0..10 {
     commands.push(rig.step_with(Block { ..rig.world.sample(), front: blocks[7].front }))
   }
 
-  expect stops_on_last(commands.map(command => command.status))
+  expect stops_on_tenth(commands)
   expect commands.all(command => command.survey.front is :unheard(:stale))
   expect commands.all(command => command.survey.rear is :wire(_))
 }
 
 test "the tenth block stops a truck whose last few blocks come round again" {
-  var (rig, blocks) = at_full_speed(6250)
+  var rig = Rig.at_full_speed([guide])
+  blocks = record_eight(edit rig)
   cycle = blocks.last_items(each(2, 8))
-  expect stops_on_last(List.filled_by(10, at => rig.step_with(cycle[at % cycle.size]).status))
+  expect stops_on_tenth(List.filled_by(10, at => rig.step_with(cycle[at % cycle.size])))
 }
 
 test "the tenth block stops a truck with one frozen coil" {
-  var (rig, blocks) = at_full_speed(6250)
-  statuses = List.filled_by(10, _ => {
+  var rig = Rig.at_full_speed([guide])
+  blocks = record_eight(edit rig)
+  commands = List.filled_by(10, _ => {
     var block = rig.world.sample()
     block.rear[0] = blocks[7].rear[0]
-    rig.step_with(block).status
+    rig.step_with(block)
   })
 
-  expect stops_on_last(statuses)
+  expect stops_on_tenth(commands)
 }
 
 test "one repeated block is ridden out" {
-  var (rig, blocks) = at_full_speed(6250)
+  var rig = Rig.at_full_speed([guide])
+  blocks = record_eight(edit rig)
   expect rig.step_with(blocks[7]).status is :coasting
   expect rig.step().status is :locked
 }
@@ -67,7 +65,7 @@ test "a block is still stale after a stop, twenty missing blocks and a resume" {
   var rig = Rig([guide], config: Config { lock: LockRules { blocks_to_lock: 1 } })
   block = rig.world.sample()
   expect rig.step_with(block).status is :locked
-  expect stops_on_last(List.filled_by(10, _ => rig.step_with(block).status))
+  expect stops_on_tenth(List.filled_by(10, _ => rig.step_with(block)))
   for _ in 0..20 { _ = rig.driver.step_without_samples(rig.world.truck.motion) }
   rig.driver.resume()
   command = rig.step_with(block)

@@ -18,11 +18,6 @@ test "a truck whose leading end is knocked to the left isn't steered further lef
   expect rig.run(300).all(command => command.steering < 5)
 }
 
-fn leading_offset(truck: Truck, direction: Direction) -> F64 {
-  bar = if direction is :forward { truck.geometry.front_bar } else { truck.geometry.rear_bar }
-  truck.point(F64(bar)).1.abs()
-}
-
 type Jolt = Int where -140 <= it <= 140
 type RunUp = Int where 20 <= it <= 260  // In blocks, which is enough to reach full speed.
 
@@ -53,7 +48,7 @@ test "until it has the wire again, no jolted truck is steered further off than i
     wheel = if is_fast and is_blind { 0 } else { straightened.motion.steering }
     straightened.drive(direction, command.speed_limit, wheel)
     worst_straightened = max(worst_straightened, offset_of(straightened))
-    expect leading_offset(rig.world.truck, direction) < worst_straightened + 5.0
+    expect rig.leading_y().abs() < worst_straightened + 5.0
 
     // Steering toward the wire swings the trailing end out, so that has more room.
     expect rig.offset() < worst_unsteered + 15.0

@@ -1,6 +1,6 @@
 import wireguide { Config, Geometry }
 import wireguide/simulator { Truck, Wire }
-import ./rig { Rig, guide, stops_on_last, worn_truck }
+import ./rig { Rig, guide, stops_on_tenth, worn_truck }
 
 const loud_neighbor = Wire { frequency: 6650.0, y: 60.0, strength: 16_000.0 }
 
@@ -69,7 +69,7 @@ test "there's no lock across two wires of the selected frequency that are out of
 test "selecting a neighbor in another slot stops the truck, and resuming moves it over" {
   var rig = Rig.under_way([guide, Wire { ..loud_neighbor, y: 45.0 }])
   rig.driver.select(6650)
-  expect stops_on_last(rig.run(10).map(command => command.status))
+  expect stops_on_tenth(rig.run(10))
   rig.driver.resume()
   expect rig.run(9).all(command => command.status is :searching and command.speed_limit == 0)
   expect rig.run(1000).all(command => command.status is :locked)

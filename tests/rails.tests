@@ -1,7 +1,7 @@
 // A long rail's eddy currents make it a second, weaker wire of the selected frequency.
 import wireguide { Block, Command, Config, Motion }
 import wireguide/simulator { Steel, Truck, Wire, World }
-import ./rig { Rig, guide, knows_strength, stops_on_last, worn_truck }
+import ./rig { Rig, guide, knows_strength, stands, stops_on_tenth, worn_truck }
 
 // Stands the truck right over the middle of a 60 m rail.
 fn over_rail(y: F64, eddy_share: F64, config: Config) -> Rig {
@@ -9,8 +9,6 @@ fn over_rail(y: F64, eddy_share: F64, config: Config) -> Rig {
   rig.world.steel.push(Steel { x: 0.0, y, length: 60_000.0, eddy_share })
   rig
 }
-
-fn stands(command: Command) -> Bool { command.status is :searching and command.speed_limit == 0 }
 
 fn locks_on_tenth(edit rig: Rig) -> Bool { rig.run(9).all(stands) and rig.step().status is :locked }
 
@@ -110,7 +108,7 @@ test "a fast truck still steers for a wire that has faded by 35%, or through a m
 test "the known strength applies to a newly selected wire too" {
   var rig = Rig.under_way([guide, Wire { frequency: 7000.0, strength: 3000.0 }], knows_strength)
   rig.driver.select(7000)
-  expect stops_on_last(rig.run(10).map(command => command.status))
+  expect stops_on_tenth(rig.run(10))
   rig.driver.resume()
   expect rig.run(100).all(stands)
   rig.world.wires[1].strength = 2000.0

@@ -1,5 +1,5 @@
 // A driver and a simulated truck in a closed loop.
-import wireguide { Block, Command, Config, Direction, Driver, Frequency, Motion, Status }
+import wireguide { Block, Command, Config, Direction, Driver, Frequency, Motion }
 import wireguide/simulator { Truck, Wire, World }
 
 pub const guide = Wire { frequency: 6250.0 }
@@ -144,7 +144,19 @@ pub fn offset_of(truck: Truck) -> F64 {
   max(front.abs(), rear.abs())
 }
 
+pub fn stands(command: Command) -> Bool {
+  command.status is :searching and command.speed_limit == 0 and command.steering == 0
+}
+
+pub fn coasts(command: Command) -> Bool {
+  command.status is :coasting and command.speed_limit == 500 and command.pose is not none
+}
+
+pub fn has_lost_signal(command: Command) -> Bool {
+  command.status is :stopped(:signal_lost) and command.speed_limit == 0
+}
+
 // Of ten blocks, nine are coasting and the last is stopped for a lost signal.
-pub fn stops_on_last(statuses: [Status]) -> Bool {
-  statuses[..9].all(status => status is :coasting) and statuses[9] is :stopped(:signal_lost)
+pub fn stops_on_tenth(commands: [Command]) -> Bool {
+  commands.size == 10 and commands[..9].all(coasts) and has_lost_signal(commands[9])
 }

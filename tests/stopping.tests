@@ -1,6 +1,6 @@
-import wireguide { Config, Frequency, LockRules, Motion, Status }
+import wireguide { Command, Config, Frequency, LockRules, Motion, Status }
 import wireguide/simulator { Steel, Truck, Wire, World }
-import ./rig { Rig, guide, stops_on_last, worn_truck }
+import ./rig { Rig, guide, stops_on_tenth, worn_truck }
 
 type Mishap = wire_cut | front_coil_dead | rear_coil_dead | pilot_dead | overload | knocked_aside
 
@@ -32,45 +32,42 @@ test "any loss of signal commands a stop on exactly the last allowed block" {
 type End = front | rear
 
 // Locks on the wire, and then starts the motor and has one end hear only `remains` and that.
-// Returns the next ten statuses.
+// Returns the next ten commands.
 fn lose_one_end(
   end: End,
   wire: Wire,
   take remains: List<Wire>,
   selected: Frequency,
   seed: Int = 1,
-) -> List<Status> {
+) -> List<Command> {
   silent = Truck { ..worn_truck, motor_whine: 0.0, noise: 0.0 }
   var rig = Rig([wire], silent, Config { refuse_stale_samples: false }, selected: selected)
   expect rig.run(10)[9].status is :locked
   rig.world = World([wire], Truck { ..worn_truck, motion: rig.world.truck.motion }, seed)
   var elsewhere = World(remains, worn_truck, seed + 1)
-  var statuses = List<Status>()
-  for _ in 0..10 {
+  List.filled_by(10, _ => {
     var block = rig.world.sample()
     match end {
       :front => block.front = elsewhere.sample().front
       :rear => block.rear = elsewhere.sample().rear
     }
 
-    statuses.push(rig.step_with(block).status)
-  }
-
-  statuses
+    rig.step_with(block)
+  })
 }
 
 test "an end that hears only the motor has lost the signal" {
   wire = Wire { frequency: 6560.0, strength: 8000.0 }  // The motor has a tone at 6570 Hz.
-  expect stops_on_last(lose_one_end(each(End.all), wire, [], 6560))
+  expect stops_on_tenth(lose_one_end(each(End.all), wire, [], 6560))
 }
 
 test "an end whose wire is out of reach has lost the signal, despite noise" {
-  expect stops_on_last(lose_one_end(each(End.all), guide, [Wire { ..guide, y: 250.0 }], 6250))
+  expect stops_on_tenth(lose_one_end(each(End.all), guide, [Wire { ..guide, y: 250.0 }], 6250))
 }
 
 test "a distant wire and a motor tone that together look like a faint wire are no signal" {
   wire = Wire { frequency: 8911.0, strength: 4547.0 }
-  expect stops_on_last(lose_one_end(:front, wire, [Wire { ..wire, y: 250.0 }], 8911, seed: 0))
+  expect stops_on_tenth(lose_one_end(:front, wire, [Wire { ..wire, y: 250.0 }], 8911, seed: 0))
 }
 
 data AnyLoss {
@@ -91,8 +88,8 @@ test "whatever an end hears when it's far from the wire, the tenth block stops t
   phase = 1000.0 * F64(loss.degrees).to_radians()
   wire = Wire { frequency: F64(selected), strength: F64(loss.strength), phase }
   far = Wire { ..wire, y: F64(loss.beyond + if loss.beyond < 0 { -250 } else { 250 }) }
-  expect stops_on_last(lose_one_end(loss.end, wire, [], selected, loss.seed))
-  expect stops_on_last(lose_one_end(loss.end, wire, [far], selected, loss.seed))
+  expect stops_on_tenth(lose_one_end(loss.end, wire, [], selected, loss.seed))
+  expect stops_on_tenth(lose_one_end(loss.end, wire, [far], selected, loss.seed))
 }
 
 test "blocks that never arrive count as lost" {
