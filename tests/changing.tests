@@ -1,7 +1,11 @@
 // Selecting another wire while the truck is under way.
 import wireguide { Block, Command, Config, Direction, LockRules, Status }
 import wireguide/simulator { Steel, Truck, Wire, World }
-import ./rig { Rig, coasts, guide, has_lost_signal, knows_strength, stops_on_tenth, worn_truck }
+import ./drawn { AnyField }
+import ./rig {
+  Rig, coasts, guide, has_lost_signal, knows_strength, quiet_truck, stops_on_tenth, without_motor,
+  worn_truck,
+}
 
 const next_wire = Wire { frequency: 7000.0 }
 
@@ -162,8 +166,7 @@ test "selecting another wire in every block doesn't put off a stop" {
 }
 
 test "the old wire never counts, however strong or close in frequency" {
-  quiet = Truck { ..worn_truck, motor_whine: 0.0 }
-  var rig = Rig([guide], quiet)
+  var rig = Rig([guide], without_motor(worn_truck, noise: 100.0))
   expect rig.run(20)[19].status is :locked
   rig.world.wires[0].strength = each(2000.0, 8000.0, 20_000.0, 60_000.0)
   rig.driver.select(each(3125, 6220, 6280, 6350, 6650, 7000, 12_500, 18_750))
@@ -252,20 +255,14 @@ test "going back to the old wire needs the known strength again" {
   expect rig.step().status is :locked
 }
 
-data AnyField {
-  known: u32 where 500 <= it <= 10_000,
-  percent: Int where 50 <= it <= 200,  // The new wire's real strength, against the known one.
-}
-
 // This goes by the field's real strength, which a quiet truck reads to well within 1%.
 test "a new wire locks if it's within 10% of the known strength, and not otherwise" (
   field: AnyField,
 ) {
-  quiet = Truck { ..worn_truck, motor_whine: 0.0, noise: 1.0 }
   old_wire = Wire { ..guide, strength: F64(field.known) }
   for percent in [field.percent, 89, 91, 109, 111] {
-    new_wire = Wire { ..next_wire, strength: F64(field.known) * F64(percent) / 100.0 }
-    var rig = Rig([old_wire], quiet, Config { wire_strength: field.known })
+    new_wire = Wire { ..next_wire, strength: field.strength(percent) }
+    var rig = Rig([old_wire], quiet_truck, field.config())
     expect rig.run(10)[9].status is :locked
     rig.world.wires = [new_wire]  // The strongest two would clip the samples together.
     rig.driver.select(7000)

@@ -1,6 +1,7 @@
 // Whole entries, from many starts and in bad aisles. These go by where the truck really is.
 import wireguide { Config, Direction, Driver }
 import wireguide/simulator { Steel, Wire }
+import ./drawn { AnyStrip }
 import ./rig { Rig, guide, knows_strength }
 
 data AnyEntry {
@@ -60,28 +61,17 @@ test "motor noise on the selected frequency gives no takeover away from the wire
   }
 }
 
-data AnyStrip {
-  x: Int where -2000 <= it <= 4000,
-  y: Int where -200 <= it <= 200,
-  length: Int where 50 <= it <= 5000,
-  eddy_percent: Int where 0 <= it <= 100,
-  magnetic_percent: Int where -100 <= it <= 100,
-}
+type NearbyStrip = AnyStrip where it.y.abs() <= 200 and it.length <= 5000
+type Ahead = Int where -2000 <= it <= 4000
 
 test "if the wire's strength is known, steel doesn't steer an aligning truck out of its reach" (
   entry: AnyEntry,
-  strip: AnyStrip,
+  strip: NearbyStrip,
+  ahead: Ahead,
 ) {
   set_time_limit(120s)
-  var rig = entry.rig([guide], Config { wire_strength: 2000 })
-  rig.world.steel.push(Steel {
-    x: entry.direction.sign * F64(strip.x),
-    y: F64(strip.y),
-    length: F64(strip.length),
-    eddy_share: F64(strip.eddy_percent) / 100.0,
-    magnetic_share: F64(strip.magnetic_percent) / 100.0,
-  })
-
+  var rig = entry.rig([guide], knows_strength)
+  rig.world.steel.push(strip.at(entry.direction.sign * F64(ahead)))
   _ = rig.approach()
   while rig.driver.status() is :aligning {
     expect rig.leading_y().abs() < 150.0
@@ -105,7 +95,7 @@ test "steel can let an entry lock 73 mm from the wire, while the bars report 50 
 
 // The bars then hear different currents, and neither is believed (NOTES.md).
 test "a rail that's under the trailing bar prevents a takeover" {
-  var rig = Rig.at_angle([guide], 1000.0, 200.0, config: Config { wire_strength: 2000 })
+  var rig = Rig.at_angle([guide], 1000.0, 200.0, config: knows_strength)
   rig.world.steel.push(Steel { x: 0.0, y: 300.0, length: 60_000.0, eddy_share: 0.8 })
   rig.driver.approach()
   while rig.leading_y() > 0.0 { expect rig.step().status is :approaching }

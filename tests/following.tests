@@ -1,6 +1,6 @@
 import wireguide { Config, Geometry, LockRules }
 import wireguide/simulator { Truck }
-import ./rig { Rig, guide, worn_truck }
+import ./rig { Rig, guide, with_bars_moved, worn_truck }
 
 test "the truck stands until the tenth block of agreement" {
   var rig = Rig([guide])
@@ -21,7 +21,7 @@ test "one block without agreement starts the count toward a lock again" {
 test "a first lock needs each bar within 50 mm of the wire" {
   front = each(-76.0, -51.0, -49.0, 0.0, 49.0, 51.0, 76.0)
   rear = each(-76.0, -51.0, -49.0, 0.0, 49.0, 51.0, 76.0)
-  var rig = Rig([guide], Truck { y: (front + 3.0 * rear) / 4.0, heading: (front - rear) / 1.6 })
+  var rig = Rig([guide], with_bars_moved(Truck {}, front, rear))
   has_locked = rig.run(30).any(command => command.status is :locked)
   expect has_locked == (front.abs() < 50.0 and rear.abs() < 50.0)
 }
@@ -61,8 +61,7 @@ test "a truck that's moved while it's stopped locks in its new place" {
 test "the truck settles on the wire from each corner of the lock's range, in both directions" {
   front = each(-47.0, 47.0)
   rear = each(-47.0, 47.0)
-  truck = Truck { ..worn_truck, y: (front + 3.0 * rear) / 4.0, heading: (front - rear) / 1.6 }
-  var rig = Rig([guide], truck)
+  var rig = Rig([guide], with_bars_moved(worn_truck, front, rear))
   rig.direction = each(:forward, :backward)
   _ = rig.run(1200)
   command = rig.step()

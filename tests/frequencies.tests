@@ -1,10 +1,10 @@
 // The whole driver hears the selected wire, and no other, across its range of frequencies.
 import wireguide { Command, Config, Driver, Frequency }
 import wireguide/simulator { Truck, Wire, World }
-import ./rig { Rig, worn_truck }
+import ./rig { Rig, without_motor, worn_truck }
 
 // The motor's frequencies have tests of their own, in motor.tests.
-const quiet_truck = Truck { ..worn_truck, motor_whine: 0.0, noise: 20.0 }
+const motorless_truck = without_motor(worn_truck, noise: 20.0)
 
 fn is_locked_at(command: Command, offset: F64) -> Bool {
   command.status is :locked and command.pose is some(pose) and (pose.offset - offset).abs() < 1.0
@@ -19,7 +19,7 @@ fn crowded_aisle(frequency: Frequency) -> List<Wire> {
 
 test "at every 50 Hz, the selected wire is found between two stronger ones" {
   for selected in 500..=20_000 by 50 {
-    var rig = Rig(crowded_aisle(selected), quiet_truck, selected: selected)
+    var rig = Rig(crowded_aisle(selected), motorless_truck, selected: selected)
     expect is_locked_at(rig.run(10)[9], 30.0)
   }
 }
@@ -33,15 +33,15 @@ test "at every 50 Hz, the default truck locks and drives with the default driver
 }
 
 test "any frequency can be selected from any other" (first: Frequency, second: Frequency) {
-  var rig = Rig(crowded_aisle(first), quiet_truck, selected: first)
+  var rig = Rig(crowded_aisle(first), motorless_truck, selected: first)
   expect is_locked_at(rig.run(10)[9], 30.0)
-  rig.world = World(crowded_aisle(second), quiet_truck)
+  rig.world = World(crowded_aisle(second), motorless_truck)
   rig.driver.select(second)
   expect rig.run(10).all(command => is_locked_at(command, 30.0))
 
   // A driver that's still searching needs its ten blocks.
   rig.driver = Driver(first)
-  rig.world = World(crowded_aisle(second), quiet_truck)
+  rig.world = World(crowded_aisle(second), motorless_truck)
   rig.driver.select(second)
   expect rig.run(9).all(command => command.status is :searching)
   expect is_locked_at(rig.step(), 30.0)
@@ -49,7 +49,7 @@ test "any frequency can be selected from any other" (first: Frequency, second: F
 
 test "at any frequency, the wire may be 10 Hz out" (selected: Frequency) {
   for error in [-10, 10] {
-    var rig = Rig([Wire { frequency: F64(selected + error) }], quiet_truck, selected: selected)
+    var rig = Rig([Wire { frequency: F64(selected + error) }], motorless_truck, selected: selected)
     expect is_locked_at(rig.run(10)[9], 0.0)
   }
 }
@@ -108,7 +108,7 @@ test "one that's in phase with the pilot tone, or opposite, pulls it less than 3
     strength: each(-1000.0, 300.0, 2000.0, 16_000.0),
   }
 
-  var rig = Rig([Wire { frequency: 6250.0 }, stray], quiet_truck)
+  var rig = Rig([Wire { frequency: 6250.0 }, stray], motorless_truck)
   _ = rig.run(500)
   expect rig.worst_offset < 30.0
 }

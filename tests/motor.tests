@@ -3,7 +3,7 @@ import math { tau }
 import wireguide { Config, Direction, Frequency, Geometry, Sighting }
 import wireguide/simulator { Truck, Wire, World }
 import ../signal/detector { Detector }
-import ./rig { Rig, guide, knows_strength, worn_truck }
+import ./rig { Rig, guide, knows_strength, without_motor, worn_truck }
 
 // The worn truck's loudest tones: its switching frequency, and harmonics that sampling folds back.
 table Tone | frequency: Frequency | counts: F64 {
@@ -159,7 +159,7 @@ test "a motor that starts up on the selected frequency doesn't pull a moving tru
     phase: each(0.0, 1.0, -1.0) * quarter_turn,
   }
 
-  var rig = Rig([wire], Truck { ..worn_truck, motor_whine: 0.0 }, selected: 8130)
+  var rig = Rig([wire], without_motor(worn_truck, noise: 100.0), selected: 8130)
   rig.direction = each(Direction.all)
   expect run_unfooled(edit rig, 60)
   rig.world.truck.motor_whine = each(100.0, 1000.0, 3000.0)

@@ -1,7 +1,8 @@
 // A long rail's eddy currents make it a second, weaker wire of the selected frequency.
 import wireguide { Block, Command, Config, Motion }
 import wireguide/simulator { Steel, Truck, Wire, World }
-import ./rig { Rig, guide, knows_strength, stands, stops_on_tenth, worn_truck }
+import ./drawn { AnyField }
+import ./rig { Rig, guide, knows_strength, quiet_truck, stands, stops_on_tenth, worn_truck }
 
 // Stands the truck right over the middle of a 60 m rail.
 fn over_rail(y: F64, eddy_share: F64, config: Config) -> Rig {
@@ -115,20 +116,17 @@ test "the known strength applies to a newly selected wire too" {
   expect locks_on_tenth(edit rig)
 }
 
-data AnyField {
-  known: u32 where 500 <= it <= 10_000,
-  percent: Int where 50 <= it <= 200,  // The real strength, against the known one.
-  y: Int where -45 <= it <= 45,
-}
+type LinedUp = Int where -45 <= it <= 45
 
 // This goes by the field's real strength, which a quiet truck reads to well within 1%.
 test "a truck starts on a field within 10% of the known strength, and on no other" (
   field: AnyField,
+  y: LinedUp,
 ) {
   for percent in [field.percent, 89, 91, 109, 111] {
-    wire = Wire { ..guide, strength: F64(field.known) * F64(percent) / 100.0 }
-    truck = Truck { ..worn_truck, y: F64(field.y), motor_whine: 0.0, noise: 1.0 }
-    var rig = Rig([wire], truck, Config { wire_strength: field.known })
+    wire = Wire { ..guide, strength: field.strength(percent) }
+    truck = Truck { ..quiet_truck, y: F64(y) }
+    var rig = Rig([wire], truck, field.config())
     has_started = rig.run(12).any(command => command.speed_limit > 0)
     if (percent - 100).abs() != 10 { expect has_started == ((percent - 100).abs() < 10) }
   }
@@ -136,16 +134,17 @@ test "a truck starts on a field within 10% of the known strength, and on no othe
 
 test "a truck keeps its lock while the field under each bar is within 25% of the known strength" (
   field: AnyField,
+  y: LinedUp,
 ) {
-  truck = Truck { ..worn_truck, y: F64(field.y), motor_whine: 0.0, noise: 1.0 }
+  truck = Truck { ..quiet_truck, y: F64(y) }
   wire = Wire { ..guide, strength: F64(field.known) }
-  var locked = Rig([wire], truck, Config { wire_strength: field.known })
+  var locked = Rig([wire], truck, field.config())
   expect locks_on_tenth(edit locked)
   for front in [field.percent, 74, 76, 124, 126] {
     for rear in [front - 2, front, front + 2] {
       var rig = copy locked
-      var ahead = World([Wire { ..wire, strength: wire.strength * F64(front) / 100.0 }], truck)
-      var behind = World([Wire { ..wire, strength: wire.strength * F64(rear) / 100.0 }], truck)
+      var ahead = World([Wire { ..wire, strength: field.strength(front) }], truck)
+      var behind = World([Wire { ..wire, strength: field.strength(rear) }], truck)
       block = Block { front: ahead.sample().front, rear: behind.sample().rear }
       status = rig.step_with(block).status
       error = max((front - 100).abs(), (rear - 100).abs())

@@ -14,6 +14,21 @@ pub const worn_truck = Truck {
   steering_error: 2.0,
 }
 
+// With so little noise, a bar reads a field's strength to well within 1%.
+pub const quiet_truck = without_motor(worn_truck, noise: 1.0)
+
+pub fn without_motor(truck: Truck, noise: F64) -> Truck {
+  Truck { ..truck, motor_whine: 0.0, noise }
+}
+
+// Returns the truck with each bar moved so many millimeters to the left. The axle is on the line
+// between the bars, and the angle is small enough to be taken for that line's slope.
+pub fn with_bars_moved(truck: Truck, front: F64, rear: F64) -> Truck {
+  (front_bar, rear_bar) = (F64(truck.geometry.front_bar), F64(truck.geometry.rear_bar))
+  slope = (front - rear) / (front_bar - rear_bar)
+  Truck { ..truck, y: truck.y + rear - slope * rear_bar, heading: truck.heading + 1000.0 * slope }
+}
+
 pub data Rig {
   world: World,
   driver: Driver,
@@ -95,7 +110,7 @@ pub fn Rig.run(edit self, blocks: Int) -> List<Command> {
 // reach.
 pub fn Rig.slide_to(edit self, y: F64) {
   truck = copy @world.truck
-  @world.truck = Truck { ..truck, motor_whine: 0.0, noise: 1.0 }
+  @world.truck = without_motor(truck, noise: 1.0)
   for block in -10..=130 {
     @world.truck.y = y * F64(block.clamp(0, 110)) / 110.0
     _ = @driver.step(@world.sample(), @world.truck.motion)

@@ -1,5 +1,6 @@
 import wireguide { Config, Direction, Limits, Motion, Status }
 import wireguide/simulator { Steel, Wire }
+import ./drawn { AnyStrip }
 import ./rig { Rig, guide, knows_strength }
 
 // Drives until the truck is 4 m past all of the strips, or has come to a stop. Returns each change
@@ -158,27 +159,12 @@ test "the worst long strips that are known pull it 50 mm with a known strength, 
   expect knowing.worst_offset.round() == 50.0 and unknowing.worst_offset.round() == 66.0
 }
 
-data AnyStrip {
-  y: Int where -300 <= it <= 300,
-  length: Int where 50 <= it <= 10_000,
-  eddy_percent: Int where 0 <= it <= 100,
-  magnetic_percent: Int where -100 <= it <= 100,
-}
-
 test "no strip pulls either end of the truck 30 mm off the wire, or 35 mm if it's long and close" (
-  drawn: AnyStrip,
+  strip: AnyStrip,
   direction: Direction,
 ) {
-  strip = Steel {
-    x: 0.0,
-    y: F64(drawn.y),
-    length: F64(drawn.length),
-    eddy_share: F64(drawn.eddy_percent) / 100.0,
-    magnetic_share: F64(drawn.magnetic_percent) / 100.0,
-  }
-
-  (rig, statuses) = cross(strip, direction)
-  limit = if drawn.length <= 3000 or drawn.y.abs() > 80 { 30.0 } else { 35.0 }
+  (rig, statuses) = cross(strip.at(0.0), direction)
+  limit = if strip.length <= 3000 or strip.y.abs() > 80 { 30.0 } else { 35.0 }
   expect statuses.has(:locked) and rig.worst_offset < limit
 }
 

@@ -1,6 +1,6 @@
 import wireguide { Command, Config, Frequency, LockRules, Motion, Status }
 import wireguide/simulator { Steel, Truck, Wire, World }
-import ./rig { Rig, guide, stops_on_tenth, worn_truck }
+import ./rig { Rig, guide, stops_on_tenth, without_motor, worn_truck }
 
 type Mishap = wire_cut | front_coil_dead | rear_coil_dead | pilot_dead | overload | knocked_aside
 
@@ -40,7 +40,7 @@ fn lose_one_end(
   selected: Frequency,
   seed: Int = 1,
 ) -> List<Command> {
-  silent = Truck { ..worn_truck, motor_whine: 0.0, noise: 0.0 }
+  silent = without_motor(worn_truck, noise: 0.0)
   var rig = Rig([wire], silent, Config { refuse_stale_samples: false }, selected: selected)
   expect rig.run(10)[9].status is :locked
   rig.world = World([wire], Truck { ..worn_truck, motion: rig.world.truck.motion }, seed)
