@@ -104,7 +104,7 @@ test "a change of wire only locks on a rail under the truck if the strength isn'
   expect stops_on_tenth(knowing.run(10))
 }
 
-test "a new wire that's 8% from it stays locked, as does a weaker one if none is known" {
+test "a new wire 8% from the known strength stays locked, as does a weaker one if none is known" {
   (config, strength) = each((knows_strength, 1840.0), (knows_strength, 2160.0), (Config {}, 1700.0))
   var rig = Rig.at_full_speed([guide, Wire { ..next_wire, strength }], config)
   rig.driver.select(7000)
@@ -165,7 +165,8 @@ test "selecting another wire in every block doesn't put off a stop" {
   }
 }
 
-test "the old wire never counts, however strong or close in frequency" {
+// Other old wires within 50 Hz can give a lock, so sites mustn't have them. The next test has one.
+test "without motor noise, an old wire up to 30 times as strong gives no lock" {
   var rig = Rig([guide], without_motor(worn_truck, noise: 100.0))
   expect rig.run(20)[19].status is :locked
   rig.world.wires[0].strength = each(2000.0, 8000.0, 20_000.0, 60_000.0)

@@ -93,7 +93,8 @@ test "steel can let an entry lock 73 mm from the wire, while the bars report 50 
   }
 }
 
-// The bars then hear different currents, and neither is believed (NOTES.md).
+// The bars then hear currents that are out of phase. Neither is believed, since the leading bar
+// could be the one that's on the rail.
 test "a rail that's under the trailing bar prevents a takeover" {
   var rig = Rig.at_angle([guide], 1000.0, 200.0, config: knows_strength)
   rig.world.steel.push(Steel { x: 0.0, y: 300.0, length: 60_000.0, eddy_share: 0.8 })

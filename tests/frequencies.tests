@@ -101,7 +101,7 @@ test "a wire on the pilot tone's frequency can pull the truck 43 mm" {
   expect rig.worst_offset.round() == 43.0
 }
 
-test "one that's in phase with the pilot tone, or opposite, pulls it less than 30 mm" {
+test "a wire that's in phase with the pilot tone, or opposite, pulls the truck less than 30 mm" {
   stray = Wire {
     frequency: 21_000.0,
     y: each(40.0, 100.0, 250.0),

@@ -180,7 +180,7 @@ test "an opposite motor tone gives the very readings of a wire on the other side
   }
 }
 
-test "a truck doesn't lock on that image" {
+test "a truck doesn't lock on the image that an opposite motor tone makes" {
   (y, wire) = each(
     (100.0, mirrored),
     (100.0, Wire { ..mirrored, strength: 3329.0, phase: 1200.0 }),
@@ -192,7 +192,7 @@ test "a truck doesn't lock on that image" {
   expect rig.run(400).all(command => command.status is :searching)
 }
 
-test "a motor tone that's 2 Hz from the wire's doesn't hold that image for long enough to lock" {
+test "a motor tone that's 2 Hz from the wire's doesn't hold an image for long enough to lock" {
   wire = Wire {
     ..mirrored,
     frequency: each(8128.0, 8132.0),

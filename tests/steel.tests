@@ -50,8 +50,8 @@ test "a rail that's too long to bridge stops the truck" {
   expect rig.worst_offset < 15.0
 }
 
-// Each bends the field for meters, but changes its shape too little to be noticed.
-test "two of the worst strips under 10 m long pull the truck less than 33 mm" {
+// Each bends the field for meters, and changes its shape so little that the truck keeps locking.
+test "a strip of 4 or 9 m that's 50 mm from the wire pulls the truck less than 33 mm" {
   (strip, direction) = each(
     (
       Steel { x: 0.0, y: -50.0, length: 9485.0, eddy_share: 0.04, magnetic_share: -0.35 },
@@ -76,14 +76,15 @@ test "the truck crosses a short, fully magnetized strip less than 17 mm off" {
 
 // This one just misses the 30 mm that's checked below, but the hard limit is 35 mm. It's too long
 // to cross, and the truck has to brake on the heading that it's been given.
-test "the worst short strip that's known pulls the truck less than 30.1 mm" {
+test "a short strip that stops the truck pulls it less than 30.1 mm" {
   var rig = Rig([guide])
   strip = Steel { x: 5224.0, y: 43.0, length: 1123.0, eddy_share: 0.54, magnetic_share: 1.0 }
   expect drive_over(edit rig, [strip]).last() == :stopped(:unlocked_too_far)
   expect rig.worst_offset < 30.1
 }
 
-test "with other noise, the worst pulls it less than 31 mm" {
+// This is the figure that README.md gives, and it takes this seed's noise to reach it.
+test "the worst short strip that's known pulls the truck less than 31 mm" {
   var rig = Rig([guide], config: each(Config {}, knows_strength), seed: 100)
   strip = Steel { x: 5707.0, y: 44.0, length: 1171.0, eddy_share: 0.19, magnetic_share: 1.0 }
   expect drive_over(edit rig, [strip]).last() == :stopped(:unlocked_too_far)
@@ -98,7 +99,7 @@ test "two mild strips that overlap pull the truck less than 45 mm" {
   expect rig.worst_offset < 45.0
 }
 
-test "two stronger ones pull it less than 60 mm" {
+test "two strongly magnetized strips that overlap pull the truck less than 60 mm" {
   var rig = Rig([guide])
   right = Steel { x: 7000.0, y: -100.0, length: 2000.0, eddy_share: 0.5, magnetic_share: 0.55 }
   left = Steel { x: 7800.0, y: 50.0, length: 3000.0, magnetic_share: -0.6 }
@@ -107,7 +108,7 @@ test "two stronger ones pull it less than 60 mm" {
 }
 
 // This is the limit that README.md warns of.
-test "the worst pair that's known pulls it 115 mm" {
+test "the worst pair of overlapping strips that's known pulls the truck 115 mm" {
   var rig = Rig([guide], config: each(Config {}, knows_strength))
   right = Steel { x: 7107.0, y: -53.0, length: 2960.0, eddy_share: 0.32, magnetic_share: -0.57 }
   left = Steel { x: 6645.0, y: 84.0, length: 2983.0, eddy_share: 0.08, magnetic_share: 0.48 }
@@ -115,7 +116,7 @@ test "the worst pair that's known pulls it 115 mm" {
   expect rig.worst_offset.round() == 115.0
 }
 
-test "a short strip that's met at full speed pulls it less than 30 mm" {
+test "a short strip that's met at full speed pulls the truck less than 30 mm" {
   var rig = Rig([guide])
   strip = Steel { x: 5187.0, y: 45.0, length: 1187.0, eddy_share: 0.7, magnetic_share: 0.98 }
   expect drive_over(edit rig, [strip]).has(:bridging)
@@ -150,7 +151,7 @@ test "a truck that knows the wire's strength is stopped before a long strip pull
 
 // These are the limits that README.md gives. Strong eddy currents make up for the strength that the
 // magnetization takes away, so over the first, some block in each meter is within 25%.
-test "the worst long strips that are known pull it 50 mm with a known strength, and 66 mm without" {
+test "the worst long strips found pull the truck 50 mm with a known strength, and 66 mm without" {
   var knowing = Rig([guide], config: knows_strength), unknowing = Rig([guide])
   left = Steel { x: 46_550.0, y: 48.0, length: 55_433.0, eddy_share: 1.0, magnetic_share: -0.73 }
   right = Steel { x: 41_835.0, y: -53.0, length: 52_919.0, eddy_share: 1.0, magnetic_share: -0.86 }

@@ -128,7 +128,7 @@ test "shorter dropouts are ridden out, if as many good blocks come between" {
   }
 }
 
-test "with one good block between them, the fourth brings the tally to 30" {
+test "with one good block between dropouts of nine, the fourth dropout brings the tally to 30" {
   var rig = Rig.under_way([guide])
   for _ in 0..3 {
     rig.world.wires.clear()

@@ -1,10 +1,12 @@
-// A long rail's eddy currents make it a second, weaker wire of the selected frequency.
+// The wire's known strength, in a search and after a lock. A change of wire's use of it is tested
+// in changing.tests, and an entry's in aligning.tests.
 import wireguide { Block, Command, Config, Motion }
 import wireguide/simulator { Steel, Truck, Wire, World }
 import ./drawn { AnyField }
 import ./rig { Rig, guide, knows_strength, quiet_truck, stands, stops_on_tenth, worn_truck }
 
-// Stands the truck right over the middle of a 60 m rail.
+// Stands the truck right over the middle of a 60 m rail, whose eddy currents make it a second,
+// weaker wire of the selected frequency.
 fn over_rail(y: F64, eddy_share: F64, config: Config) -> Rig {
   var rig = Rig([guide], Truck { ..worn_truck, y }, config)
   rig.world.steel.push(Steel { x: 0.0, y, length: 60_000.0, eddy_share })
@@ -40,7 +42,7 @@ test "a wire of another strength gives no lock, but the pose and the strengths a
   }
 }
 
-test "without the setting, a wire of any of those strengths locks on the tenth block" {
+test "without a known strength, a wire of 1700 to 2300 locks on the tenth block" {
   var rig = Rig([Wire { ..guide, strength: each(1700.0, 1900.0, 2000.0, 2100.0, 2300.0) }])
   expect locks_on_tenth(edit rig)
 }
