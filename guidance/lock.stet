@@ -166,7 +166,7 @@ fn Lock.judge_new_wire(edit self, survey: Survey, known: Strength?) {
 
   is_over = trial.blocks == @rules.blocks_to_lock
   @trial = if is_over { none } else { trial }
-  if is_over and not trial.matches_strength(known) {
+  if is_over and not trial.is_passed(known) {
     @status = :stopped(:wrong_strength)
     @is_changing_wire = false
   }

@@ -1,4 +1,6 @@
 // Finds the wire under each bar, and tells its own field from one that steel has distorted.
+part strength
+
 import ../config { Geometry, Strength }
 import ../guidance/motion { Direction }
 import ./phasor { Phasor }
@@ -41,40 +43,12 @@ pub fn Survey.is_lined_up(self, geometry: Geometry) -> Bool {
   @front.is_lined_up(geometry) and @rear.is_lined_up(geometry)
 }
 
-pub fn Survey.matches_strength(self, known: Strength?) -> Bool {
-  @front.matches_strength(known) and @rear.matches_strength(known)
-}
-
-pub fn Survey.roughly_matches_strength(self, known: Strength?) -> Bool {
-  @front.roughly_matches_strength(known) and @rear.roughly_matches_strength(known)
-}
-
 // The bar has the wire nearer to its center coil than to the others. A fix that's further out may
 // be an image: a motor tone that outweighs the wire in all three coils turns their readings upside
 // down, and they then look like those of a wire on the other side. A wire is never faintest in the
 // center coil, so no image is strongest there.
 pub fn Sighting.is_lined_up(self, geometry: Geometry) -> Bool {
   self is :wire(fix) and fix.offset.abs() <= F64(geometry.coil_spacing) / 2.0
-}
-
-// The strength is within 10% of the known one, or none is known. A long rail's eddy currents have
-// a wire's frequency and shape, so this may be all that tells it from the wire.
-pub fn Sighting.matches_strength(self, known: Strength?) -> Bool {
-  claim if result { @roughly_matches_strength(known) }
-
-  expected = known else return true
-  self is :wire(fix) and is_within_a_tenth(fix.strength, expected)
-}
-
-// The same, to within 25%. A long strip that moves the field and keeps its shape usually changes
-// its strength.
-fn Sighting.roughly_matches_strength(self, known: Strength?) -> Bool {
-  expected = F64(known else return true)
-  self is :wire(fix) and 4.0 * (fix.strength - expected).abs() <= expected
-}
-
-pub fn is_within_a_tenth(strength: F64, known: Strength) -> Bool {
-  10.0 * (strength - F64(known)).abs() <= F64(known)
 }
 
 // The cosine of the largest phase angle between the bars, which is 45 degrees.

@@ -61,6 +61,16 @@ test "each bar's strength may be exactly 10% from the known one" {
   }
 }
 
+test "to keep a lock, each bar's strength may be exactly 25% from the known one" {
+  right: Sighting = :wire(Fix { offset: 0.0, strength: 2000.0 })
+  for (strength, matches) in [(1499.99, false), (1500.0, true), (2500.0, true), (2500.01, false)] {
+    other: Sighting = :wire(Fix { offset: 0.0, strength })
+    for seen in [Survey { front: right, rear: other }, Survey { front: other, rear: right }] {
+      expect seen.roughly_matches_strength(2000) == matches and seen.roughly_matches_strength(none)
+    }
+  }
+}
+
 test "a turned truck has a different offset at each end" {
   seen = look([guide], Truck { heading: 50.0 })
   expect is_at(seen.front, 60.0) and is_at(seen.rear, -20.0)
