@@ -126,7 +126,7 @@ spec fn entry_of(driver: Driver) -> Entry {
     lost: driver.lost_blocks(),
     fit: driver.fit_blocks(),
     direction: driver.fit_direction(),
-    micrometers: driver.unlocked_micrometers(),
+    micrometers: driver.entry_micrometers(),
   }
 }
 
@@ -694,7 +694,7 @@ pub fn only_creeps_before_lock(
     invariant is_safe and driver.config == settings
     invariant has_locked == is_under_way(driver.status())
     invariant if not has_locked { has_asked == is_in_entry(driver.status()) }
-    invariant if is_in_entry(driver.status()) { since_asked == driver.unlocked_micrometers() }
+    invariant if is_in_entry(driver.status()) { since_asked == driver.entry_micrometers() }
 
     spec is_request = begins_entry(driver.status(), call)
     spec tuned_to = driver.frequency()

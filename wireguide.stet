@@ -123,6 +123,8 @@ pub spec fn Driver.unlocked_micrometers(self) -> Int {
   @lock.unlocked_micrometers
 }
 
+pub spec fn Driver.entry_micrometers(self) -> Int { @lock.entry_micrometers }
+
 // The lock is what `before` had, moved on by a block with this survey and motion.
 pub spec fn Driver.has_taken_in(self, before: Driver, believed: Survey, moved: Motion) -> Bool {
   opaque

@@ -46,8 +46,8 @@ pub fn Evidence.of(survey: Survey) -> Evidence {
 pub type Lead =
   | faulty  // It never arrived, or either bar has a clipped sample, a bad coil or a stale one.
   | unplaced  // The leading bar doesn't place the wire.
-  | placed  // It does, but the block doesn't count toward a takeover.
-  | fit(Direction)  // It counts.
+  | placed  // It does, but the block isn't fit for a takeover.
+  | fit(Direction)  // It's fit for a takeover, and counts toward one.
 
 pub fn Lead.of(survey: Survey, moved: Motion, config: Config) -> Lead {
   if survey.front.is_faulty() or survey.rear.is_faulty() { return :faulty }
@@ -65,8 +65,9 @@ pub type Lock {
   pub readonly agreed_blocks: u32 = 0,          // In a row, before the first lock.
   pub readonly lost_blocks: u32 = 0,            // In a row, once the truck may move.
   pub readonly loss_tally: Size = 0,            // Lost blocks less kept ones, while under way.
-  pub readonly unlocked_micrometers: Size = 0,  // Since the last lock, or the start of the entry.
-  pub readonly fit_blocks: u32 = 0,             // In a row and in one direction, while approaching.
+  pub readonly unlocked_micrometers: Size = 0,  // Since the last lock, while under way.
+  pub readonly entry_micrometers: Size = 0,     // Since the start of the entry.
+  pub readonly fit_blocks: u32 = 0,             // For a takeover, in a row and in one direction.
   pub readonly fit_direction: Direction = :forward,
   pub readonly is_changing_wire: Bool = false,  // Under way, and not yet locked on the new wire.
   pub readonly trial: Trial? = none,            // From a change of wire, until it's been judged.
@@ -80,7 +81,7 @@ pub type Lock {
   claim if @status.may_move() { @lost_blocks < @rules.allowed_lost_blocks }
   claim if @status.is_following() { @loss_tally < @rules.tally_limit() }
   claim if @status.is_following() { @unlocked_micrometers <= 1000 * @rules.max_unlocked_travel }
-  claim if @status.is_entering() { @unlocked_micrometers <= 1000 * @rules.max_entry_travel }
+  claim if @status.is_entering() { @entry_micrometers <= 1000 * @rules.max_entry_travel }
 
 pub fn Lock.new(rules: LockRules) -> Lock { Lock { rules } }
 
@@ -110,13 +111,13 @@ pub fn Lock.after_block(self, survey: Survey, moved: Motion, config: Config) -> 
   var next = copy self
   evidence = Evidence.of(survey)
   lead = Lead.of(survey, moved, config)
-  next.update(evidence, @is_fit_to_lock(survey, config), lead, moved.micrometers())
+  next.update(evidence, @allows_lock(survey, config), lead, moved.micrometers())
   if evidence is :agreed { next.judge_new_wire(survey, config.wire_strength) }
   next
 }
 
 // What a lock needs besides the bars' agreement. It takes more to get one than to keep it.
-fn Lock.is_fit_to_lock(self, survey: Survey, config: Config) -> Bool {
+fn Lock.allows_lock(self, survey: Survey, config: Config) -> Bool {
   known = config.wire_strength
   if @is_changing_wire {
     // The track vouches for where the wire is, so it may be further out.
@@ -129,15 +130,15 @@ fn Lock.is_fit_to_lock(self, survey: Survey, config: Config) -> Bool {
 }
 
 // Takes in one block, during which the truck traveled so many micrometers. If the bars agree but it
-// isn't fit to lock, it doesn't count toward a wire's first lock, and after that it's bridged.
-fn Lock.update(edit self, evidence: Evidence, is_fit_to_lock: Bool, lead: Lead, micrometers: u32) {
+// doesn't allow a lock, it doesn't count toward a wire's first lock, and after that it's bridged.
+fn Lock.update(edit self, evidence: Evidence, allows_lock: Bool, lead: Lead, micrometers: u32) {
   claim if @status is :locked { evidence is :agreed }
   claim if old @status is :stopped(_) { @status == old @status }
   claim if (old @status).is_following() and evidence is :agreed {
-    (@status is :locked) == is_fit_to_lock
+    (@status is :locked) == allows_lock
   }
 
-  counts_toward_lock = evidence is :agreed and is_fit_to_lock
+  counts_toward_lock = evidence is :agreed and allows_lock
   match @status {
     :stopped(_) => {}
     :searching => {
@@ -148,7 +149,7 @@ fn Lock.update(edit self, evidence: Evidence, is_fit_to_lock: Bool, lead: Lead, 
     :approaching | :aligning => @enter(counts_toward_lock, lead, micrometers)
     :coasting if @is_changing_wire and not counts_toward_lock => @follow(:lost, micrometers)
     :locked | :bridging | :coasting => {
-      is_refused = evidence is :agreed and not is_fit_to_lock
+      is_refused = evidence is :agreed and not allows_lock
       @follow(if is_refused { :partial } else { evidence }, micrometers)
     }
   }
@@ -185,12 +186,12 @@ fn Lock.enter(edit self, counts_toward_lock: Bool, lead: Lead, micrometers: u32)
 
   @agreed_blocks = if counts_toward_lock { @agreed_blocks + 1 } else { 0 }
   @lost_blocks = if is_lost { @lost_blocks + 1 } else { 0 }
-  @unlocked_micrometers += micrometers
+  @entry_micrometers += micrometers
   if @lost_blocks >= @rules.allowed_lost_blocks {
     @status = :stopped(:signal_lost)
   } else if @agreed_blocks == @rules.blocks_to_lock {
     self = Lock { rules: @rules, status: :locked }
-  } else if @unlocked_micrometers > 1000 * Int(@rules.max_entry_travel) {
+  } else if @entry_micrometers > 1000 * Int(@rules.max_entry_travel) {
     @status = :stopped(:entry_too_far)
   } else if @fit_blocks == @rules.blocks_to_lock {
     @status = :aligning

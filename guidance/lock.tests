@@ -145,28 +145,29 @@ test "every entry of five blocks matches the model" {
   }
 }
 
-// What can happen to a truck that's under way. The bars agree in both `fit` and `unfit` blocks.
-type Event = fit | unfit | partial | lost | change_wire
+// What can happen to a truck that's under way. The bars agree in both `agreed` and `refused`
+// blocks, but a refused one doesn't allow a lock.
+type Event = agreed | refused | partial | lost | change_wire
 
 fn Lock.undergo(edit self, event: Event) {
   match event {
-    :fit | :unfit => @update(:agreed, event is :fit, :placed, 1000)
+    :agreed | :refused => @update(:agreed, event is :agreed, :placed, 1000)
     :partial => @update(:partial, true, :placed, 1000)
     :lost => @update(:lost, true, :placed, 1000)
     :change_wire => @change_wire()
   }
 }
 
-// What the blocks count as. After a change of wire, all are lost until one is fit.
+// What the blocks count as. After a change of wire, all are lost until one gives a lock.
 fn model_evidence(events: [Event]) -> List<Evidence> {
   var history = List<Evidence>()
   for at, event in events {
-    latest = events[..at].last_where(earlier => earlier is :fit | :change_wire)
+    latest = events[..at].last_where(earlier => earlier is :agreed | :change_wire)
     is_changing = latest is some(earlier) and earlier is :change_wire
     match event {
       :change_wire => {}
-      :fit => history.push(:agreed)
-      :unfit | :partial if not is_changing => history.push(:partial)
+      :agreed => history.push(:agreed)
+      :refused | :partial if not is_changing => history.push(:partial)
       else => history.push(:lost)
     }
   }
@@ -182,7 +183,7 @@ test "every six blocks and changes of wire after a lock match the model" {
   }
 
   for number in 0..Int(5).pow(6) {
-    var lock = Lock(rules), events: List<Event> = [:fit, :fit]
+    var lock = Lock(rules), events: List<Event> = [:agreed, :agreed]
     for _ in events { lock.update(:agreed, true, :placed, 1000) }
     for place in 0..6 {
       event = Event.all[number / Int(5).pow(place) % 5]
@@ -196,12 +197,12 @@ test "every six blocks and changes of wire after a lock match the model" {
 }
 
 test "dropouts that are each too short for a stop add up as in the model" (seed: u32) {
-  var rng = random.new(seed), events: List<Event> = [:fit]
+  var rng = random.new(seed), events: List<Event> = [:agreed]
   rules = LockRules { blocks_to_lock: 1, allowed_lost_blocks: u32(3 + rng.below(6)) }
   while events.size < 100 {
     if rng.below(2) == 0 { events.push(:change_wire) }
     events.grow_by(Int(rules.allowed_lost_blocks) - 1 - rng.below(2), :lost)
-    events.push(:fit)
+    events.push(:agreed)
     if rng.below(4) == 0 { events.grow_by(rng.below(8), Event.all[rng.below(3)]) }
   }
 
