@@ -110,10 +110,11 @@ pub spec fn Driver.fit_blocks(self) -> Int { @lock.fit_blocks }
 
 pub spec fn Driver.fit_direction(self) -> Direction { @lock.fit_direction }
 
-pub spec fn Driver.is_changing_wire(self) -> Bool { @lock.is_changing_wire }
+pub spec fn Driver.is_changing_wire(self) -> Bool { @lock.is_changing_wire() }
 
 pub spec fn Driver.trial_totals(self) -> (Int, F64, F64)? {
   trial = @lock.trial else return none
+  if trial.blocks == @lock.rules.blocks_to_lock { return none }  // They've been judged.
   (Int(trial.blocks), trial.front_total, trial.rear_total)
 }
 
@@ -269,7 +270,7 @@ fn Driver.guide(edit self, sighted: Survey, moved: Motion) -> Command {
   claim tracker.is_kept_or_refused(sighted.rear, result.survey.rear)
 
   // Until a new wire's first lock, only the wheels move the estimate.
-  claim if @lock.is_changing_wire {
+  claim if @lock.is_changing_wire() {
     old @track is some(before)
       and @track is some(after)
       and identical(after, before.predict(moved, @config.geometry))
@@ -292,7 +293,7 @@ fn Driver.guide(edit self, sighted: Survey, moved: Motion) -> Command {
 
   // A new wire doesn't move the track before its lock, or a field that's refused could steer the
   // truck, and draw the track to within 15 mm of itself.
-  if @lock.is_changing_wire {
+  if @lock.is_changing_wire() {
     @track = last_track.map(track => track.predict(moved, @config.geometry))
   }
 

@@ -2,7 +2,7 @@
 import ../config { Config, LockRules, Strength }
 import ../signal/survey { Survey }
 import ./motion { Direction, Motion }
-import ./trial { Trial }
+import ./trial { Outcome, Trial }
 
 // What a block says about the selected wire.
 pub type Evidence =
@@ -59,6 +59,24 @@ pub fn Lead.of(survey: Survey, moved: Motion, config: Config) -> Lead {
   if is_fit { :fit(moved.direction) } else { :placed }
 }
 
+// All that the lock takes from a block.
+data Findings {
+  survey: Survey,
+  evidence: Evidence,
+  allows_lock: Bool,  // It has what a lock needs besides the bars' agreement.
+  lead: Lead,
+  micrometers: u32,  // How far the truck traveled.
+}
+
+fn Findings.counts_toward_lock(self) -> Bool { @evidence is :agreed and @allows_lock }
+
+// What a block makes the status of a truck that's under way, unless it stops it.
+table verdict_on(evidence: Evidence, allows_lock: Bool, is_changing_wire: Bool) -> Status {
+  :agreed             | true | _     => :locked
+  :agreed or :partial | _    | false => :bridging
+  _                   | _    | _     => :coasting
+}
+
 pub type Lock {
   pub readonly rules: LockRules,
   pub readonly status: Status = :searching,
@@ -69,13 +87,14 @@ pub type Lock {
   pub readonly entry_micrometers: Size = 0,     // Since the start of the entry.
   pub readonly fit_blocks: u32 = 0,             // For a takeover, in a row and in one direction.
   pub readonly fit_direction: Direction = :forward,
-  pub readonly is_changing_wire: Bool = false,  // Under way, and not yet locked on the new wire.
-  pub readonly trial: Trial? = none,            // From a change of wire, until it's been judged.
+  pub readonly trial: Trial? = none,  // From a change of wire, until it passes or a stop.
 }
   claim if @trial is some(trial) {
-    @status.is_following() and trial.blocks < @rules.blocks_to_lock
+    @status.is_following()
+      and trial.blocks <= @rules.blocks_to_lock
+      and (if trial.has_locked { trial.blocks < @rules.blocks_to_lock })
   }
-  claim if @is_changing_wire { @status is :coasting }
+  claim if @is_changing_wire() { @status is :coasting }
   claim if @status is :searching or @status.is_entering() { @agreed_blocks < @rules.blocks_to_lock }
   claim if @status is :approaching { @fit_blocks < @rules.blocks_to_lock }
   claim if @status.may_move() { @lost_blocks < @rules.allowed_lost_blocks }
@@ -84,6 +103,9 @@ pub type Lock {
   claim if @status.is_entering() { @entry_micrometers <= 1000 * @rules.max_entry_travel }
 
 pub fn Lock.new(rules: LockRules) -> Lock { Lock { rules } }
+
+// The truck is under way, and hasn't yet locked on a newly selected wire.
+pub fn Lock.is_changing_wire(self) -> Bool { @trial is some(trial) and not trial.has_locked }
 
 pub fn Lock.approach(edit self) {
   if @status is :searching { self = Lock { rules: @rules, status: :approaching } }
@@ -97,8 +119,7 @@ pub fn Lock.change_wire(edit self) {
     :searching | :approaching | :aligning => self = Lock(@rules)
     :locked | :bridging | :coasting => {
       @status = :coasting
-      @is_changing_wire = true
-      @trial = Trial {}
+      @trial = Trial()
     }
   }
 }
@@ -108,18 +129,23 @@ pub fn Lock.after_block(self, survey: Survey, moved: Motion, config: Config) -> 
   claim never panics
   claim terminates
 
+  found = Findings {
+    survey,
+    evidence: Evidence.of(survey),
+    allows_lock: @allows_lock(survey, config),
+    lead: Lead.of(survey, moved, config),
+    micrometers: moved.micrometers(),
+  }
+
   var next = copy self
-  evidence = Evidence.of(survey)
-  lead = Lead.of(survey, moved, config)
-  next.update(evidence, @allows_lock(survey, config), lead, moved.micrometers())
-  if evidence is :agreed { next.judge_new_wire(survey, config.wire_strength) }
+  next.update(found, config.wire_strength)
   next
 }
 
 // What a lock needs besides the bars' agreement. It takes more to get one than to keep it.
 fn Lock.allows_lock(self, survey: Survey, config: Config) -> Bool {
   known = config.wire_strength
-  if @is_changing_wire {
+  if @is_changing_wire() {
     // The track vouches for where the wire is, so it may be further out.
     survey.matches_strength(known)
   } else if @status.is_following() {
@@ -129,64 +155,47 @@ fn Lock.allows_lock(self, survey: Survey, config: Config) -> Bool {
   }
 }
 
-// Takes in one block, during which the truck traveled so many micrometers. If the bars agree but it
-// doesn't allow a lock, it doesn't count toward a wire's first lock, and after that it's bridged.
-fn Lock.update(edit self, evidence: Evidence, allows_lock: Bool, lead: Lead, micrometers: u32) {
-  claim if @status is :locked { evidence is :agreed }
+fn Lock.update(edit self, found: Findings, known: Strength?) {
+  claim if @status is :locked { found.evidence is :agreed }
   claim if old @status is :stopped(_) { @status == old @status }
-  claim if (old @status).is_following() and evidence is :agreed {
-    (@status is :locked) == allows_lock
+  claim if (old @status).is_following() and found.evidence is :agreed {
+    if @status is :stopped(:wrong_strength) {
+      old @trial is not none and known is not none
+    } else {
+      (@status is :locked) == found.allows_lock
+    }
   }
 
-  counts_toward_lock = evidence is :agreed and allows_lock
   match @status {
     :stopped(_) => {}
-    :searching => {
-      agreed_blocks = if counts_toward_lock { @agreed_blocks + 1 } else { 0 }
-      status: Status = if agreed_blocks == @rules.blocks_to_lock { :locked } else { :searching }
-      self = Lock { rules: @rules, status, agreed_blocks }
-    }
-    :approaching | :aligning => @enter(counts_toward_lock, lead, micrometers)
-    :coasting if @is_changing_wire and not counts_toward_lock => @follow(:lost, micrometers)
-    :locked | :bridging | :coasting => {
-      is_refused = evidence is :agreed and not allows_lock
-      @follow(if is_refused { :partial } else { evidence }, micrometers)
-    }
+    :searching => @search(found)
+    :approaching | :aligning => @enter(found)
+    :locked | :bridging | :coasting => @follow(found, known)
   }
 }
 
-// Takes in the strengths of a block in which the bars agreed, and stops the truck if that ends a
-// new wire's trial and it has failed. Call this after `update`, whose stops come first.
-fn Lock.judge_new_wire(edit self, survey: Survey, known: Strength?) {
-  (some(so_far), :wire(front), :wire(rear)) = (@trial, survey.front, survey.rear) else return
-  trial = Trial {
-    blocks: so_far.blocks + 1,
-    front_total: so_far.front_total + front.strength,
-    rear_total: so_far.rear_total + rear.strength,
-  }
+fn Lock.search(edit self, found: Findings) {
+  require @status is :searching
 
-  is_over = trial.blocks == @rules.blocks_to_lock
-  @trial = if is_over { none } else { trial }
-  if is_over and not trial.is_passed(known) {
-    @status = :stopped(:wrong_strength)
-    @is_changing_wire = false
-  }
+  agreed_blocks = if found.counts_toward_lock() { @agreed_blocks + 1 } else { 0 }
+  status: Status = if agreed_blocks == @rules.blocks_to_lock { :locked } else { :searching }
+  self = Lock { rules: @rules, status, agreed_blocks }
 }
 
-fn Lock.enter(edit self, counts_toward_lock: Bool, lead: Lead, micrometers: u32) {
+fn Lock.enter(edit self, found: Findings) {
   require @status.is_entering()
 
-  is_lost = lead is :faulty or lead is :unplaced and @status is :aligning
-  if @status is :approaching and lead is :fit(direction) {
+  is_lost = found.lead is :faulty or found.lead is :unplaced and @status is :aligning
+  if @status is :approaching and found.lead is :fit(direction) {
     @fit_blocks = if direction == @fit_direction { @fit_blocks + 1 } else { 1 }
     @fit_direction = direction
   } else {
     @fit_blocks = 0
   }
 
-  @agreed_blocks = if counts_toward_lock { @agreed_blocks + 1 } else { 0 }
+  @agreed_blocks = if found.counts_toward_lock() { @agreed_blocks + 1 } else { 0 }
   @lost_blocks = if is_lost { @lost_blocks + 1 } else { 0 }
-  @entry_micrometers += micrometers
+  @entry_micrometers += found.micrometers
   if @lost_blocks >= @rules.allowed_lost_blocks {
     @status = :stopped(:signal_lost)
   } else if @agreed_blocks == @rules.blocks_to_lock {
@@ -198,24 +207,29 @@ fn Lock.enter(edit self, counts_toward_lock: Bool, lead: Lead, micrometers: u32)
   }
 }
 
-fn Lock.follow(edit self, evidence: Evidence, micrometers: u32) {
+fn Lock.follow(edit self, found: Findings, known: Strength?) {
   require @status.is_following()
 
-  @lost_blocks = if evidence is :lost { @lost_blocks + 1 } else { 0 }
-  @loss_tally = if evidence is :lost { @loss_tally + 1 } else { max(@loss_tally - 1, 0) }
-  @unlocked_micrometers = if evidence is :agreed { 0 } else { @unlocked_micrometers + micrometers }
+  verdict = verdict_on(found.evidence, found.allows_lock, @is_changing_wire())
+  (is_locked, is_lost) = (verdict is :locked, verdict is :coasting)
+  @lost_blocks = if is_lost { @lost_blocks + 1 } else { 0 }
+  @loss_tally = if is_lost { @loss_tally + 1 } else { max(@loss_tally - 1, 0) }
+  @unlocked_micrometers = if is_locked { 0 } else { @unlocked_micrometers + found.micrometers }
+  outcome: Outcome = if found.evidence is :agreed and edit @trial is some(trial) {
+    trial.add(found.survey, is_locked, @rules.blocks_to_lock, known)
+  } else {
+    :undecided
+  }
+
   @status = if @lost_blocks >= @rules.allowed_lost_blocks or @loss_tally >= @rules.tally_limit() {
     :stopped(:signal_lost)
   } else if @unlocked_micrometers > 1000 * Int(@rules.max_unlocked_travel) {
     :stopped(:unlocked_too_far)
+  } else if outcome is :failed {
+    :stopped(:wrong_strength)
   } else {
-    match evidence {
-      :agreed => :locked
-      :partial => :bridging
-      :lost => :coasting
-    }
+    verdict
   }
 
-  if @status is not :coasting { @is_changing_wire = false }
-  if @status is :stopped(_) { @trial = none }
+  if outcome is :passed or @status is :stopped(_) { @trial = none }
 }

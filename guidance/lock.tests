@@ -16,14 +16,20 @@ test "the bars agree only if both place a wire with the same current" {
   expect gives(wire(2000.0), each(:out_of_reach, :out_of_phase, :unheard(:weak)), :lost)
 }
 
+// Takes in a block that's 1 mm of travel. No strength is known, so a new wire's averages pass.
+fn Lock.take_in(edit self, evidence: Evidence, lead: Lead = :placed, allows_lock: Bool = true) {
+  survey = Survey { front: wire(2000.0), rear: wire(2000.0) }
+  @update(Findings { survey, evidence, allows_lock, lead, micrometers: 1000 }, none)
+}
+
 test "the tenth lost block stops the truck, and the signal's return doesn't start it" {
   var lock = Lock(LockRules {})
-  for _ in 0..10 { lock.update(:agreed, true, :placed, 0) }
-  for _ in 0..9 { lock.update(:lost, true, :placed, 0) }
+  for _ in 0..10 { lock.take_in(:agreed) }
+  for _ in 0..9 { lock.take_in(:lost) }
   expect lock.status is :coasting
-  lock.update(:lost, true, :placed, 0)
+  lock.take_in(:lost)
   expect lock.status is :stopped(:signal_lost)
-  for _ in 0..100 { lock.update(:agreed, true, :placed, 0) }
+  for _ in 0..100 { lock.take_in(:agreed) }
   expect lock.status is :stopped(:signal_lost)
 }
 
@@ -84,7 +90,7 @@ test "every history of seven blocks matches the model" {
     for place in 0..7 {
       evidence = Evidence.all[number / Int(3).pow(place) % 3]
       history.push(evidence)
-      lock.update(evidence, true, :placed, 1000)
+      lock.take_in(evidence)
       expect lock.status == model_status(history, rules)
     }
   }
@@ -138,7 +144,7 @@ test "every entry of five blocks matches the model" {
     for place in 0..5 {
       (evidence, lead) = kinds_of_block[number / Int(7).pow(place) % 7]
       history.push((evidence, lead))
-      lock.update(evidence, true, lead, 1000)
+      lock.take_in(evidence, lead)
       expect lock.status == model_entry(history, rules)
       if not lock.status.is_entering() { break }
     }
@@ -151,9 +157,9 @@ type Event = agreed | refused | partial | lost | change_wire
 
 fn Lock.undergo(edit self, event: Event) {
   match event {
-    :agreed | :refused => @update(:agreed, event is :agreed, :placed, 1000)
-    :partial => @update(:partial, true, :placed, 1000)
-    :lost => @update(:lost, true, :placed, 1000)
+    :agreed | :refused => @take_in(:agreed, allows_lock: event is :agreed)
+    :partial => @take_in(:partial)
+    :lost => @take_in(:lost)
     :change_wire => @change_wire()
   }
 }
@@ -184,7 +190,7 @@ test "every six blocks and changes of wire after a lock match the model" {
 
   for number in 0..Int(5).pow(6) {
     var lock = Lock(rules), events: List<Event> = [:agreed, :agreed]
-    for _ in events { lock.update(:agreed, true, :placed, 1000) }
+    for _ in events { lock.take_in(:agreed) }
     for place in 0..6 {
       event = Event.all[number / Int(5).pow(place) % 5]
       events.push(event)

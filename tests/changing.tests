@@ -331,6 +331,16 @@ test "coasting and bridging blocks count toward the averages, but only if the ba
   expect hear(edit rig, 1, 2000.0, 2000.0) is :stopped(:wrong_strength)
 }
 
+test "a new wire whose averages pass before its first lock still needs that lock" {
+  var rig = just_changed(LockRules { blocks_to_lock: 2 })
+  for strength in [1700.0, 2300.0, 1600.0, 1600.0] {
+    expect hear(edit rig, 1, strength, strength) is :coasting
+  }
+
+  expect hear(edit rig, 1, 2000.0, 2000.0) is :locked
+  expect hear(edit rig, 10, 1600.0, 1600.0) is :locked
+}
+
 test "selecting another frequency starts the averages again, and the current one doesn't" {
   var rig = just_changed()
   expect hear(edit rig, 1, 2000.0, 2000.0) is :locked
