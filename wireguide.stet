@@ -262,6 +262,8 @@ pub fn Driver.select(edit self, frequency: Frequency) {
   @alignment = none
 }
 
+// Takes in what the bars made of a block. The lock goes first, since it decides what the fixes may
+// correct.
 fn Driver.guide(edit self, sighted: Survey, moved: Motion) -> Command {
   claim @has_taken_in(old self, result.survey, moved)
 
@@ -276,38 +278,57 @@ fn Driver.guide(edit self, sighted: Survey, moved: Motion) -> Command {
       and identical(after, before.predict(moved, @config.geometry))
   }
 
-  var believed = sighted
-  if edit @alignment is some(aligned) {
-    aligned.advance(moved, @config.geometry)
-    if @lock.status is :aligning { believed = aligned.screen(sighted, moved.direction) }
-  }
-
-  last_track = @track
-  if edit @track is some(track) {
-    believed = track.update(believed, moved, @config.geometry)
-  } else {
-    @track = Track.start(believed)
-  }
-
+  @predict(moved)
+  believed = @screen(sighted, moved.direction)
   @lock = @lock.after_block(believed, moved, @config)
+  @track = next_track(@track, believed, moved.direction, @lock)
+  @alignment =
+    next_alignment(@alignment, @track, believed, moved.direction, @lock, @config.geometry)
+  @command(believed, moved)
+}
 
+// Moves the estimates on by a block, going by the wheels alone.
+fn Driver.predict(edit self, moved: Motion) {
+  if edit @track is some(track) { track = track.predict(moved, @config.geometry) }
+  if edit @alignment is some(aligned) { aligned.advance(moved, @config.geometry) }
+}
+
+// Returns the survey without the fixes that are too far from where they're expected.
+fn Driver.screen(self, sighted: Survey, direction: Direction) -> Survey {
+  var believed = sighted
+  if @status() is :aligning and @alignment is some(aligned) {
+    believed = aligned.screen(believed, direction)
+  }
+
+  if @track is some(track) { track.screen(believed) } else { believed }
+}
+
+// What a block's fixes make of the track, once the lock has taken that block in.
+fn next_track(predicted: Track?, believed: Survey, direction: Direction, latest: Lock) -> Track? {
   // A new wire doesn't move the track before its lock, or a field that's refused could steer the
   // truck, and draw the track to within 15 mm of itself.
-  if @lock.is_changing_wire() {
-    @track = last_track.map(track => track.predict(moved, @config.geometry))
-  }
+  if latest.is_changing_wire() { return predicted }
 
   // Only the lock limits how long a track may go uncorrected, so without one it starts again.
-  if Evidence.of(believed) is not :agreed and not @lock.status.is_following() { @track = none }
-  @alignment = if @lock.status.is_entering() {
-    // Until the takeover, a gap in the fixes starts it afresh, since they may have been of a rail.
-    fallback = if @lock.status is :aligning { @alignment } else { none }
-    alignment.renewed(@alignment, @track, believed, moved.direction, @config.geometry) else fallback
-  } else {
-    none
-  }
+  if not latest.status.is_following() and Evidence.of(believed) is not :agreed { return none }
+  track = predicted else return Track.start(believed)
+  track.corrected(believed, direction)
+}
 
-  @command(believed, moved)
+// What they make of the alignment, once the track has taken them in too.
+fn next_alignment(
+  predicted: Alignment?,
+  track: Track?,
+  believed: Survey,
+  direction: Direction,
+  latest: Lock,
+  geometry: Geometry,
+) -> Alignment? {
+  if not latest.status.is_entering() { return none }
+
+  // Until the takeover, a gap in the fixes starts it afresh, since they may have been of a rail.
+  fallback = if latest.status is :aligning { predicted } else { none }
+  alignment.renewed(predicted, track, believed, direction, geometry) else fallback
 }
 
 fn Driver.command(self, believed: Survey, moved: Motion) -> Command {

@@ -62,38 +62,39 @@ pub spec fn is_kept_or_refused(sighted: Sighting, believed: Sighting) -> Bool {
   identical(believed, sighted) or sighted is :wire(_) and believed is :distorted
 }
 
-// Moves the track on by a block. Returns the survey without the fixes that it didn't believe.
-pub fn Track.update(edit self, survey: Survey, motion: Motion, geometry: Geometry) -> Survey {
-  predicted = @predict(motion, geometry)
-  self = predicted
-  front = correct(edit @front, survey.front)
-  rear = correct(edit @rear, survey.rear)
+// Returns the survey without the fixes that are too far from the track to believe.
+pub fn Track.screen(self, survey: Survey) -> Survey {
+  Survey { front: screened(survey.front, @front), rear: screened(survey.rear, @rear) }
+}
 
+// Takes in the fixes of a survey that has been screened.
+pub fn Track.corrected(self, believed: Survey, direction: Direction) -> Track {
   // A trailing end that drifts left means that the truck is heading left, but to move that end
   // alone would turn the track to the right. So without a fix at the leading end, only the wheels
   // count.
-  believed = Survey { front, rear }
-  if believed.leading(motion.direction) is not :wire(_) { self = predicted }
-  believed
+  if believed.leading(direction) is not :wire(_) { return self }
+  Track { front: pulled(@front, believed.front), rear: pulled(@rear, believed.rear) }
 }
 
 pub fn is_jump(fix: Fix, expected: F64) -> Bool { not ((fix.offset - expected).abs() <= max_jump) }
 
-fn correct(edit offset: F64, sighting: Sighting) -> Sighting {
-  spec is_refused = sighting is :wire(_) and not is_near(sighting, old offset)
+fn screened(sighting: Sighting, expected: F64) -> Sighting {
+  spec is_refused = sighting is :wire(_) and not is_near(sighting, expected)
 
   claim identical(result, if is_refused { :distorted } else { sighting })
 
+  if sighting is :wire(fix) and is_jump(fix, expected) { :distorted } else { sighting }
+}
+
+fn pulled(offset: F64, believed: Sighting) -> F64 {
   // Only a fix that's believed moves the track, which ends up closer to it.
-  claim if result is not :wire(_) { identical(offset, old offset) }
-  claim if result is :wire(fix) and offset.abs() <= beyond_any_reach {
-    (fix.offset - offset).abs() <= 14.0
+  claim if believed is not :wire(_) { identical(result, offset) }
+  claim if believed is :wire(fix)
+      and is_near(believed, offset)
+      and result.abs() <= beyond_any_reach {
+    (fix.offset - result).abs() <= 14.0
   }
 
-  if sighting is :wire(fix) {
-    if is_jump(fix, offset) { return :distorted }
-    offset += (fix.offset - offset) * correction_gain
-  }
-
-  sighting
+  :wire(fix) = believed else return offset
+  offset + (fix.offset - offset) * correction_gain
 }

@@ -4,6 +4,14 @@ const standing = Motion { direction: :forward, speed: 0, steering: 0 }
 
 fn wire_at(offset: F64) -> Sighting { :wire(Fix { offset, strength: 2000.0 }) }
 
+// Moves the track on by a block, as the driver does, and returns what it believed of the survey.
+fn Track.update(edit self, survey: Survey, motion: Motion, geometry: Geometry) -> Survey {
+  predicted = @predict(motion, geometry)
+  believed = predicted.screen(survey)
+  self = predicted.corrected(believed, motion.direction)
+  believed
+}
+
 test "the bars' offsets give the axle's offset and the heading" {
   pose = Track { front: 70.0, rear: -10.0 }.pose(Geometry {})
   expect (pose.offset - 9.99).abs() < 0.01 and (pose.heading - 49.96).abs() < 0.01
