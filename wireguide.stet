@@ -332,27 +332,33 @@ fn next_alignment(
 }
 
 fn Driver.command(self, believed: Survey, moved: Motion) -> Command {
+  pose = @track.map(track => track.pose(@config.geometry))
+  Command {
+    steering: @steering(pose, believed, moved),
+    speed_limit: @speed_limit(),
+    status: @status(),
+    pose,
+    survey: believed,
+  }
+}
+
+fn Driver.steering(self, pose: Pose?, believed: Survey, moved: Motion) -> SteeringAngle {
   Config { geometry, limits, .. } = @config
-  status = @status()
-  pose = @track.map(track => track.pose(geometry))
-  stand = Command { steering: 0, speed_limit: 0, status, pose, survey: believed }
-  speed_limit = match status {
-    :locked => control.locked_speed(@track else return stand, geometry, limits)
-    :aligning | :bridging | :coasting => limits.creep_speed
-    :approaching => return Command { ..stand, speed_limit: limits.creep_speed }
-    :searching | :stopped(_) => return stand
+  estimate = match @status() {
+    :searching | :approaching | :stopped(_) => return 0
+    :bridging if control.is_too_fast_to_steer(believed, moved, limits) => return 0
+    :aligning => @alignment.map(aligned => aligned.track.pose(geometry))
+    :locked | :bridging | :coasting => pose
   }
 
-  if status is :bridging and control.is_too_fast_to_steer(believed, moved, limits) {
-    return Command { ..stand, speed_limit }
-  }
+  control.steering(estimate else return 0, moved.direction, geometry, limits)
+}
 
-  estimate = if status is :aligning {
-    @alignment.map(aligned => aligned.track.pose(geometry))
-  } else {
-    pose
+fn Driver.speed_limit(self) -> u16 {
+  Config { geometry, limits, .. } = @config
+  match @status() {
+    :searching | :stopped(_) => 0
+    :approaching | :aligning | :bridging | :coasting => limits.creep_speed
+    :locked => control.locked_speed(@track else return 0, geometry, limits)
   }
-
-  steering = control.steering(estimate else return stand, moved.direction, geometry, limits)
-  Command { ..stand, speed_limit, steering }
 }
