@@ -62,13 +62,13 @@ spec fn keeps_lock(survey: Survey, settings: Config) -> Bool {
   bars_agree(survey) and is_near_known_strength(survey, settings)
 }
 
-fn has_signal(survey: Survey) -> Bool {
+spec fn has_signal(survey: Survey) -> Bool {
   is_over_wire(survey.front)
     and is_over_wire(survey.rear)
     and (survey.front is :wire(_) or survey.rear is :wire(_))
 }
 
-fn is_over_wire(sighting: Sighting) -> Bool { sighting is :wire(_) | :distorted }
+spec fn is_over_wire(sighting: Sighting) -> Bool { sighting is :wire(_) | :distorted }
 
 spec fn is_under_way(status: Status) -> Bool { status is :locked | :bridging | :coasting }
 
@@ -76,7 +76,9 @@ spec fn is_in_entry(status: Status) -> Bool { status is :approaching | :aligning
 
 spec fn awaits_lock(status: Status) -> Bool { status is :searching | :approaching | :aligning }
 
-fn begins_entry(before: Status, call: Call) -> Bool { before is :searching and call is :approach }
+spec fn begins_entry(before: Status, call: Call) -> Bool {
+  before is :searching and call is :approach
+}
 
 fn motion_of(call: Call) -> Motion? {
   match call {
@@ -85,20 +87,28 @@ fn motion_of(call: Call) -> Motion? {
   }
 }
 
-fn leading_bar(survey: Survey, motion: Motion) -> Sighting {
+// How many micrometers the wheels say that the truck went. A block lasts a hundredth of a second.
+spec fn block_distance(motion: Motion) -> Int { 1000 * Int(motion.speed) / 100 }
+
+spec fn call_distance(call: Call) -> Int {
+  motion = motion_of(call) else return 0
+  block_distance(motion)
+}
+
+spec fn leading_bar(survey: Survey, motion: Motion) -> Sighting {
   match motion.direction {
     :forward => survey.front
     :backward => survey.rear
   }
 }
 
-fn has_fault(survey: Survey) -> Bool {
+spec fn has_fault(survey: Survey) -> Bool {
   survey.front is :unheard(:no_samples | :clipped | :bad_coil | :stale)
     or survey.rear is :unheard(:no_samples | :clipped | :bad_coil | :stale)
 }
 
 // Whether a block is lost, which depends on the status before it.
-fn is_lost(before: Status, survey: Survey, motion: Motion) -> Bool {
+spec fn is_lost(before: Status, survey: Survey, motion: Motion) -> Bool {
   match before {
     :approaching => has_fault(survey)
     :aligning => has_fault(survey) or leading_bar(survey, motion) is not :wire(_)
@@ -153,7 +163,7 @@ spec fn count_block(
       1
     },
     direction: if is_fit { motion.direction } else { entry.direction },
-    micrometers: entry.micrometers + 1000 * Int(motion.speed) / 100,
+    micrometers: entry.micrometers + block_distance(motion),
   }
 }
 
@@ -163,14 +173,6 @@ spec fn status_in_entry(before: Status, entry: Entry, rules: LockRules) -> Statu
   if entry.lost >= rules.allowed_lost_blocks { return :stopped(:signal_lost) }
   if entry.micrometers > 1000 * rules.max_entry_travel { return :stopped(:entry_too_far) }
   if entry.fit >= rules.blocks_to_lock { :aligning } else { before }
-}
-
-// How far the wheels say that the truck went. A block lasts a hundredth of a second.
-spec fn micrometers(call: Call) -> Int {
-  match call {
-    :step(_, motion) | :step_without_samples(motion) => 1000 * Int(motion.speed) / 100
-    :approach | :resume | :select(_) => 0
-  }
 }
 
 // What a block makes the status of a truck that's under way, unless it stops it.
@@ -261,7 +263,7 @@ spec fn counts_under_way(before: Driver, after: Driver, survey: Survey, motion: 
   lost = if verdict is :coasting { before.lost_blocks() + 1 } else { 0 }
   tally = tally_after(before.loss_tally(), verdict)
   so_far = before.unlocked_micrometers()
-  travel = if verdict is :locked { 0 } else { so_far + 1000 * Int(motion.speed) / 100 }
+  travel = if verdict is :locked { 0 } else { so_far + block_distance(motion) }
   sums = sums_after(sums_of(before), survey)
   after.status() == status_under_way(verdict, lost, tally, travel, sums, before.config)
     and after.lost_blocks() == lost
@@ -463,26 +465,28 @@ pub fn perform(edit driver: Driver, call: Call) -> Command? {
   none
 }
 
-// Looks for a command that lets the truck move after the allowed number of lost blocks. There's
-// none, from any state, whatever else the caller does between the blocks, short of beginning a new
-// entry.
-pub fn drives_on_without_signal(edit driver: Driver, calls: [Call]) -> Bool {
-  claim not result
+// From any state, no command lets the truck move after the allowed number of lost blocks in a row,
+// whatever else the caller does between them, short of beginning a new entry.
+pub fn never_drives_on_without_signal(edit driver: Driver, calls: [Call]) -> ProofOnly<Bool> {
+  claim result
 
-  allowed = driver.config.lock.allowed_lost_blocks
-  var lost_in_a_row = 0
+  spec allowed = driver.config.lock.allowed_lost_blocks
+  spec var is_safe = true
+  spec var lost_in_a_row = 0
   for call in calls {
+    // No command so far has broken the rule, and the driver hasn't counted too few blocks.
+    invariant is_safe and driver.config.lock.allowed_lost_blocks == allowed
     invariant if driver.status().may_move() { lost_in_a_row <= driver.lost_blocks() }
 
-    before = driver.status()
-    if begins_entry(before, call) { lost_in_a_row = 0 }
+    spec before = driver.status()
+    spec lost_in_a_row = if begins_entry(before, call) { 0 } else { lost_in_a_row }
     command = perform(edit driver, call) else continue
     motion = motion_of(call) else continue
-    lost_in_a_row = if is_lost(before, command.survey, motion) { lost_in_a_row + 1 } else { 0 }
-    if lost_in_a_row >= allowed and command.speed_limit > 0 { return true }
+    spec lost_in_a_row = if is_lost(before, command.survey, motion) { lost_in_a_row + 1 } else { 0 }
+    spec is_safe = is_safe and (if lost_in_a_row >= allowed { command.speed_limit == 0 })
   }
 
-  false
+  proof_only(is_safe)
 }
 
 // With the check on, a bar reports stale samples by exactly the blocks that were handed in before.
@@ -590,7 +594,7 @@ pub fn stops_on_time(frequency: Frequency, settings: Config, calls: [Call]) -> P
     command = answer else continue
     spec verdict = verdict_on(command.survey, is_changing, settings)
     spec lost_in_a_row = if verdict is :coasting { lost_in_a_row + 1 } else { 0 }
-    spec since_lock = if verdict is :locked { 0 } else { since_lock + micrometers(call) }
+    spec since_lock = if verdict is :locked { 0 } else { since_lock + call_distance(call) }
     spec tally = if is_under_way(before) { tally_after(tally, verdict) } else { 0 }
     spec sums = sums_after(sums, command.survey)
     spec expected = status_under_way(verdict, lost_in_a_row, tally, since_lock, sums, settings)
@@ -616,7 +620,7 @@ pub fn never_drives_far_unlocked(edit driver: Driver, calls: [Call]) -> ProofOnl
     invariant if is_under_way(driver.status()) { since_lock <= driver.unlocked_micrometers() }
 
     command = perform(edit driver, call) else continue
-    spec since_lock = if command.status is :locked { 0 } else { since_lock + micrometers(call) }
+    spec since_lock = if command.status is :locked { 0 } else { since_lock + call_distance(call) }
     spec is_safe = is_safe
       and (if since_lock > allowed and not is_in_entry(command.status) { command.speed_limit == 0 })
   }
@@ -703,7 +707,7 @@ pub fn only_creeps_before_lock(
     spec starts_again = is_stopped or driver.frequency() != tuned_to
     spec has_locked = not is_stopped and (has_locked or driver.status() is :locked)
     spec has_asked = not starts_again and (has_asked or is_request)
-    spec since_asked = if is_request { 0 } else { since_asked + micrometers(call) }
+    spec since_asked = if is_request { 0 } else { since_asked + call_distance(call) }
     command = answer else continue
     spec is_safe = is_safe
       and (if command.speed_limit > 0 and not has_locked {
