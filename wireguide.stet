@@ -271,6 +271,10 @@ fn Driver.guide(edit self, sighted: Survey, moved: Motion) -> Command {
   claim tracker.is_kept_or_refused(sighted.front, result.survey.front)
   claim tracker.is_kept_or_refused(sighted.rear, result.survey.rear)
 
+  // There's a pose while the truck is under way, and otherwise only if the bars agree.
+  claim (result.pose is not none)
+    == (@status().is_following() or Evidence.of(result.survey) is :agreed)
+
   // Until a new wire's first lock, only the wheels move the estimate.
   claim if @lock.is_changing_wire() {
     old @track is some(before)

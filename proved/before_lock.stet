@@ -1,6 +1,38 @@
 // Until it has a lock, the truck stands, or creeps in an entry that the caller asked for.
 part of proved
 
+// Only a lock or `approach` ends a search.
+pub fn searches_until_lock_or_entry(edit driver: Driver, call: Call) -> Command? {
+  spec was_searching = (old driver).status() is :searching
+
+  claim if was_searching and call is not :approach and driver.status() is not :searching {
+    result is some(command) and command.status is :locked
+  }
+
+  perform(edit driver, call)
+}
+
+// Only `resume` ends a stop, and it starts a search.
+pub fn stays_stopped_until_resumed(edit driver: Driver, call: Call) -> Command? {
+  spec before = (old driver).status()
+
+  claim if before is :stopped(_) {
+    driver.status() == if call is :resume { :searching } else { before }
+  }
+
+  perform(edit driver, call)
+}
+
+// A standing truck forgets where it was as soon as the bars don't agree, since it may be moved.
+// Nor does an entry report a pose without them.
+pub fn has_no_pose_unless_bars_agree(edit driver: Driver, call: Call) -> Command? {
+  claim if result is some(command) {
+    (command.pose is none) == (not is_under_way(command.status) and not bars_agree(command.survey))
+  }
+
+  perform(edit driver, call)
+}
+
 // Unless it has locked since its last stop, the truck may only move if the caller has asked for an
 // entry on this wire since then, at creep speed at most, and within the distance from that call.
 pub fn only_creeps_before_lock(

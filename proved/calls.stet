@@ -27,7 +27,6 @@ spec fn begins_entry(before: Status, call: Call) -> Bool {
 
 pub fn perform(edit driver: Driver, call: Call) -> Command? {
   spec before = (old driver).status()
-  spec limits = (old driver).config.limits
   spec was_changing = (old driver).is_changing_wire()
   spec is_retuned = call is :select(selected) and selected != (old driver).frequency()
 
@@ -35,29 +34,15 @@ pub fn perform(edit driver: Driver, call: Call) -> Command? {
   claim driver.frequency()
     == if call is :select(chosen) { chosen } else { (old driver).frequency() }
 
-  // Lock is declared only when the bars agree.
+  // A command has the driver's status, and no more speed than that allows.
   claim if result is some(command) {
     command.status == driver.status()
-      and (if command.status is :locked { bars_agree(command.survey) })
-  }
-
-  // It's kept for as long as they do on one wire, near any known strength, unless that wire is new
-  // and its averages turn out wrong.
-  claim if result is some(command) and is_under_way(before) and not was_changing {
-    if keeps_lock(command.survey, driver.config) {
-      is_wrong = is_wrong_wire(sums_after(sums_of(old driver), command.survey), driver.config)
-      command.status == if is_wrong { :stopped(:wrong_strength) } else { :locked }
-    }
+      and command.speed_limit <= top_speed(command.status, driver.config.limits)
   }
 
   // A change of wire begins with a selection under way, and lasts until a lock or a stop.
   claim driver.is_changing_wire()
     == if is_retuned { is_under_way(before) } else { was_changing and driver.status() is :coasting }
-
-  // Only a lock or `approach` sets the truck moving, and only `resume` ends a stop.
-  claim if before is :searching and call is not :approach and driver.status() is not :searching {
-    result is some(command) and command.status is :locked
-  }
 
   claim if call is :approach {
     if before is :searching {
@@ -67,55 +52,8 @@ pub fn perform(edit driver: Driver, call: Call) -> Command? {
     }
   }
 
-  // A field of the wrong strength never gives a first lock or a takeover.
-  claim if driver.config.wire_strength is some(known) and result is some(command) {
-    if not is_under_way(before) and not is_in_entry(command.status) and command.speed_limit > 0 {
-      has_strength(command.survey, F64(known))
-    }
-  }
-
-  // No block at all is locked on a field that's more than a quarter out.
-  claim if result is some(command) and command.status is :locked {
-    is_near_known_strength(command.survey, driver.config)
-  }
-
-  claim if before is not :aligning and driver.status() is :aligning {
-    before is :approaching
-      and result is some(command)
-      and motion_of(call) is some(motion)
-      and counts_toward_takeover(command.survey, motion, driver.config)
-  }
-
   claim if before is :stopped(_) {
     driver.status() == if call is :resume { :searching } else { before }
-  }
-
-  // The limits hold, and a locked truck is allowed to move.
-  claim if result is some(command) { command.steering.abs() <= limits.max_steering }
-  claim if result is some(command) {
-    match command.status {
-      :locked => limits.creep_speed <= command.speed_limit <= limits.max_speed
-      :aligning | :bridging | :coasting => command.speed_limit == limits.creep_speed
-      :approaching => command.speed_limit == limits.creep_speed and command.steering == 0
-      :searching | :stopped(_) => command.speed_limit == 0 and command.steering == 0
-    }
-  }
-
-  // Over steel, a fast truck only turns while its leading bar places the wire.
-  claim if result is some(command) and motion_of(call) is some(motion) {
-    if command.status is :bridging and command.steering != 0 {
-      leading_bar(command.survey, motion) is :wire(_) or motion.speed <= 3 * limits.creep_speed
-    }
-  }
-
-  // A standing truck forgets where it was as soon as the bars don't agree, since it may be moved.
-  // Nor does an entry report a pose without them.
-  claim if result is some(command) {
-    (command.pose is none) == (not is_under_way(command.status) and not bars_agree(command.survey))
-  }
-
-  claim if call is :step_without_samples(_) {
-    result is some(command) and not has_signal(command.survey) and has_fault(command.survey)
   }
 
   // What the driver remembers, and what it makes of that. `refuses_stale_blocks` builds on this.

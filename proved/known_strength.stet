@@ -1,6 +1,43 @@
 // A field that's far from the known strength isn't taken for the wire.
 part of proved
 
+// A field that's more than a tenth out never gives a search or an entry its lock.
+// `never_trusts_an_unheard_wire` says the same of a change of wire.
+pub fn never_starts_on_a_wrong_field(edit driver: Driver, call: Call) -> Command? {
+  spec was_under_way = is_under_way((old driver).status())
+
+  claim if driver.config.wire_strength is some(known) and result is some(command) {
+    if not was_under_way and not is_in_entry(command.status) and command.speed_limit > 0 {
+      has_strength(command.survey, F64(known))
+    }
+  }
+
+  perform(edit driver, call)
+}
+
+// Nor does it give a takeover, which only comes in an approach, and in a block that's fit for one.
+pub fn never_takes_over_on_a_wrong_field(edit driver: Driver, call: Call) -> Command? {
+  spec before = (old driver).status()
+
+  claim if before is not :aligning and driver.status() is :aligning {
+    before is :approaching
+      and result is some(command)
+      and motion_of(call) is some(motion)
+      and counts_toward_takeover(command.survey, motion, driver.config)
+  }
+
+  perform(edit driver, call)
+}
+
+// No block at all is locked on a field that's more than a quarter out.
+pub fn never_locks_far_from_known_strength(edit driver: Driver, call: Call) -> Command? {
+  claim if result is some(command) and command.status is :locked {
+    is_near_known_strength(command.survey, driver.config)
+  }
+
+  perform(edit driver, call)
+}
+
 // Once a new wire's first `blocks_to_lock` agreeing blocks have averaged more than 10% from a known
 // strength, no command lets the truck move until the caller resumes it.
 pub fn never_follows_a_wrong_wire(

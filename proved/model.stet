@@ -117,6 +117,14 @@ spec fn status_under_way(
   if is_wrong_wire(sums, settings) { :stopped(:wrong_strength) } else { verdict }
 }
 
+spec fn top_speed(status: Status, limits: Limits) -> Int {
+  match status {
+    :locked => limits.max_speed
+    :approaching | :aligning | :bridging | :coasting => limits.creep_speed
+    :searching | :stopped(_) => 0
+  }
+}
+
 // How a search counts a block. `locks_on_time` says what that comes to.
 spec fn counts_in_search(before: Driver, after: Driver, survey: Survey) -> Bool {
   in_a_row = if counts_toward_lock(survey, before.config) { before.agreed_blocks() + 1 } else { 0 }

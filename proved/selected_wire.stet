@@ -1,6 +1,22 @@
 // The truck only locks on the selected wire, and only when its bars agree.
 part of proved
 
+// Lock is declared only when the bars agree.
+pub fn only_locks_when_bars_agree(edit driver: Driver, call: Call) -> Command? {
+  claim if result is some(command) and command.status is :locked { bars_agree(command.survey) }
+
+  perform(edit driver, call)
+}
+
+// Nothing that the coils hear changes the frequency. `Driver.step` claims that a bar only reports a
+// wire whose samples pass the checks for it.
+pub fn only_select_changes_frequency(edit driver: Driver, call: Call) -> Command? {
+  claim driver.frequency()
+    == if call is :select(chosen) { chosen } else { (old driver).frequency() }
+
+  perform(edit driver, call)
+}
+
 // From any state, once another wire is selected, the truck isn't locked or bridging and gets no
 // more than creep speed until both bars have agreed on that wire, at any known strength. If they
 // haven't within `allowed_lost_blocks`, it stands, short of an entry. That holds however often the

@@ -1,6 +1,15 @@
 // A truck that loses the wire is stopped, and one that keeps it isn't.
 part of proved
 
+// A block that never arrived is lost, whatever the status.
+pub fn loses_a_missing_block(edit driver: Driver, call: Call) -> Command? {
+  claim if call is :step_without_samples(_) {
+    result is some(command) and not has_signal(command.survey) and has_fault(command.survey)
+  }
+
+  perform(edit driver, call)
+}
+
 // From any state, no command lets the truck move after the allowed number of lost blocks in a row,
 // whatever else the caller does between them, short of beginning a new entry.
 pub fn never_drives_on_without_signal(edit driver: Driver, calls: [Call]) -> ProofOnly<Bool> {
@@ -114,4 +123,19 @@ pub fn stops_on_time(frequency: Frequency, settings: Config, calls: [Call]) -> P
   }
 
   proof_only(is_on_time)
+}
+
+// A lock is kept for as long as the bars agree on one wire, near any known strength, unless that
+// wire is new and its averages turn out wrong.
+pub fn keeps_a_good_lock(edit driver: Driver, call: Call) -> Command? {
+  spec was_on_its_wire = is_under_way((old driver).status()) and not (old driver).is_changing_wire()
+
+  claim if was_on_its_wire
+      and result is some(command)
+      and keeps_lock(command.survey, driver.config) {
+    is_wrong = is_wrong_wire(sums_after(sums_of(old driver), command.survey), driver.config)
+    command.status == if is_wrong { :stopped(:wrong_strength) } else { :locked }
+  }
+
+  perform(edit driver, call)
 }

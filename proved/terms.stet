@@ -42,6 +42,8 @@ spec fn is_near_known_strength(survey: Survey, settings: Config) -> Bool {
 }
 
 spec fn agrees_at_known_strength(survey: Survey, settings: Config) -> Bool {
+  claim if result { is_near_known_strength(survey, settings) }
+
   bars_agree(survey)
     and (if settings.wire_strength is some(known) { has_strength(survey, F64(known)) })
 }
