@@ -156,7 +156,7 @@ spec fn counts_under_way(before: Driver, after: Driver, survey: Survey, motion: 
 }
 
 // All that a block does to the driver's status and its counts.
-spec fn follows_rules(before: Driver, after: Driver, survey: Survey, motion: Motion) -> Bool {
+spec fn follows_block_rules(before: Driver, after: Driver, survey: Survey, motion: Motion) -> Bool {
   status = before.status()
   (if status is :searching { counts_in_search(before, after, survey) })
     and (if is_in_entry(status) { counts_in_entry(before, after, survey, motion) })
@@ -165,4 +165,38 @@ spec fn follows_rules(before: Driver, after: Driver, survey: Survey, motion: Mot
     and (if not is_under_way(status) { sums_of(after) is none })
     and (if not is_under_way(status) and is_under_way(after.status()) { after.loss_tally() == 0 })
     and after.is_changing_wire() == (before.is_changing_wire() and after.status() is :coasting)
+}
+
+// What `approach`, `resume` or `select` makes of the status.
+spec fn status_after_call(before: Status, call: Call, is_retuned: Bool) -> Status {
+  match before {
+    :searching => if call is :approach { :approaching } else { before }
+    :approaching | :aligning => if is_retuned { :searching } else { before }
+    :locked | :bridging | :coasting => if is_retuned { :coasting } else { before }
+    :stopped(_) => if call is :resume { :searching } else { before }
+  }
+}
+
+spec fn has_same_counts(before: Driver, after: Driver) -> Bool {
+  entry_of(after) == entry_of(before)
+    and after.loss_tally() == before.loss_tally()
+    and after.unlocked_micrometers() == before.unlocked_micrometers()
+}
+
+// All that one of those calls does. The counts only change if it begins a search or an entry, and
+// the sums if it begins a change of wire.
+spec fn follows_call_rules(before: Driver, after: Driver, call: Call) -> Bool {
+  status = before.status()
+  is_retuned = after.frequency() != before.frequency()
+  starts_afresh = awaits_lock(after.status()) and (after.status() != status or is_retuned)
+  begins_change = is_under_way(status) and is_retuned
+  after.frequency() == (if call is :select(chosen) { chosen } else { before.frequency() })
+    and after.status() == status_after_call(status, call, is_retuned)
+    and (if starts_afresh {
+      entry_of(after) == new_entry()
+    } else {
+      has_same_counts(before, after)
+    })
+    and after.is_changing_wire() == (begins_change or before.is_changing_wire())
+    and identical(sums_of(after), if begins_change { new_sums() } else { sums_of(before) })
 }
