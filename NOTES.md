@@ -30,7 +30,6 @@
 - A bar has also lost the signal if it hears less of the other bar's wire than it would at that
   distance, which is 22% with the default bars. Steel that hides more than that isn't bridged.
 - A signal under 50 counts is never taken for a wire, even if `min_signal` is lower.
-- The wire's frequency may be 10 Hz from the selected one.
 - A bar with a stale coil reports that, unless it has a clipped sample or a bad coil. It learns
   nothing about its coils' gains from that block.
 - A block that's bridging only because of its strength still corrects the estimate, and the truck
@@ -50,4 +49,3 @@
 - Going back to the old frequency is a change of wire like any other, even with no block between,
   so that wire has to meet any known strength again.
 - Any stop drops a new wire's averages.
-- Resuming a driver that isn't stopped does nothing.

@@ -1,21 +1,38 @@
 # wireguide
 
-A Stet package that locks a forklift onto a signal wire in the floor. Every 10 ms you give it the
-samples from the truck's coils, and it returns a steering angle and a speed limit. It separates
-neighboring frequencies, balances the coils' gains and sees through distortion from steel. A
-simulated truck and aisle come with it, and it has only been tried on those.
+In a warehouse's narrow aisles, a forklift can steer by a signal wire that's buried in the floor.
+This Stet package is the driver that does that. The truck has a **bar** of three coils at each end.
+Every 10 ms you give the driver a **block** of samples from those coils, and it returns a steering
+angle and a speed limit. It reports a **lock** when both bars agree on where the wire is, and it
+stops the truck if they lose it.
 
-## Using it
+The driver separates neighboring frequencies, balances the coils' gains and sees through distortion
+from steel. A simulated truck and aisle come with it, and **it has only been tried on those.** Its
+rules for locking and stopping are [proved](#whats-proved), but how well it hears the wire is
+[only tested](#whats-only-tested).
 
-Add it with `stet add DIR local/wireguide`, where DIR is this folder.
+## Following a wire
+
+Make a project outside this folder, and add the package to it. DIR is the full path of this folder.
+
+```sh
+stet new forklift tool empty
+cd forklift
+stet add DIR local/wireguide
+```
+
+Put this in src/main.stet. It starts a simulated truck 40 mm from a 6250 Hz wire, and drives it for
+ten seconds. `wire_strength` tells the driver how strong that wire is, and this page calls it the
+**known strength**.
 
 ```stet
-import local/wireguide { Driver }
+import local/wireguide { Config, Driver }
 import local/wireguide/simulator { Truck, Wire, World }
 
 fn main() {
-  var world = World([Wire { frequency: 6250.0 }], Truck { y: 40.0, noise: 100.0 })
-  var driver = Driver(6250)
+  wire = Wire { frequency: 6250.0, strength: 2000.0 }
+  var world = World([wire], Truck { y: 40.0, noise: 100.0 })
+  var driver = Driver(6250, Config { wire_strength: 2000 })
   for _ in 0..1000 {
     command = driver.step(world.sample(), world.truck.motion)
     world.truck.drive(:forward, command.speed_limit, command.steering)
@@ -25,38 +42,104 @@ fn main() {
 }
 ```
 
-That prints `locked, 0 mm from the wire`. For a run past a stronger wire, a steel plate and a break,
-build the demo: `stet build demo/main.stet -o tmp/demo && tmp/demo`.
+`stet run src/main.stet` then prints `locked, 0 mm from the wire`. To watch a run past a stronger
+wire, a steel plate and a break, build the demo in this folder with
+`stet build demo/main.stet -o tmp/demo && tmp/demo`.
+
+Lengths are in millimeters and angles in milliradians, and left is positive. This page gives the
+numbers for the default settings, which are in config.stet.
 
 | Call | What it does |
 |-|-|
-| `Driver(frequency, config)` | Starts searching for a wire of 500 to 20,000 Hz. The `Config` is optional, and config.stet has its defaults. |
-| `step(block, motion)` | Takes a block, with the truck's direction, speed and wheel angle, and returns a `Command`. |
-| `step_without_samples(motion)` | Counts a block that didn't arrive as lost. The driver has no clock, so call this, and don't repeat an old block. |
-| `approach()` | Begins an entry, if the driver is searching. |
-| `select(frequency)` | Changes to another wire. A truck that's under way carries on. Otherwise it ends any entry, and needs a new search. |
-| `resume()` | Starts a new search after a stop. |
+| `Driver(frequency, config)` | It starts searching for a wire of 500 to 20,000 Hz. The `Config` is optional. |
+| `step(block, motion)` | It takes a block, with the truck's direction, speed and wheel angle, and returns a `Command`. |
+| `step_without_samples(motion)` | It counts a block that didn't arrive as lost. The driver has no clock, so call this, and don't repeat an old block. |
+| `resume()` | It starts a new search if the driver is stopped, and otherwise does nothing. |
+| `approach()` | It begins an [entry](#driving-in-at-an-angle) if the driver is searching. |
+| `select(frequency)` | It [changes to another wire](#changing-wires). |
 
-A `Command` also has the truck's offset and heading, what each end of the truck heard, and a status:
+Besides the steering and the speed limit, a `Command` has the truck's `pose` (its offset and
+heading), a `survey` of what each bar heard, and a `status`.
 
-| Status | Meaning, with the default settings | Speed limit | Who steers |
+| Status | What it means | Speed limit | Who steers |
 |-|-|-|-|
-| `searching` | The ends haven't yet agreed on the wire, within 50 mm of it and at any known strength, for 10 blocks in a row. | 0 | Nobody |
+| `searching` | The bars haven't yet agreed on the wire, within 50 mm of it and at any known strength, for ten blocks in a row. | 0 | Nobody |
+| `locked` | The bars agreed in this block, within 25% of any known strength. | 500 to 2,500 mm/s, by the offset | The driver |
+| `bridging` | Both bars hear the wire, but steel or a jolt keeps them from agreeing, or they're further from that strength. | 500 mm/s | The driver |
+| `coasting` | The signal has been lost for fewer than ten blocks, or a newly selected wire hasn't locked yet. | 500 mm/s | The driver |
+| `stopped` | The truck has to stand until you call `resume`. The status gives [the reason](#why-a-truck-stops). | 0 | Nobody |
 | `approaching` | You've begun an entry, and the driver hasn't taken over. | 500 mm/s | The operator |
-| `aligning` | The driver has taken over, and is bringing the truck into line. | 500 mm/s | The driver |
-| `locked` | The ends agreed in this block, within 25% of any known strength. | 500 to 2,500 mm/s, by the offset | The driver |
-| `bridging` | Both hear the wire, but steel or a jolt keeps them from agreeing, or they're further from that strength. | 500 mm/s | The driver |
-| `coasting` | The signal has been lost for fewer than 10 blocks since a lock, or a newly selected wire hasn't locked yet. | 500 mm/s | The driver |
-| `stopped` | 10 blocks in a row were lost or the tally reached 30 (`signal_lost`), the truck went over 1 m past its last lock (`unlocked_too_far`), an entry went over 10 m (`entry_too_far`), or a new wire didn't have the known strength (`wrong_strength`). | 0 | Nobody |
+| `aligning` | The driver has taken over in an entry, and is bringing the truck into line. | 500 mm/s | The driver |
+
+A truck that's locked, bridging or coasting is **under way**, and 500 mm/s is its **creep speed**.
+
+## What a site needs
+
+- **Set `wire_strength` at every site.** Eddy currents make a long steel rail a second wire of the
+  selected frequency, and without this a truck that starts over one may lock on it and follow it.
+  [The wire's strength](#the-wires-strength) says how to measure it.
+- **Keep the wire within 10 Hz of the frequency that you select.**
+- **There must be no other wire within 50 Hz of the selected one.** A closer one can be locked on
+  and followed.
+- **Wires that share an aisle should be at least 400 Hz apart.** From 50 to 400 Hz away, a wire is
+  interference. It stops the truck, or shifts the measured offset if it's faint.
+- **The truck's hardware has to feed a 21 kHz pilot tone equally to all six coils,** and sample each
+  at 48 kHz. A block is 480 16-bit samples of each.
+- **There must be no wire within 400 Hz of the pilot tone.** It makes the coils' gains look wrong,
+  and one right on it has pulled the truck 43 mm.
+- **Choose a frequency that's 400 Hz from your motors' tones,** including the harmonics that
+  sampling folds back. On or near one, the truck may never lock, or may keep dropping its lock. The
+  figures are below.
+- **Keep strips of steel from overlapping along the aisle.** Two that are each harmless can take the
+  truck into the racks. One that's over 10 m long and close to the wire can also pull it past the
+  35 mm limit (see [Steel](#steel)).
+- **Where two zones meet, both wires have to lie together under the whole truck** when you select.
+  Otherwise it stops, and you have to `resume`.
+- **Leave room to brake.** The truck needs further distance after a stop is commanded.
+
+The simulator's loud motor switches at 8130 Hz. A truck with that motor was run for eight seconds on
+each of the 391 frequencies at every 50 Hz, on a wire of strength 2000.
+- **Without `wire_strength`,** it never locks on 59 of them (such as 5000, 6500, 7350 and 8150 Hz),
+  and its lock is interrupted on 18 more (such as 4200 and 6350 Hz).
+- **With `wire_strength`,** it never locks on 103, and its lock is late or interrupted on 22 more.
+  Fainter harmonics matter then, so 27 of these 125 (such as 2600 Hz) are at least 400 Hz from every
+  tone that has a twentieth of the wire's strength. Try your frequency with the setting on.
+
+## Using the rest of the driver
+
+### Why a truck stops
+
+| Reason | What happened |
+|-|-|
+| `signal_lost` | Ten blocks in a row were lost, or the tally reached 30. |
+| `unlocked_too_far` | The truck went over 1 m past its last lock. |
+| `entry_too_far` | An entry went over 10 m. |
+| `wrong_strength` | A newly selected wire didn't have the known strength. |
+
+The **tally** counts how many more blocks a truck under way has lost than kept. It's 0 at the lock
+that ends a search or an entry. Each lost block adds one, and any other takes one off, down to 0.
+The block that brings it to three times `allowed_lost_blocks` stops the truck.
+
+### When the steering is 0
 
 Where the driver doesn't steer, the command's steering is 0. It's also 0 in a bridging block if the
 leading bar doesn't place the wire and the wheels report more than three times creep speed. The
-leading bar is the front one going forward, and the rear one going backward. Lengths are in
-millimeters and angles in milliradians. Left is positive.
+**leading bar** is the front one going forward, and the rear one going backward.
 
-A truck that's under way keeps a **tally**, which is 0 at the lock that ends a search or an entry.
-Each lost block adds one, and any other takes one off, down to 0. The block that brings it to three
-times `allowed_lost_blocks` stops the truck. Selecting leaves it alone.
+### The wire's strength
+
+To read `wire_strength` off a truck, stand it over the wire and away from steel, and call `step` for
+a second. `command.survey.front` and `command.survey.rear` are then `:wire(fix)`. Average their
+`fix.strength`, round it, and pass it in the `Config`.
+
+A block then counts toward a first lock only if both bars' strengths are within 10% of it,
+inclusive, and any other block starts the count again. The pose and the strengths are still
+reported. That holds for every search, entry and change of wire, on whichever wire is selected. A
+takeover asks the same of the leading bar. **A rail that reads within that 10% can still be taken
+for the wire.**
+
+After a wire's first lock, a block that would be locked is bridging instead if either bar's strength
+is more than 25% from the known one. A meter of that stops the truck.
 
 ### Driving in at an angle
 
@@ -64,12 +147,12 @@ An entry is the one way to move before a lock. Call `approach`, and let the oper
 wire until the driver takes over.
 
 ```stet
-import local/wireguide { Driver }
+import local/wireguide { Config, Driver }
 import local/wireguide/simulator { Truck, Wire, World }
 
 fn main() {
   var world = World([Wire { frequency: 6250.0 }], Truck { y: 600.0, heading: -300.0 })
-  var driver = Driver(6250)
+  var driver = Driver(6250, Config { wire_strength: 2000 })
   driver.approach()
   for _ in 0..1000 {
     before = driver.status()
@@ -84,7 +167,7 @@ fn main() {
 }
 ```
 
-That prints `aligning at 0.7 m` and `locked at 3.5 m`. With the default settings:
+That prints `aligning at 0.7 m` and `locked at 3.5 m`. An entry follows these rules:
 - **The takeover** comes on the tenth block in a row, in one direction and at creep speed or less,
   in which the leading bar places the wire within 50 mm, and at any known strength.
 - **A lock** comes by the usual rule, with or without a takeover. Until then, there's only a pose
@@ -105,9 +188,9 @@ It has these limits:
 
 ### Changing wires
 
-Where two zones' wires share a slot, call `select` as the truck passes. If it's under way (locked,
-bridging or coasting), the driver keeps its estimate, and goes on steering and reporting the pose.
-With the default settings:
+Where two zones' wires share a slot, call `select` as the truck passes. If it's under way, the
+driver keeps its estimate, and goes on steering and reporting the pose. The change follows these
+rules:
 - **The lock** comes in the first block in which the bars agree on the new wire. Each has to place
   it within 15 mm of where the estimate expects, and within 10% of any known strength. The 50 mm
   rule doesn't apply. If that's the next block, the truck doesn't slow down.
@@ -115,43 +198,24 @@ With the default settings:
   speed. Nothing is bridged, and the old wire doesn't count.
 - **The stop** comes on the tenth lost block in a row, or 1 m past the last lock. So from a locked
   or bridging truck, the new wire gets ten blocks, unless the tally reaches 30 first. **If the truck
-  was already coasting, the blocks that it had lost still count,** so selecting never puts off those
-  stops.
+  was already coasting, the blocks that it had lost still count,** and so do its tally and its
+  distance. Selecting never puts off a stop for any of those.
 - **A known strength is checked again,** by each bar's average over the first ten blocks since the
   selection in which the bars agree, locked or not (`blocks_to_lock`). If either is more than 10%
   out, the last of those blocks stops the truck for `wrong_strength`, unless it stops it for another
   reason. **Until then, a wrong wire may be locked on.** Selecting another frequency starts the
-  averages again, so **selecting may put off this stop.**
+  averages again, so **selecting may put off this stop.** If you select another every nine blocks,
+  it never comes, though each wire still needs a block within 10% for its lock.
 
 It has these limits:
-- **Both wires have to lie together under the whole truck** when you select, or it stops and you
-  have to `resume`.
 - Selecting while coasting leaves the new wire fewer than ten blocks. After nine lost ones, it gets
   one.
 - Selecting over a floor plate can stop the truck, though the plate would otherwise be bridged.
 - **Without a known strength, the truck may lock on a long rail under it,** and follow that, if the
   new wire is off to one side.
 
-A driver that's searching or in an entry starts a new search, and one that's stopped stays stopped.
-Selecting the current frequency does nothing.
-
-### The wire's strength
-
-**Set `wire_strength` at every site.** Eddy currents make a long steel rail a second wire of the
-selected frequency, and without this a truck that starts over one may lock on it and follow it.
-
-To read the value off a truck, stand it over the wire and away from steel, and call `step` for a
-second. `command.survey.front` and `command.survey.rear` are then `:wire(fix)`. Average their
-`fix.strength`, round it, and pass it as in `Driver(6250, Config { wire_strength: 2000 })`.
-
-A block then counts toward a first lock only if both bars' strengths are within 10% of it,
-inclusive, and any other block starts the count again. The pose and the strengths are still
-reported. That holds for every search, entry and change of wire, on whichever wire is selected. A
-takeover asks the same of the leading bar. **A rail that reads within that 10% can still be taken
-for the wire.**
-
-After a wire's first lock, a block that would be locked is bridging instead if either bar's strength
-is more than 25% from the known one. A meter of that stops the truck.
+If you select while the driver is searching or in an entry, it ends that and starts a new search. A
+driver that's stopped stays stopped. Selecting the current frequency does nothing.
 
 ### Steel
 
@@ -169,9 +233,6 @@ worse.
 | One strip, 3 to 10 m long | 31 mm | 33 mm |
 | One strip, 10 to 60 m long | **50 mm** | **66 mm** |
 | Two that overlap, each up to 3 m long | **115 mm** | **115 mm** |
-
-**Keep strips from overlapping along the aisle.** Two that are each harmless can take the truck into
-the racks.
 
 **The limit doesn't cover one kind of strip, even with `wire_strength`.** It's over 10 m long and
 about 50 mm from the wire, and has eddy currents almost as strong as the wire's own current. While
@@ -193,12 +254,10 @@ default, so it only needs that if you take the noise away.
 
 ## How it works
 
-The truck has a bar of three coils at each end. A block is 480 16-bit samples of each, at 48 kHz.
-
+Each block goes through five stages.
 1. **Detection** multiplies the samples by windowed reference waves at the selected frequency.
    Further references show whether what got through really has that frequency.
-2. **Balancing** divides each coil by its response to a 21 kHz pilot tone, which the hardware has to
-   feed equally to all six. That also finds a dead coil.
+2. **Balancing** divides each coil by its response to the pilot tone. That also finds a dead coil.
 3. **The survey** drops what's out of phase with the wire, which is steel's eddy currents. Three
    coils then give the wire's offset, depth and current. A wrong depth means magnetized steel.
 4. **Tracking** blends the offsets with the wheels' motion, and refuses sudden jumps. In an entry,
@@ -209,23 +268,11 @@ The first three are in signal/, and the rest in guidance/. A block takes about 1
 AVX2, so bench/main.stet gets through an eight-hour shift in about four seconds. A `Driver` holds 54
 KB, most of which is its last eight blocks.
 
-**Sites must have no other wire within 50 Hz of the selected one.** A closer one can be locked on
-and followed. Wires that share an aisle should be at least 400 Hz apart. From 50 to 400 Hz away, a
-wire is interference: it stops the truck, or shifts the measured offset if it's faint.
-
-**Sites must have no wire within 400 Hz of the pilot tone.** It makes the coils' gains look wrong,
-and one right on it has pulled the truck 43 mm.
-
-**Choose a frequency that's 400 Hz from your motors' tones,** including the harmonics that sampling
-folds back. On or near one, the truck may never lock, or may keep dropping its lock. The simulator's
-loud motor switches at 8130 Hz. Of the 391 frequencies at every 50 Hz, on a wire of strength 2000,
-it prevents a lock on 59 (such as 5000, 6500, 7350 and 8150 Hz) and interrupts it on 18 more (such
-as 4200 and 6350 Hz).
-
 ## What's proved
 
-These hold for all samples, settings and orders of calls (proved.stet and wireguide.stet). **They go
-by what the bars and the wheels report,** which may not be true of the floor.
+These hold for all samples, settings and orders of calls. **They go by what the bars and the wheels
+report,** which may not be true of the floor. To check them, run `stet prove`. proved.stet says
+where each rule's claims are.
 - **Agreement.** Lock is reported only in a block where both bars report a wire, and:
   - each places it within 15 mm of where the truck's motion predicts. The first block of a run of
     agreement may have no prediction, so with `blocks_to_lock: 1` a first lock needn't meet one;
@@ -285,15 +332,15 @@ its strength and seeing through steel are only tested, and each can fail:
 Nor is it proved that a good wire is ever reported, or that a lost one is reported lost, unless the
 samples are clipped, stale or missing. The formulas aren't proved right: those for the reference
 waves, the balancing, the checks for interference, the offset, the strength, the prediction and an
-entry's heading, and those that turn the estimate into the pose and the steering. The truck needs
-further distance to brake after a stop is commanded.
+entry's heading, and those that turn the estimate into the pose and the steering.
 
 The ranges of `Frequency`, `Config` and `Motion` are checked where your program makes those values,
 at run time unless it proves them.
 
 ## What's only tested
 
-All of this is against the simulator, and mostly with the default settings:
+To run the tests, use `stet test --scripts`. All of them are against the simulator, and most have
+the default settings.
 - Without noise, offsets are right to 0.5 mm, up to 145 mm from the wire.
 - From 500 to 20,000 Hz, the driver finds the selected wire between two that are 400 Hz away and
   five times as strong. Without noise, it doesn't hear a lone wire that's 30 Hz or more away.
@@ -307,9 +354,10 @@ All of this is against the simulator, and mostly with the default settings:
   up to 140 mm from the wire.
 - At every 50 Hz, the simulator's default truck locks and drives with the default driver.
 - A truck with unequal coils and a loud motor, started on the wire at every 50 Hz, never strays
-  4 mm. It keeps its lock wherever the motor's tones are 400 Hz away (test/motor_sweep.stet).
+  4 mm. Without `wire_strength`, it keeps its lock wherever the motor's louder tones are 400 Hz away
+  (test/motor_sweep.stet).
 
-And at 6250 Hz:
+These are tested at 6250 Hz:
 - That truck settles in either direction, and stays within 4 mm, even beside a wire that's eight
   times as strong.
 - A pair of wires 50 Hz or more to either side isn't taken for the selected one. There's no lock on
