@@ -206,9 +206,9 @@ pub fn Driver.step(edit self, block: Block, moved: Motion) -> Command {
   rear = @rear.receive(@detector.measure_bar(block.rear), is_rear_stale)
   sighted = survey.find_wire(front, rear, @config.geometry)
 
-  // Settling these here keeps `guide` out of the search.
+  // Settling this here keeps `guide` out of the search.
   prove survey.reports_staleness(sighted.front, is_front_stale)
-  prove survey.reports_staleness(sighted.rear, is_rear_stale)
+    and survey.reports_staleness(sighted.rear, is_rear_stale)
   @guide(sighted, moved)
 }
 
